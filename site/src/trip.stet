@@ -1,0 +1,56 @@
+// Everything that the owner tells the page about a trip.
+//
+// Distances and speeds are whole numbers in the trip's own units, so a limit of 70 mph is exactly
+// 70, and never a converted figure that has been rounded.
+
+// A car's consumption is given at the `rated_speed`, and the search starts at the `slowest_speed`.
+pub table Units | distance: Str | speed: Str | rated_speed: Speed | slowest_speed: Speed {
+  km            | "km"          | "km/h"     | 100                | 50
+  miles         | "mi"          | "mph"      | 62                 | 30
+}
+
+pub type Speed = Int where 30 <= it <= 200
+pub type Distance = Int where 6 <= it <= 3000
+pub type Spacing = Int where 12 <= it <= 800
+pub type Percent = Int where 0 <= it <= 100
+pub type Kilowatts = Int where 5 <= it <= 500
+
+pub data Car {
+  // The usable capacity, in tenths of a kWh.
+  battery: Int where 100 <= it <= 2000,
+  // In Wh for each km or mile, at the rated speed in still air with the heating off.
+  consumption: Int where 100 <= it <= 800,
+}
+
+pub data Trip {
+  units: Units,
+  car: Car,
+  distance: Distance,
+  // There's a charger at every multiple of this distance, but none at the start.
+  spacing: Spacing,
+  limit: Speed,
+  // A tailwind is negative.
+  headwind: Int where -60 <= it <= 60,
+  // In tenths of a kW.
+  heating: Int where 0 <= it <= 80,
+  start_charge: Percent,
+  reserve: Percent,
+  charger_power: Kilowatts,
+  // What a stop costs apart from charging: leaving the road, plugging in and paying.
+  stop_minutes: Int where 0 <= it <= 30,
+}
+
+// The trip that a first visit shows.
+pub const example = Trip {
+  units: :km,
+  car: Car { battery: 500, consumption: 170 },
+  distance: 700,
+  spacing: 80,
+  limit: 160,
+  headwind: 15,
+  heating: 20,
+  start_charge: 100,
+  reserve: 10,
+  charger_power: 150,
+  stop_minutes: 6,
+}

@@ -15,11 +15,20 @@ pub type Spacing = Int where 12 <= it <= 800
 pub type Percent = Int where 0 <= it <= 100
 pub type Kilowatts = Int where 5 <= it <= 500
 
+pub const max_points = 8
+
+// The car takes `power` when its battery is `percent` full.
+pub data Point { percent: Percent, power: Kilowatts }
+
+// The points stay in the order that they were entered, so no row moves while it's being edited.
+pub type Curve = List<Point> where 1 <= it.size <= max_points
+
 pub data Car {
   // The usable capacity, in tenths of a kWh.
   battery: Int where 100 <= it <= 2000,
   // In Wh for each km or mile, at the rated speed in still air with the heating off.
   consumption: Int where 100 <= it <= 800,
+  curve: Curve,
 }
 
 pub data Trip {
@@ -43,7 +52,16 @@ pub data Trip {
 // The trip that a first visit shows.
 pub const example = Trip {
   units: :km,
-  car: Car { battery: 500, consumption: 170 },
+  car: Car {
+    battery: 500,
+    consumption: 170,
+    curve: [
+      Point { percent: 10, power: 85 },
+      Point { percent: 30, power: 75 },
+      Point { percent: 55, power: 50 },
+      Point { percent: 80, power: 28 },
+    ],
+  },
   distance: 700,
   spacing: 80,
   limit: 160,

@@ -1,0 +1,47 @@
+import ./trip { Car, example }
+
+fn trip_with(points: [(Int, Int)], charger_power: Int = 500) -> Trip {
+  curve = points.map(((percent, power)) => Point { percent, power })
+  Trip { ..example, car: Car { ..example.car, battery: 600, curve }, charger_power }
+}
+
+fn seconds(given: Trip, from: Percent, to: Percent) -> Int {
+  timetable = Timetable(given)
+  (timetable.to_percent(to) - timetable.to_percent(from) + 500) / 1000
+}
+
+test "60 kWh at a steady 60 kW takes an hour" {
+  steady = trip_with([(100, 60)])
+  expect seconds(steady, 0, 100) == 3600
+  expect Timetable(steady).to_charge(1_500_000) == 90_000
+}
+
+test "a weaker charger holds the car back" {
+  expect seconds(trip_with([(100, 120)], charger_power: 30), 0, 50) == 3600
+}
+
+test "a sloping curve takes as long as calculus says" {
+  // From 120 kW down to 40 kW over 36 kWh is 36 / 80 * ln(3) hours, or 1,779.8 seconds.
+  expect seconds(trip_with([(20, 120), (80, 40)]), 20, 80) == 1780
+}
+
+test "the curve is level before its first point, and tapers after its last" {
+  corners = outline(trip_with([(80, 40), (20, 120)]).car.curve)
+  expect corners.map(it => (it.percent, it.watts / 1000))
+    == [(0, 120), (20, 120), (80, 40), (100, 8)]
+}
+
+test "two points at one percent are a step down, in whichever order they come" {
+  for points in [[(50, 60), (50, 30), (100, 30)], [(100, 30), (50, 30), (50, 60)]] {
+    expect seconds(trip_with(points), 0, 50) == 1800
+    expect seconds(trip_with(points), 50, 100) == 3600
+  }
+}
+
+test "on any curve, each percent takes time, and no less than the charger allows" (given: Trip) {
+  timetable = Timetable(given)
+  least = energy.one_percent(given.car) * 3600 / (given.charger_power * 1000)
+  for percent in 0..100 {
+    expect timetable.to_percent(percent + 1) - timetable.to_percent(percent) >= least > 0
+  }
+}

@@ -1,0 +1,101 @@
+import ./route { Leg }
+import ./trip { Car, Curve, Point, Trip, example }
+
+const minute = 60_000
+
+fn timetable_for(curve: Curve) -> Timetable {
+  Timetable(Trip { ..example, car: Car { ..example.car, battery: 500, curve }, charger_power: 500 })
+}
+
+// Each km takes half a percent, so a gap takes 20%.
+const road = Route {
+  distance: 360,
+  spacing: 40,
+  start_charge: 90,
+  reserve: 10,
+  one_percent: 500_000,
+  drain: 250_000,
+}
+
+fn stops(curve: [(Int, Int)], stop_minutes: Int) -> List<(Int, Int)> {
+  timetable = timetable_for(curve.map(((percent, power)) => Point { percent, power }))
+  advise(road, timetable, stop_minutes * minute).map((place, percent) => (place, Int(percent)))
+}
+
+test "quick stops favor the bottom of the battery, and slow ones favor filling up" {
+  falling = [(0, 150), (100, 30)]
+  expect stops(falling, 0) == [(160, 30), (200, 30), (240, 30), (280, 30), (320, 30)]
+  expect stops(falling, 30) == [(160, 70), (280, 50)]
+}
+
+test "a battery that's slow when nearly empty is kept out of that range" {
+  peaked = [(0, 10), (49, 10), (50, 200), (90, 200), (91, 10)]
+  expect stops(peaked, 1) == [(80, 90), (160, 90), (240, 70)]
+}
+
+// The model goes forward, and tries every stop and every percent from every way of setting off.
+fn least_time_lost(route: Route, timetable: Timetable, stop_time: Int) -> Int? {
+  var departures: List<(Int, Int, Int)> = [(0, route.start_charge, 0)]
+  reserve = route.reserve * route.one_percent
+  for place in route.spacing..route.distance by route.spacing {
+    var arrivals = List<(Int, Int)>()
+    for (from, percent, lost) in departures {
+      charge = percent * route.one_percent - (place - from) * route.drain
+      if charge >= reserve {
+        arrivals.push((charge, lost + stop_time - timetable.to_charge(charge)))
+      }
+    }
+
+    for percent in 0..=100 {
+      emptier = arrivals.filter(it => it.0 < percent * route.one_percent)
+      lost = emptier.map(it => it.1).min() else continue
+      departures.push((place, percent, lost + timetable.to_percent(percent)))
+    }
+  }
+
+  departures
+    .filter(it => it.1 * route.one_percent - (route.distance - it.0) * route.drain >= reserve)
+    .map(it => it.2)
+    .min()
+}
+
+fn time_lost(route: Route, legs: [Leg], timetable: Timetable, stop_time: Int) -> Int {
+  var lost = 0
+  for i in 1..legs.size {
+    arrived = timetable.to_charge(route.charge_at_end(legs[i - 1]))
+    lost += stop_time + timetable.to_percent(legs[i].percent) - arrived
+  }
+
+  lost
+}
+
+// A route of up to eight gaps, each of which takes from 12% to 72% of the battery.
+data Sample {
+  curve: Curve,
+  shortened_by: Int where 0 <= it <= 300,
+  extra_drain: Int where 0 <= it <= 750,
+  missing_at_start: Int where 0 <= it <= 60,
+  reserve: Int where 0 <= it <= 30,
+  stop_minutes: Int where 0 <= it <= 15,
+}
+
+test "no way of stopping loses less time than the one advised" (sample: Sample) {
+  route = Route {
+    ..road,
+    distance: 320 - sample.shortened_by,
+    drain: 150_000 + sample.extra_drain * 1001,
+    start_charge: 100 - sample.missing_at_start,
+    reserve: sample.reserve,
+  }
+
+  timetable = timetable_for(sample.curve)
+  stop_time = sample.stop_minutes * minute
+  least = least_time_lost(route, timetable, stop_time)
+  expect route.is_possible() == (least is not none)
+  if not route.is_possible() { return }
+
+  advice = advise(route, timetable, stop_time)
+  legs = route.drive(advice)
+  expect legs[1..].map(leg => (Int(leg.from), leg.percent)) == advice.map((at, to) => (at, to))
+  expect time_lost(route, legs, timetable, stop_time) == least
+}

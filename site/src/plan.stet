@@ -1,0 +1,89 @@
+// The quickest way to make the trip at one cruising speed.
+import ./charging { Timetable }
+import ./minutes { Minutes, ms_per_minute }
+import ./route { Leg, Route }
+import ./search
+import ./trip { Percent, Speed, Trip }
+
+const ms_per_hour = 3_600_000
+
+pub type Plan {
+  pub readonly speed: Speed,
+  pub readonly route: Route,
+  pub readonly legs: List<Leg>,
+  // The time spent charging at the end of each leg, which is 0 for the last.
+  charging_ms: List<Size>,
+  // Plans are compared by this, since several speeds may round to the same minute.
+  pub readonly total_ms: Size,
+  pub readonly minutes: Minutes,
+}
+  claim route.is_safe(@route, @legs)
+  claim @charging_ms.size == @legs.size
+  // The three kinds of minutes add up to the journey's true length, to the nearest minute.
+  claim -30_000 < @minutes.total() * 60_000 - @total_ms <= 30_000
+
+// Returns none if the speed is impossible.
+pub fn plan_at(trip: Trip, speed: Speed, timetable: Timetable) -> Plan? {
+  claim (result is none) == not Route(trip, speed).is_possible()
+  claim if result is some(plan) { plan.speed == speed and plan.route == Route(trip, speed) }
+
+  road = Route(trip, speed)
+  if not road.is_possible() { return none }
+
+  legs = road.drive(search.advise(road, timetable, trip.stop_minutes * ms_per_minute))
+  driving_ms = trip.distance * ms_per_hour / speed
+  charging_ms = List.filled_by(legs.size, i => charging_after(road, legs, i, timetable))
+  stopping = (legs.size - 1) * trip.stop_minutes
+  Plan {
+    speed,
+    route: road,
+    legs,
+    total_ms: driving_ms + charging_ms.sum() + stopping * ms_per_minute,
+    minutes: minutes.rounded(driving_ms, charging_ms.sum(), stopping),
+    charging_ms,
+  }
+}
+
+fn charging_after(road: Route, legs: [Leg], index: Int, timetable: Timetable) -> Size {
+  next = legs.get(index + 1) else return 0
+  timetable.to_percent(next.percent) - timetable.to_charge(road.charge_at_end(legs[index]))
+}
+
+pub fn Plan.stops(self) -> Int { @legs.size - 1 }
+
+// In milliwatt-hours.
+pub fn Plan.energy_used(self) -> Int { @route.distance * @route.drain }
+
+// A leg and the stop that ends it, as a line of the itinerary.
+pub data Stage {
+  leg: Leg,
+  // This is rounded down, so it never promises more than there is.
+  arrives_with: Int,
+  // This is none at the destination.
+  charges_to: Percent?,
+  minutes: Minutes,
+}
+
+pub fn Plan.stages(self) -> List<Stage> {
+  claim result.map(stage => stage.leg) == @legs
+  claim result.sum(stage => stage.minutes.driving) == @minutes.driving
+  claim result.sum(stage => stage.minutes.charging) == @minutes.charging
+  claim result.sum(stage => stage.minutes.stopping) == @minutes.stopping
+  claim every stage in result { stage.arrives_with >= @route.reserve }
+
+  driving = minutes.share_out(@minutes.driving, @legs.map(leg => Size(leg.to - leg.from)))
+  charging = minutes.share_out(@minutes.charging, @charging_ms)
+  stopping = minutes.share_out(@minutes.stopping, List.filled(@stops(), Size(1)) + [0])
+
+  var stages = List<Stage>()
+  for i, leg in @legs {
+    stages.push(Stage {
+      leg,
+      arrives_with: @route.charge_at_end(leg) / @route.one_percent,
+      charges_to: @legs.get(i + 1)?.percent,
+      minutes: Minutes { driving: driving[i], charging: charging[i], stopping: stopping[i] },
+    })
+  }
+
+  stages
+}

@@ -1,0 +1,41 @@
+import ./samples { simple_trip }
+
+fn planned(given: Trip, speed: Speed) -> Plan? { plan_at(given, speed, Timetable(given)) }
+
+// Each stage's place, its percents on arriving and leaving, and its three kinds of minutes.
+fn itinerary(plan: Plan) -> List<Text> {
+  plan.stages().map(stage => {
+    Minutes { driving, charging, stopping } = stage.minutes
+    "{stage.leg.to}: {stage.arrives_with}-{stage.charges_to else 0}, {driving}+{charging}+{stopping}"
+  })
+}
+
+test "a plan matches one that's worked out by hand" {
+  // It needs 90% more than it starts with. Three stops can take all of that below 50%, in 27
+  // minutes. Two would save 5 minutes of stopping, but put 20% in at the slow rate, for 18 more.
+  plan = planned(simple_trip, 100) else panic("impossible")
+  expect plan.minutes == Minutes { driving: 270, charging: 27, stopping: 15 }
+  expect plan.total_ms == 312 * 60_000
+  expect plan.energy_used() == 90_000_000
+  expect itinerary(plan)
+    == ["200: 20-50, 120+9+5", "300: 10-50, 60+12+5", "400: 10-30, 60+6+5", "450: 10-0, 30+0+0"]
+}
+
+test "a short trip has no stops" {
+  plan = planned(Trip { ..simple_trip, distance: 201 }, 100) else panic("impossible")
+  expect itinerary(plan) == ["201: 19-0, 121+0+0"]
+}
+
+test "a speed that can't bridge the gap has no plan" {
+  // The gap may take 450 Wh/km. It takes 447.5 at 175 km/h, and 451.7 at 176.
+  expect planned(simple_trip, 175) is not none
+  expect planned(simple_trip, 176) is none
+}
+
+test "any trip's stages add up, and only its last has no stop" (given: Trip, speed: Speed) {
+  plan = planned(given, speed) else return
+  stages = plan.stages()
+  expect stages.sum(stage => stage.minutes.total()) == plan.minutes.total()
+  expect stages.map(stage => Int(stage.minutes.stopping))
+    == List.filled(plan.stops(), Int(given.stop_minutes)) + [0]
+}

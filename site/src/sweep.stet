@@ -1,0 +1,79 @@
+// Tries each cruising speed up to the limit, and picks the one to recommend.
+import ./charging { Timetable }
+import ./energy
+import ./plan { Plan, plan_at }
+import ./route { Route }
+import ./trip { Speed, Trip }
+
+// A speed with no plan is impossible.
+pub data Trial { key speed: Speed, plan: Plan? }
+
+pub fn slowest_tried(trip: Trip) -> Speed { min(trip.units.slowest_speed, trip.limit) }
+
+pub type Sweep { pub readonly trip: Trip, pub readonly trials: List<Trial> }
+  // Each whole speed is tried, in order, and the last is the limit.
+  claim @trials.size == @trip.limit - slowest_tried(@trip) + 1
+  claim every i, trial in @trials { trial.speed == slowest_tried(@trip) + i }
+  claim every trial in @trials { is_fair(@trip, trial) }
+
+// A speed is impossible just when it can't bridge the gap, and otherwise its plan is for this trip.
+spec fn is_fair(trip: Trip, trial: Trial) -> Bool {
+  road = Route(trip, trial.speed)
+  match trial.plan {
+    some(plan) => road.is_possible() and plan.speed == trial.speed and plan.route == road
+    none => not road.is_possible()
+  }
+}
+
+pub fn Sweep.new(trip: Trip) -> Sweep {
+  claim result.trip == trip
+
+  timetable = Timetable(trip)
+  var trials = List<Trial>()
+  for speed in slowest_tried(trip)..=trip.limit {
+    trials.push(Trial { speed, plan: plan_at(trip, speed, timetable) })
+  }
+
+  Sweep { trip, trials }
+}
+
+pub fn Sweep.at(self, speed: Int) -> read Trial? { @trials.get(speed - slowest_tried(@trip)) }
+
+// The plan that arrives soonest. In a tie, it's the slower speed.
+pub fn Sweep.best(self) -> Plan? {
+  claim if result is some(best) { is_fit_to_recommend(@trip, best) }
+  claim every trial in @trials {
+    if trial.plan is some(plan) {
+      result is some(best)
+        and best.total_ms <= plan.total_ms
+        and best.minutes.total() <= plan.minutes.total()
+    }
+  }
+
+  @plans().min_by(plan => plan.total_ms)
+}
+
+// The slowest plan that takes no more than `minutes`.
+pub fn Sweep.slowest_within(self, minutes: Int) -> Plan? {
+  claim if result is some(plan) {
+    is_fit_to_recommend(@trip, plan) and plan.minutes.total() <= minutes
+  }
+
+  @plans().first_where(plan => plan.minutes.total() <= minutes)
+}
+
+// The plans for the speeds that are possible, slowest first.
+pub fn Sweep.plans(self) -> List<Plan> { @trials.filter_map(trial => trial.plan) }
+
+// What the driver relies on, in the terms that they entered: no speeding, and no leg that ends
+// below the reserve. A tenth of a kWh of battery is 1,000 mWh for each percent.
+spec fn is_fit_to_recommend(trip: Trip, plan: Plan) -> Bool {
+  plan.speed <= trip.limit
+    and route.is_safe(Route(trip, plan.speed), plan.legs)
+    and plan.legs[0].percent == trip.start_charge
+    and plan.legs[plan.legs.size - 1].to == trip.distance
+    and (every leg in plan.legs {
+      (leg.to - leg.from) * energy.drain(trip, plan.speed)
+        <= (leg.percent - trip.reserve) * trip.car.battery * 1000
+    })
+}

@@ -1,0 +1,54 @@
+import ./samples { simple_trip }
+import ./trip { Car, Point }
+
+fn best_speed(given: Trip) -> Int? { Sweep(given).best()?.speed }
+
+// It charges at a steady 30 kW, and stops cost nothing.
+const slow_charger = Trip {
+  ..simple_trip,
+  car: Car { ..simple_trip.car, curve: [Point { percent: 100, power: 30 }] },
+  distance: 1000,
+  limit: 160,
+  stop_minutes: 0,
+}
+
+test "the best speed is where calculus puts it" {
+  // Each km takes 1 / v hours to drive and (80 + 0.012 v²) / 30,000 to charge for, and that sum is
+  // least where v³ is 1,250,000, at 107.7 km/h. Charging by whole percents may move it a little.
+  expect best_speed(slow_charger) is some(107..=109)
+}
+
+test "the limit is recommended when going faster would still pay" {
+  expect best_speed(Trip { ..slow_charger, limit: 90 }) == 90
+}
+
+test "the speeds that can't bridge the gap are impossible, and no others" {
+  trials = Sweep(Trip { ..simple_trip, limit: 178 }).trials
+  expect trials.filter(it => it.plan is none).map(it => Int(it.speed)) == [176, 177, 178]
+}
+
+test "with the heater on full, a speed can be too slow to be possible" {
+  // The gap may take 225 Wh/km. It takes 270 at 50 km/h, and least, 257, at 69.
+  cold = Trip { ..simple_trip, heating: 80, spacing: 200 }
+  expect best_speed(cold) is none
+
+  // Now it may take 264.71. It takes 264.65 at 53 km/h, and 264.94 at 89.
+  speeds = Sweep(Trip { ..cold, spacing: 170 }).plans().map(plan => plan.speed)
+  expect speeds.first() == 53 and speeds.last() == 88 and speeds.size == 36
+}
+
+test "a battery that starts below the reserve makes every speed impossible" {
+  expect best_speed(Trip { ..simple_trip, start_charge: 9, distance: 6 }) is none
+}
+
+test "the slowest speed within a time is found" {
+  // 100 km takes 70.6 minutes at 85 km/h, and 69.8 at 86.
+  sweep = Sweep(Trip { ..simple_trip, distance: 100 })
+  expect sweep.slowest_within(70)?.speed == 86
+  expect sweep.slowest_within(59) is none
+}
+
+test "a speed is looked up only if it was tried" {
+  sweep = Sweep(simple_trip)
+  expect [49, 50, 100, 101].map(speed => sweep.at(speed) is not none) == [false, true, true, false]
+}

@@ -4,9 +4,10 @@
 // 70, and never a converted figure that has been rounded.
 
 // A car's consumption is given at the `rated_speed`, and the search starts at the `slowest_speed`.
-pub table Units | distance: Str | speed: Str | rated_speed: Speed | slowest_speed: Speed {
-  km            | "km"          | "km/h"     | 100                | 50
-  miles         | "mi"          | "mph"      | 62                 | 30
+pub table Units | distance: Str | speed: Str | in_km: F64 | rated_speed: Speed
+    | slowest_speed: Speed {
+  km    | "km" | "km/h" | 1.0      | 100 | 50
+  miles | "mi" | "mph"  | 1.609344 | 62  | 30
 }
 
 pub type Speed = Int where 30 <= it <= 200
@@ -62,13 +63,13 @@ pub const example = Trip {
       Point { percent: 80, power: 28 },
     ],
   },
-  distance: 700,
-  spacing: 80,
+  distance: 600,
+  spacing: 50,
   limit: 160,
   headwind: 15,
   heating: 20,
   start_charge: 100,
   reserve: 10,
   charger_power: 150,
-  stop_minutes: 6,
+  stop_minutes: 8,
 }

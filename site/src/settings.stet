@@ -1,0 +1,123 @@
+// The numbers in a trip that the owner can set, with their labels, units and bounds.
+import ./trip { Trip, Units }
+
+// A setting's unit, which for the first three depends on whether the trip is in km or miles.
+pub type Measure =
+  | length
+  | speed
+  | consumption
+  | percent
+  | power
+  | tenths_of_kw
+  | tenths_of_kwh
+  | time
+
+// The bounds are for a trip in km, and `step` is for the slider.
+pub table Setting | label: Str           | measure: Measure | low: Int | high: Int | step: Int {
+  distance        | "Trip length"        | :length          | 10       | 3000      | 10
+  spacing         | "Charger spacing"    | :length          | 20       | 500       | 5
+  limit           | "Speed limit"        | :speed           | 50       | 200       | 5
+  headwind        | "Headwind"           | :speed           | -60      | 60        | 1
+  heating         | "Cabin heating"      | :tenths_of_kw    | 0        | 80        | 1
+  start_charge    | "Starting charge"    | :percent         | 0        | 100       | 1
+  reserve         | "Reserve"            | :percent         | 0        | 50        | 1
+  battery         | "Usable battery"     | :tenths_of_kwh   | 100      | 2000      | 10
+  consumption     | "Consumption"        | :consumption     | 100      | 450       | 5
+  charger_power   | "Charger power"      | :power           | 10       | 400       | 10
+  stop_minutes    | "Time lost per stop" | :time            | 0        | 30        | 1
+}
+
+pub fn Setting.of(self, trip: Trip) -> Int {
+  match self {
+    :distance => trip.distance
+    :spacing => trip.spacing
+    :limit => trip.limit
+    :headwind => trip.headwind
+    :heating => trip.heating
+    :start_charge => trip.start_charge
+    :reserve => trip.reserve
+    :battery => trip.car.battery
+    :consumption => trip.car.consumption
+    :charger_power => trip.charger_power
+    :stop_minutes => trip.stop_minutes
+  }
+}
+
+// The value has to be within the setting's scale.
+pub fn Setting.set(self, edit trip: Trip, value: Int) {
+  claim @of(trip) == value
+  claim every other: Setting { other == self or other.of(trip) == other.of(old trip) }
+
+  match self {
+    :distance => trip.distance = value
+    :spacing => trip.spacing = value
+    :limit => trip.limit = value
+    :headwind => trip.headwind = value
+    :heating => trip.heating = value
+    :start_charge => trip.start_charge = value
+    :reserve => trip.reserve = value
+    :battery => trip.car.battery = value
+    :consumption => trip.car.consumption = value
+    :charger_power => trip.charger_power = value
+    :stop_minutes => trip.stop_minutes = value
+  }
+}
+
+// The values that a field takes, and how they're written.
+pub data Scale { low: Int, high: Int, unit: Text, is_in_tenths: Bool = false }
+
+pub fn Setting.scale(self, units: Units) -> Scale {
+  Scale {
+    low: @measure.convert(@low, :km, units),
+    high: @measure.convert(@high, :km, units),
+    unit: @measure.unit(units),
+    is_in_tenths: @measure is :tenths_of_kw | :tenths_of_kwh,
+  }
+}
+
+fn Measure.unit(self, units: Units) -> Text {
+  match self {
+    :length => units.distance
+    :speed => units.speed
+    :consumption => "Wh/{units.distance}"
+    :percent => "%"
+    :power | :tenths_of_kw => "kW"
+    :tenths_of_kwh => "kWh"
+    :time => "min"
+  }
+}
+
+// Converts to the nearest whole number.
+pub fn Measure.convert(self, value: Int, from: Units, to: Units) -> Int {
+  factor = match self {
+    :length | :speed => from.in_km / to.in_km
+    :consumption => to.in_km / from.in_km
+    else => return value
+  }
+
+  (F64(value) * factor).round().to_int_clamped()
+}
+
+type Tenths = Decimal(1)
+
+pub fn Scale.write(self, value: Int) -> Text {
+  if @is_in_tenths { "{Tenths.units(value)}" } else { "{value}" }
+}
+
+// Returns none unless the text is a number on this scale. A comma will do for a decimal point.
+pub fn Scale.read(self, text: Str) -> Int? {
+  claim if result is some(value) { @low <= value <= @high }
+
+  value = if @is_in_tenths {
+    Int((try Tenths.read(text.trim().replace(",", "."))).units)
+  } else {
+    try text.trim().to_int()
+  }
+
+  if @low <= value <= @high { value } else { none }
+}
+
+pub fn Scale.describe(self) -> Text {
+  range = "from {@write(@low)} to {@write(@high)}"
+  if @is_in_tenths { "a number {range}, to one decimal place" } else { "a whole number {range}" }
+}

@@ -1,0 +1,35 @@
+import ./trip { example }
+
+test "a trip can hold both ends of every scale" {
+  for units in Units.all {
+    for setting in Setting.all {
+      var changed = Trip { ..example, units }
+      scale = setting.scale(units)
+      for value in [scale.low, scale.high] {
+        setting.set(edit changed, value)
+        expect scale.read(scale.write(setting.of(changed))) == value
+      }
+
+      expect scale.read(scale.write(scale.low - 1)) is none
+      expect scale.read(scale.write(scale.high + 1)) is none
+    }
+  }
+}
+
+test "a battery's size may have a decimal point or a comma" {
+  scale = Setting.battery.scale(:km)
+  expect ["77.4", " 77,4 ", "77"].map(text => scale.read(text)) == [774, 774, 770]
+  expect ["77.45", "", "big"].all(text => scale.read(text) is none)
+}
+
+test "a distance is a whole number" {
+  scale = Setting.distance.scale(:km)
+  expect ["120.5", "1,200", "", "99999999999999999999"].all(text => scale.read(text) is none)
+}
+
+test "a mile is longer than a km, and so takes more energy" {
+  expect Measure.length.convert(100, :miles, :km) == 161
+  expect Measure.speed.convert(-40, :km, :miles) == -25
+  expect Measure.consumption.convert(200, :km, :miles) == 322
+  expect Measure.percent.convert(80, :km, :miles) == 80
+}

@@ -28,7 +28,7 @@ test "the speeds that can't bridge the gap are impossible, and no others" {
 }
 
 test "with the heater on full, a speed can be too slow to be possible" {
-  // The gap may take 225 Wh/km. It takes 270 at 50 km/h, and least, 257, at 69.
+  // The gap may take 225 Wh/km. It takes 270 at 50 km/h, and least, 253, at 69.
   cold = Trip { ..simple_trip, heating: 80, spacing: 200 }
   expect best_speed(cold) is none
 

@@ -1,0 +1,82 @@
+// The sentences and figures that explain a result.
+import ./energy
+import ./plan { Plan }
+import ./route { Route }
+import ./sweep { Sweep }
+import ./trip { Speed, Trip }
+
+// A slower speed is worth suggesting if it costs no more minutes than this.
+const spare_minutes = 10
+
+pub fn duration(minutes: Int) -> Text {
+  if minutes < 60 { "{minutes} min" } else { "{minutes / 60} h {(minutes % 60).zero_pad(2)} min" }
+}
+
+pub fn stops(count: Int) -> Text {
+  if count == 0 { "no stops" } else { count.with_noun("stop", "stops") }
+}
+
+// The percent that the plan charges to, or the lowest and highest if its stops differ.
+pub fn charge_levels(plan: Plan) -> Text? {
+  levels = plan.legs[1..].map(leg => leg.percent)
+  (low, high) = (try levels.min(), try levels.max())
+  if low == high { "{low}%" } else { "{low}–{high}%" }
+}
+
+// How much later a plan arrives than the best one.
+pub fn delay(plan: Plan, best: Plan) -> Text {
+  minutes = plan.minutes.total() - best.minutes.total()
+  if minutes == 0 { "in the same minute" } else { "{duration(minutes)} later" }
+}
+
+// What would come of driving flat out.
+pub fn why_not_faster(sweep: Sweep, best: Plan) -> Text {
+  limit = "{sweep.trip.limit} {sweep.trip.units.speed}"
+  if best.speed == sweep.trip.limit { return "That's your limit. No slower speed arrives sooner." }
+
+  flat_out = sweep.at(sweep.trip.limit)?.plan
+    else return "At your limit of {limit}, the car can't {first_task(sweep.trip)} and keep its reserve."
+
+  gained = best.minutes.driving - flat_out.minutes.driving
+  lost = flat_out.minutes.total() - best.minutes.total() + gained
+  "At your limit of {limit}, you'd gain {duration(gained)} on the road and lose {duration(lost)} "
+    + "at chargers."
+}
+
+// A slower speed that saves energy and costs little time, if there is one.
+pub fn easier_pace(sweep: Sweep, best: Plan) -> Text? {
+  easy = try sweep.slowest_within(best.minutes.total() + spare_minutes)
+  kwh_saved = (best.energy_used() - easy.energy_used()) / energy.per_kwh
+  if kwh_saved < 1 { return none }
+  "In no hurry? At {easy.speed} {sweep.trip.units.speed} you'd arrive {delay(easy, best)} and save "
+    + "{kwh_saved} kWh."
+}
+
+fn first_task(trip: Trip) -> Text {
+  if trip.distance <= trip.spacing {
+    "cover the {trip.distance} {trip.units.distance} to the end"
+  } else {
+    "bridge the {trip.spacing} {trip.units.distance} to a charger"
+  }
+}
+
+// Says what an impossible speed lacks. What's needed is rounded up, so it never looks like enough.
+pub fn shortfall(trip: Trip, speed: Speed) -> Text {
+  spare = trip.start_charge - trip.reserve
+  if spare <= 0 {
+    return "The battery starts at {trip.start_charge}%, which leaves nothing above your "
+      + "{trip.reserve}% reserve."
+  }
+
+  road = Route(trip, speed)
+  needed = (road.first_gap() * road.drain).ceil_div(road.one_percent)
+  "At {speed} {trip.units.speed} it takes {needed}% of the battery to {first_task(trip)}, and you "
+    + "start with {spare}% above your reserve."
+}
+
+// Explains a trip that no speed can make, by the speed that comes closest.
+pub fn why_impossible(sweep: Sweep) -> Text {
+  speeds = sweep.trials.map(trial => trial.speed)
+  thriftiest = speeds.min_by(speed => energy.drain(sweep.trip, speed)) else panic("no speed tried")
+  shortfall(sweep.trip, thriftiest)
+}

@@ -1,0 +1,27 @@
+import ./settings { Scale }
+
+// A box for one number. It takes an entry only once that's finished, since on the way to 5000 the
+// text passes through 500. One that's off the scale is turned down, and the box goes back to the
+// value in use, so the results never belong to a different number from the one that's shown.
+pub view NumberField(label: Str, current: Int, scale: Scale, on.change: Int, on.refuse: Text) {
+  fn enter(text: Str) {
+    match scale.read(text) {
+      some(number) => on.change(number)
+      none => on.refuse("{label} has to be {scale.describe()}.")
+    }
+  }
+
+  // A phone's number pad has no minus sign.
+  keyboard = if scale.low < 0 { "text" } else { "decimal" }
+
+  <span class="input">
+    <input
+      aria-label={label}
+      inputmode={keyboard}
+      autocomplete="off"
+      value={scale.write(current)}
+      on.change={enter(value)}
+    />
+    <span class="unit">{scale.unit}</span>
+  </span>
+}

@@ -1,0 +1,47 @@
+// The answer: how fast to go, how full to charge, and how long it all takes.
+import icons { Icon }
+import ./plan { Plan }
+import ./state
+import ./wording
+
+pub view Verdict() {
+  <section class="verdict dark" aria-label="The answer">
+    match state.best {
+      some(best) => <Recommendation best={best}/>
+      none => <NoWay/>
+    }
+  </section>
+}
+
+view Recommendation(best: Plan) {
+  unit = state.trip.units.speed
+
+  <div class="sign" aria-hidden="true"><b>{best.speed}</b>{unit}</div>
+  <div class="words">
+    <h2>"Cruise at {best.speed} {unit}"</h2>
+    <p class="advice">
+      match wording.charge_levels(best) {
+        some(levels) => "Charge to " <b>{levels}</b> " at {wording.stops(best.stops())}"
+        none => "Don't stop to charge"
+      }
+      ", and arrive in "
+      <b>{wording.duration(best.minutes.total())}</b>
+      "."
+    </p>
+    <ul>
+      <li><Icon name={icons.gauge}/>{wording.why_not_faster(state.sweep, best)}</li>
+      if wording.easier_pace(state.sweep, best) is some(words) {
+        <li><Icon name={icons.leaf}/>{words}</li>
+      }
+    </ul>
+  </div>
+}
+
+view NoWay() {
+  <div class="sign no-entry" aria-hidden="true"></div>
+  <div class="words">
+    <h2>"Impossible at any speed"</h2>
+    <p class="advice">{wording.why_impossible(state.sweep)}</p>
+    <p class="muted">"Try a fuller start, a smaller reserve, less heating or closer chargers."</p>
+  </div>
+}

@@ -12,7 +12,7 @@
   --impossible: light-dark(#c62f3e, #ff8590);
 }
 
-body { background: light-dark(#eef3f1, #0a100f); }
+html, body { background: light-dark(#eef3f1, #0a100f); }
 
 .page { max-width: 80rem; margin-inline: auto; padding: 1.1rem 1.5rem 2rem; }
 .page > header { display: flex; flex-wrap: wrap; align-items: center; justify-content: space-between; gap: 0.75rem; margin-bottom: 1rem; }

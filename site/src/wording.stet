@@ -12,6 +12,16 @@ pub fn duration(minutes: Int) -> Text {
   if minutes < 60 { "{minutes} min" } else { "{minutes / 60} h {(minutes % 60).zero_pad(2)} min" }
 }
 
+// A duration that's short enough for an axis.
+pub fn short_duration(minutes: Int) -> Text {
+  if minutes < 60 { return "{minutes} min" }
+  if minutes % 60 == 0 {
+    "{minutes / 60} h"
+  } else {
+    "{minutes / 60} h {(minutes % 60).zero_pad(2)}"
+  }
+}
+
 pub fn stops(count: Int) -> Text {
   if count == 0 { "no stops" } else { count.with_noun("stop", "stops") }
 }

@@ -1,0 +1,50 @@
+import ./samples { simple_trip }
+import ./trip { Trip }
+
+// It needs no stop up to 109 km/h, and can't get to the charger from 176.
+const one_jump = Trip { ..simple_trip, distance: 200, limit: 180 }
+
+test "speeds are banded by their stops" {
+  expect SpeedPlot(Sweep(one_jump), :all).bands == [
+    Band { stops: 0, slowest: 50, fastest: 109 },
+    Band { stops: 1, slowest: 110, fastest: 175 },
+    Band { stops: none, slowest: 176, fastest: 180 },
+  ]
+}
+
+test "the line has a point for each possible speed, and jumps up at the extra stop" {
+  plot = SpeedPlot(Sweep(one_jump), :all)
+  expect plot.lines.map(line => line.size) == [126]
+  heights = plot.lines[0].map(point => 100.0 - point.1)
+  expect heights[58] > heights[59] and heights[59] < heights[60]
+}
+
+test "the time ticks line up with the line" {
+  // 200 km takes four hours at 50 km/h, and two at 100.
+  plot = SpeedPlot(Sweep(one_jump), :all)
+  for (index, label) in [(0, "4 h"), (50, "2 h")] {
+    expect plot.time_ticks.has(Tick { position: plot.lines[0][index].1, label })
+  }
+}
+
+test "near the best, the slowest speeds are left out" {
+  expect SpeedPlot(Sweep(Trip { ..one_jump, limit: 109 }), :near_best).slowest == 80
+}
+
+test "with no possible speed there's one band, and no line" {
+  plot = SpeedPlot(Sweep(Trip { ..one_jump, start_charge: 5 }), :near_best)
+  expect plot.bands == [Band { stops: none, slowest: 50, fastest: 180 }]
+  expect plot.lines.is_empty() and plot.time_ticks.is_empty()
+}
+
+test "any trip's line stays inside the chart" (given: Trip, span: Span) {
+  short = Trip {
+    ..given,
+    distance: min(given.distance, 5 * given.spacing),
+    limit: min(given.limit, 70),
+  }
+
+  for line in SpeedPlot(Sweep(short), span).lines {
+    expect line.all(((x, y)) => 0.0 <= x <= 100.0 and 0.0 <= y <= 100.0)
+  }
+}

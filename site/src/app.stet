@@ -1,5 +1,6 @@
 import icons { Icon }
 import ./controls { Controls }
+import ./speed_chart { SpeedChart }
 import ./verdict { Verdict }
 
 view Page() {
@@ -11,7 +12,7 @@ view Page() {
       </hgroup>
     </header>
     <main>
-      <div class="answer"><Verdict/></div>
+      <div class="answer"><Verdict/><SpeedChart/></div>
       <Controls/>
     </main>
   </div>

@@ -9,7 +9,7 @@ import ./wording
 // them out.
 pub table Span | label: Str {
   near_best    | "Near the best"
-  all          | "All speeds"
+  whole        | "All speeds"
 }
 
 // Speeds next to each other that need the same number of stops, which is none if they're
@@ -66,7 +66,7 @@ pub fn SpeedPlot.extent(self, band: Band) -> (F64, F64) {
 // best time, and always has a run-up to the best.
 pub fn slowest_shown(sweep: Sweep, span: Span) -> Int {
   slowest = sweep.trials[0].speed
-  if span == :all { return slowest }
+  if span == :whole { return slowest }
   best = sweep.best() else return slowest
   close = sweep.slowest_within(best.minutes.total() * 11 / 10)?.speed else best.speed
   max(min(close, best.speed - 20) / 10 * 10, slowest)

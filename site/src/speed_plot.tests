@@ -5,7 +5,7 @@ import ./trip { Trip }
 const one_jump = Trip { ..simple_trip, distance: 200, limit: 180 }
 
 test "speeds are banded by their stops" {
-  expect SpeedPlot(Sweep(one_jump), :all).bands == [
+  expect SpeedPlot(Sweep(one_jump), :whole).bands == [
     Band { stops: 0, slowest: 50, fastest: 109 },
     Band { stops: 1, slowest: 110, fastest: 175 },
     Band { stops: none, slowest: 176, fastest: 180 },
@@ -13,7 +13,7 @@ test "speeds are banded by their stops" {
 }
 
 test "the line has a point for each possible speed, and jumps up at the extra stop" {
-  plot = SpeedPlot(Sweep(one_jump), :all)
+  plot = SpeedPlot(Sweep(one_jump), :whole)
   expect plot.lines.map(line => line.size) == [126]
   heights = plot.lines[0].map(point => 100.0 - point.1)
   expect heights[58] > heights[59] and heights[59] < heights[60]
@@ -21,7 +21,7 @@ test "the line has a point for each possible speed, and jumps up at the extra st
 
 test "the time ticks line up with the line" {
   // 200 km takes four hours at 50 km/h, and two at 100.
-  plot = SpeedPlot(Sweep(one_jump), :all)
+  plot = SpeedPlot(Sweep(one_jump), :whole)
   for (index, label) in [(0, "4 h"), (50, "2 h")] {
     expect plot.time_ticks.has(Tick { position: plot.lines[0][index].1, label })
   }

@@ -2,7 +2,7 @@
 import ./energy
 import ./plan { Plan }
 import ./route { Route }
-import ./sweep { Sweep }
+import ./sweep { Sweep, Trial }
 import ./trip { Speed, Trip }
 
 // A slower speed is worth suggesting if it costs no more minutes than this.
@@ -24,6 +24,11 @@ pub fn short_duration(minutes: Int) -> Text {
 
 pub fn stops(count: Int) -> Text {
   if count == 0 { "no stops" } else { count.with_noun("stop", "stops") }
+}
+
+pub fn outcome(trial: Trial, trip: Trip) -> Text {
+  time = trial.plan.map(plan => duration(plan.minutes.total())) else "impossible"
+  "{trial.speed} {trip.units.speed}: {time}"
 }
 
 // The percent that the plan charges to, or the lowest and highest if its stops differ.

@@ -1,0 +1,22 @@
+.speed-chart { --chart-height: 17rem; }
+.speed-chart :global(#speed-chart) { cursor: crosshair; touch-action: pan-y; }
+input { display: block; width: calc(100% - 4rem + 8px); margin: 0 0 0 calc(3.25rem - 4px); }
+
+.time { fill: none; stroke: var(--foreground); stroke-width: 2.25; }
+
+pattern rect { fill: var(--impossible); opacity: 0.2; }
+.band rect { fill: var(--charging); opacity: 0.04; }
+.band.shaded rect { opacity: 0.14; }
+.band.impossible rect { fill: url(#hatching); opacity: 1; }
+.band text { fill: var(--muted-foreground); text-anchor: middle; }
+.band.impossible text { fill: var(--impossible); font-weight: 700; }
+
+circle { stroke: var(--panel); stroke-width: 2; }
+.best { fill: var(--best); }
+.cursor { fill: var(--foreground); }
+.cursor line { stroke: var(--muted-foreground); stroke-dasharray: 3 3; }
+.best text, .cursor text { font-size: 0.85rem; font-weight: 700; stroke: var(--panel); stroke-width: 4; stroke-linejoin: round; paint-order: stroke; }
+
+@media (max-width: 40rem) {
+  .speed-chart { --chart-height: 14rem; }
+}

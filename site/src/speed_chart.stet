@@ -1,0 +1,128 @@
+// The jagged line of journey time against speed, where any speed can be picked for a closer look.
+import ./axis
+import ./chart { Chart, Stretched }
+import ./plan { Plan }
+import ./speed_plot { Band, Span, SpeedPlot }
+import ./state
+import ./sweep { Trial }
+import ./wording
+
+var span = Span.near_best
+live plot = SpeedPlot(state.sweep, @span)
+
+fn show_span(chosen: Span) {
+  @span = chosen
+  if state.shown.speed < @plot.slowest { state.show_best() }
+}
+
+pub view SpeedChart() {
+  <section class="speed-chart">
+    <header>
+      <h2>"Journey time at each speed " <small>"in {state.trip.units.speed}"</small></h2>
+      <div class="segmented" role="group" aria-label="Speeds in the chart">
+        for choice in Span.all {
+          <button class="small" aria-pressed={choice == @span} on.click={show_span(choice)}>
+            {choice.label}
+          </button>
+        }
+      </div>
+    </header>
+    <Drawing/>
+    <input
+      type="range"
+      aria-label="Speed to look at"
+      aria-valuetext={wording.outcome(state.shown, state.trip)}
+      min={@plot.slowest}
+      max={state.trip.limit}
+      value={Int(state.shown.speed)}
+      on.input={state.pick(value)}
+    />
+  </section>
+}
+
+view Drawing() {
+  var hovered: Int? = none
+  var is_dragging = false
+
+  fn speed_under(pointer: PointerEvent) -> Int {
+    @plot.speeds.value_at(pointer.x / max(pointer.width, 1.0))
+  }
+
+  <Chart
+    label="Total journey time at each cruising speed"
+    x_ticks={@plot.speed_ticks}
+    y_ticks={@plot.time_ticks}
+    id="speed-chart"
+    on.pointerdown={@is_dragging = event.button == 0}
+    on.pointermove={
+      @hovered = speed_under(event)
+      if @is_dragging { state.pick(speed_under(event)) }
+    }
+    on.pointerup={
+      if @is_dragging { state.pick(speed_under(event)) }
+      @is_dragging = false
+    }
+    on.pointercancel={@is_dragging = false}
+    on.pointerleave={@hovered = none}
+  >
+    <pattern
+      id="hatching"
+      width="8"
+      height="8"
+      patternUnits="userSpaceOnUse"
+      patternTransform="rotate(45)"
+    >
+      <rect width="3" height="8"/>
+    </pattern>
+    for i, band in @plot.bands key i { <StopsBand band={band} is_shaded={i % 2 == 1}/> }
+    <Stretched>
+      for i, line in @plot.lines key i { <polyline class="time" points={axis.points_text(line)}/> }
+    </Stretched>
+    if state.best is some(best) { <BestMarker best={best}/> }
+    if state.sweep.at(@hovered else 0) is some(trial) {
+      <Cursor trial={trial}/>
+    } else if state.is_exploring {
+      <Cursor trial={state.shown}/>
+    }
+  </Chart>
+}
+
+view StopsBand(band: Band, is_shaded: Bool) {
+  (left, width) = @plot.extent(band)
+
+  <g class="band" class.shaded={is_shaded} class.impossible={band.stops is none}>
+    <rect x="{left}%" width="{width}%" height="100%"/>
+    <text x="{left + width / 2.0}%" y="16">
+      match band.stops {
+        none => if width >= 18.0 { "Impossible" } else if width >= 3.0 { "✕" }
+        some(stops) => if width >= 16.0 { {wording.stops(stops)} } else if width >= 4.0 { {stops} }
+      }
+    </text>
+  </g>
+}
+
+view BestMarker(best: Plan) {
+  (x, y) = (@plot.x(best.speed), @plot.y(best))
+
+  <g class="best">
+    <circle cx="{x}%" cy="{y}%" r="7"/>
+    <text x="{x}%" y="{y}%" dy="24" text-anchor={anchor_at(x, 10.0)}>"Best: {best.speed}"</text>
+  </g>
+}
+
+view Cursor(trial: Trial) {
+  x = @plot.x(trial.speed)
+
+  <g class="cursor">
+    <line x1="{x}%" x2="{x}%" y1="48" y2="100%"/>
+    if trial.plan is some(plan) { <circle cx="{x}%" cy="{@plot.y(plan)}%" r="4.5"/> }
+    <text x="{x}%" y="42" text-anchor={anchor_at(x, 33.0)}>
+      {wording.outcome(trial, state.trip)}
+    </text>
+  </g>
+}
+
+// Turns a label inward when it's within `margin` of the chart's edge.
+fn anchor_at(x: F64, margin: F64) -> Literal {
+  if x < margin { "start" } else if x > 100.0 - margin { "end" } else { "middle" }
+}

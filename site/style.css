@@ -27,8 +27,8 @@ main { display: grid; grid-template: "controls answer" auto "controls details" 1
 main section, main aside { border: 1px solid var(--border); border-radius: 1rem; background: var(--panel); }
 main section { padding: 1.1rem 1.5rem 1.25rem; }
 section > header { display: flex; flex-wrap: wrap; align-items: center; justify-content: space-between; gap: 0.5rem; min-height: 2rem; margin-bottom: 0.5rem; }
-section > header h2 { font-size: 1.1rem; }
-h2 small { color: var(--muted-foreground); font-weight: 400; }
+section > header h2 { margin: 0; font-size: 1.1rem; }
+h2 small, h3 small { color: var(--muted-foreground); font-weight: 400; }
 
 /* The controls stay beside whichever result is being read. */
 main aside { grid-area: controls; position: sticky; top: 1rem; max-height: calc(100dvh - 2rem); overflow-y: auto; }

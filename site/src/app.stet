@@ -1,5 +1,6 @@
 import icons { Icon }
 import ./controls { Controls }
+import ./journey { Journey }
 import ./speed_chart { SpeedChart }
 import ./verdict { Verdict }
 
@@ -14,6 +15,7 @@ view Page() {
     <main>
       <div class="answer"><Verdict/><SpeedChart/></div>
       <Controls/>
+      <div class="details"><Journey/></div>
     </main>
   </div>
 }

@@ -31,5 +31,13 @@ pub fn Axis.multiples(self, step: Int) -> List<Int> {
   List.filled_by(max(last - first + 1, 0), i => (first + i) * step)
 }
 
+pub fn Axis.ticks_across(self, step: Int, label: fn(Int) -> Text) -> List<Tick> {
+  @multiples(step).map(value => Tick { position: @across(F64(value)), label: label(value) })
+}
+
+pub fn Axis.ticks_down(self, step: Int, label: fn(Int) -> Text) -> List<Tick> {
+  @multiples(step).map(value => Tick { position: @down(F64(value)), label: label(value) })
+}
+
 // Writes points as SVG's `points` attribute wants them.
 pub fn points_text(points: [(F64, F64)]) -> Text { points.map(((x, y)) => "{x},{y}").join(" ") }

@@ -22,3 +22,17 @@ pub fn open_short_trip() -> BrowserTab {
   tab.click("Trip")
   tab
 }
+
+// At its limit of 100 km/h, the car uses 40% on each gap of 100 km, and has to stop once, at 200
+// km. The charger is weaker than any part of the curve that's used, so a percent takes a minute.
+pub fn open_steady_trip() -> BrowserTab {
+  tab = open_short_trip()
+  enter(tab, "Trip length", "320")
+  enter(tab, "Charger spacing", "100")
+  enter(tab, "Speed limit", "100")
+  tab.click("Charging")
+  enter(tab, "Charger power", "30")
+  enter(tab, "Time lost per stop", "7")
+  tab.click("Trip")
+  tab
+}

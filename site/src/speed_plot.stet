@@ -39,8 +39,7 @@ pub fn SpeedPlot.new(sweep: Sweep, span: Span) -> SpeedPlot {
     slowest,
     speeds,
     minutes,
-    speed_ticks: speeds.multiples(speed_step)
-      .map(speed => Tick { position: speeds.across(F64(speed)), label: "{speed}" }),
+    speed_ticks: speeds.ticks_across(speed_step, speed => "{speed}"),
     time_ticks,
     bands: bands_of(trials),
     lines: [],
@@ -81,11 +80,7 @@ fn time_axis(times_ms: [Size]) -> (Axis, List<Tick>) {
   // There's room below the line for the best speed's label, and above it for the bands' labels.
   margin = F64(max(most - least, 1)) * 0.2
   minutes = Axis { low: max(F64(least) - margin, 0.0), high: F64(most) + margin }
-  (
-    minutes,
-    minutes.multiples(step)
-      .map(it => Tick { position: minutes.down(F64(it)), label: wording.short_duration(it) }),
-  )
+  (minutes, minutes.ticks_down(step, wording.short_duration))
 }
 
 fn bands_of(trials: [Trial]) -> List<Band> {

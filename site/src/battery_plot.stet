@@ -1,0 +1,44 @@
+// Lays out the chart of the battery's charge along the road.
+import ./axis { Axis, Tick }
+import ./plan { Plan }
+
+pub data BatteryPlot {
+  place_ticks: List<Tick>,
+  percent_ticks: List<Tick>,
+  // A sawtooth, with two points for each leg.
+  line: List<(F64, F64)>,
+  reserve_y: F64,
+  chargers_x: List<F64>,
+  stops: List<StopMark>,
+}
+
+// The climb from the charge on arriving to the charge on leaving.
+pub data StopMark { x: F64, bottom: F64, top: F64, percent: Int }
+
+pub fn BatteryPlot.new(plan: Plan) -> BatteryPlot {
+  road = plan.route
+  (places, percents) = (Axis(0, road.distance), Axis(0, 100))
+
+  var line = List<(F64, F64)>(), stops = List<StopMark>()
+  for leg in plan.legs {
+    (x, y) = (places.across(F64(leg.from)), percents.down(F64(leg.percent)))
+    if line.last() is some((_, bottom)) {
+      stops.push(StopMark { x, bottom, top: y, percent: leg.percent })
+    }
+
+    line.push((x, y))
+    left = F64(road.charge_at_end(leg)) / F64(road.one_percent)
+    line.push((places.across(F64(leg.to)), percents.down(left)))
+  }
+
+  step = axis.step_for(road.distance, 6, [1, 2, 5, 10, 20, 50, 100, 200, 500])
+  chargers = places.multiples(road.spacing).filter(place => 0 < place < road.distance)
+  BatteryPlot {
+    place_ticks: places.ticks_across(step, place => "{place}"),
+    percent_ticks: percents.ticks_down(25, percent => "{percent}%"),
+    line,
+    reserve_y: percents.down(F64(road.reserve)),
+    chargers_x: chargers.map(place => places.across(F64(place))),
+    stops,
+  }
+}

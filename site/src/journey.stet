@@ -1,0 +1,55 @@
+// The journey at one speed, which is the best unless another has been picked.
+import ./battery_chart { BatteryChart }
+import ./minutes { Minutes }
+import ./state
+import ./wording
+
+pub view Journey() {
+  (trip, speed) = (state.trip, state.shown.speed)
+
+  <section class="journey">
+    <header>
+      <h2>
+        "The journey at {speed} {trip.units.speed} "
+        if state.shown.plan is none {
+          <span class="badge danger">"Impossible"</span>
+        } else if not state.is_exploring {
+          <span class="badge success">"Best"</span>
+        } else if state.shown.plan is some(plan) and state.best is some(best) {
+          <span class="badge warning">"Arrives {wording.delay(plan, best)}"</span>
+        }
+      </h2>
+      if state.is_exploring and state.best is not none {
+        <button class="small" on.click={state.show_best()}>"Back to the best"</button>
+      }
+    </header>
+    match state.shown.plan {
+      some(plan) => {
+        <Sum minutes={plan.minutes}/>
+        <BatteryChart plan={plan} unit={trip.units.distance}/>
+      }
+      none => <p class="shortfall">{wording.shortfall(trip, speed)}</p>
+    }
+  </section>
+}
+
+// Where the time goes, as a bar and as a sum.
+view Sum(minutes: Minutes) {
+  <div class="bar" aria-hidden="true">
+    <span class="driving" style.flex-grow="{minutes.driving}"></span>
+    <span class="charging" style.flex-grow="{minutes.charging}"></span>
+    <span class="stopping" style.flex-grow="{minutes.stopping}"></span>
+  </div>
+  <dl class="sum">
+    <div class="driving"><dt>"Driving"</dt><dd>"{minutes.driving} min"</dd></div>
+    <div class="charging"><dt>"Charging"</dt><dd>"{minutes.charging} min"</dd></div>
+    <div class="stopping"><dt>"Stopping"</dt><dd>"{minutes.stopping} min"</dd></div>
+    <div class="total">
+      <dt>"Total"</dt>
+      <dd>
+        "{minutes.total()} min"
+        if minutes.total() >= 60 { " " <small>{wording.duration(minutes.total())}</small> }
+      </dd>
+    </div>
+  </dl>
+}

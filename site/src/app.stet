@@ -2,6 +2,7 @@ import icons { Icon }
 import ./controls { Controls }
 import ./journey { Journey }
 import ./speed_chart { SpeedChart }
+import ./speed_table { SpeedTable }
 import ./verdict { Verdict }
 
 view Page() {
@@ -15,7 +16,7 @@ view Page() {
     <main>
       <div class="answer"><Verdict/><SpeedChart/></div>
       <Controls/>
-      <div class="details"><Journey/></div>
+      <div class="details"><Journey/><SpeedTable/></div>
     </main>
   </div>
 }

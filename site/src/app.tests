@@ -137,3 +137,19 @@ test "the journey follows a picked speed, while the answer stays the best" {
   tab.click("Back to the best")
   expect tab.texts(css(".journey h2")) == ["The journey at 109 km/h Best"]
 }
+
+test "the itinerary lists each stop, and ends at the total" {
+  tab = open_steady_trip()
+  expect tab.texts(css(".itinerary td")).join(" | ")
+    == "Stop 1 | 200 km | 20% | 58% | 120 min | 38 min | 7 min | 2 h 45 min | "
+      + "Destination | 320 km | 10% | – | 72 min | – | – | 3 h 57 min"
+}
+
+test "the table has every speed, fastest first, and marks those that are impossible" {
+  tab = open_steady_trip()
+  tab.click("Show the table")
+  expect tab.texts(css(".speeds td"))[..7] == ["Best 100", "237", "192", "38", "7", "1", "64"]
+
+  enter(tab, "Speed limit", "176")
+  expect tab.texts(css(".speeds td"))[..8] == ["176", "Impossible", "", "", "", "", "", "175"]
+}

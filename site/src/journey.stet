@@ -1,5 +1,6 @@
 // The journey at one speed, which is the best unless another has been picked.
 import ./battery_chart { BatteryChart }
+import ./itinerary { Itinerary }
 import ./minutes { Minutes }
 import ./state
 import ./wording
@@ -27,6 +28,7 @@ pub view Journey() {
       some(plan) => {
         <Sum minutes={plan.minutes}/>
         <BatteryChart plan={plan} unit={trip.units.distance}/>
+        <Itinerary plan={plan} unit={trip.units.distance}/>
       }
       none => <p class="shortfall">{wording.shortfall(trip, speed)}</p>
     }

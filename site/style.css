@@ -30,6 +30,10 @@ section > header { display: flex; flex-wrap: wrap; align-items: center; justify-
 section > header h2 { margin: 0; font-size: 1.1rem; }
 h2 small, h3 small { color: var(--muted-foreground); font-weight: 400; }
 
+/* A setting's name, with its hint below. */
+.name { display: grid; font-weight: 550; line-height: 1.25; }
+.name small { color: var(--muted-foreground); font-weight: 400; }
+
 /* The controls stay beside whichever result is being read. */
 main aside { grid-area: controls; position: sticky; top: 1rem; max-height: calc(100dvh - 2rem); overflow-y: auto; }
 

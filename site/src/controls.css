@@ -3,5 +3,3 @@
 .dials { display: grid; gap: 0.9rem; margin-top: 1rem; }
 .dial { display: grid; grid-template-columns: 1fr auto; align-items: center; gap: 0.2rem 0.5rem; }
 .dial > input, .dial > [role=alert] { grid-column: 1 / -1; width: 100%; margin: 0; }
-.name { display: grid; font-weight: 550; line-height: 1.25; }
-.name small { color: var(--muted-foreground); font-weight: 400; }

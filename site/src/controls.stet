@@ -1,5 +1,6 @@
 // The panel where the trip is entered.
 import widgets/tabs
+import ./curve_editor { CurveEditor }
 import ./number_field { NumberField }
 import ./settings { Setting }
 import ./state
@@ -7,8 +8,8 @@ import ./trip { Trip }
 
 table Section | label: Str {
   road        | "Trip"
-  car         | "Car"
-  stops       | "Charging"
+  car         | "Car and curve"
+  stops       | "Stops"
 }
 
 pub view Controls() {
@@ -30,7 +31,10 @@ pub view Controls() {
           :road => <Dials
             settings={[:distance, :spacing, :limit, :headwind, :heating, :start_charge, :reserve]}
           />
-          :car => <Dials settings={[:battery, :consumption]}/>
+          :car => {
+            <Dials settings={[:battery, :consumption]}/>
+            <CurveEditor/>
+          }
           :stops => <Dials settings={[:charger_power, :stop_minutes]}/>
         }
       </div>

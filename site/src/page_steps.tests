@@ -17,7 +17,7 @@ pub fn open_short_trip() -> BrowserTab {
   enter(tab, "Charger spacing", "200")
   enter(tab, "Headwind", "0")
   enter(tab, "Cabin heating", "0")
-  tab.click("Car")
+  tab.click("Car and curve")
   enter(tab, "Consumption", "200")
   tab.click("Trip")
   tab
@@ -30,7 +30,7 @@ pub fn open_steady_trip() -> BrowserTab {
   enter(tab, "Trip length", "320")
   enter(tab, "Charger spacing", "100")
   enter(tab, "Speed limit", "100")
-  tab.click("Charging")
+  tab.click("Stops")
   enter(tab, "Charger power", "30")
   enter(tab, "Time lost per stop", "7")
   tab.click("Trip")

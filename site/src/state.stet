@@ -1,7 +1,7 @@
 // What the page knows: the trip as it's been entered, and what follows from it.
 import ./settings { Setting }
 import ./sweep { Sweep, Trial }
-import ./trip { Trip, example }
+import ./trip { Car, Curve, Point, Trip, example }
 
 pub var trip = example
 
@@ -30,4 +30,22 @@ pub fn set(setting: Setting, value: Int) {
   var changed = copy @trip
   setting.set(edit changed, value)
   change_to(changed)
+}
+
+fn set_curve(curve: Curve) { change_to(Trip { ..@trip, car: Car { ..@trip.car, curve } }) }
+
+// A drag can outlast its point, if the curve is replaced while the point is held.
+pub fn set_point(index: Int, point: Point) {
+  var points: List<Point> = copy @trip.car.curve
+  if index >= points.size { return }
+  points[index] = point
+  set_curve(points)
+}
+
+pub fn add_point(point: Point) { set_curve(@trip.car.curve + [point]) }
+
+pub fn remove_point(index: Int) {
+  var points: List<Point> = copy @trip.car.curve
+  _ = points.remove(index)
+  set_curve(points)
 }

@@ -1,0 +1,122 @@
+// The car's charging curve, whose points can be dragged or typed.
+import icons { Icon }
+import ./axis
+import ./chart { Chart, Stretched }
+import ./charging { Timetable }
+import ./curve_plot { CurvePlot, percent_scale, power_scale }
+import ./minutes
+import ./number_field { NumberField }
+import ./state
+import ./trip { Point, max_points }
+import ./wording
+
+live curve = state.trip.car.curve
+
+pub view CurveEditor() {
+  // This is the figure in a car's brochure, so it's a check on the points.
+  live timetable = Timetable(state.trip)
+  live usual_charge = minutes.nearest_minute(@timetable.to_percent(80) - @timetable.to_percent(10))
+
+  <div class="curve">
+    <div class="name">
+      "Charging curve" <small>"kW at each charge. Drag a point, or type it."</small>
+    </div>
+    <Drawing/>
+    <p class="usual-charge">
+      "10% to 80% takes " <b>{wording.duration(@usual_charge)}</b>
+      " on a {state.trip.charger_power} kW charger."
+    </p>
+    <ul tabindex="-1" aria-label="Points on the curve">
+      for index, point in @curve key index { <PointRow index={index} point={point}/> }
+    </ul>
+    <button
+      class="small"
+      disabled={@curve.size == max_points}
+      on.click={state.add_point(curve_plot.new_point(@curve))}
+    >
+      <Icon name={icons.plus}/>
+      "Add a point"
+    </button>
+  </div>
+}
+
+// The scale is held still during a drag, or the point would run away from the pointer.
+data Drag { index: Int, plot: CurvePlot }
+
+view Drawing() {
+  var drag: Drag? = none
+  live plot = @drag?.plot else CurvePlot(@curve)
+  live charger_y = @plot.powers.down(F64(state.trip.charger_power))
+
+  <Chart
+    label="The charging curve, in kW. Its points are listed below."
+    x_ticks={@plot.percent_ticks}
+    y_ticks={@plot.power_ticks}
+    id="curve-chart"
+    on.pointermove={
+      if @drag is some(drag) {
+        state.set_point(
+          drag.index,
+          drag.plot.point_at(event.x / event.width, event.y / event.height),
+        )
+      }
+    }
+    on.pointerup={@drag = none}
+    on.pointercancel={@drag = none}
+  >
+    <Stretched>
+      <polygon points={axis.points_text(@plot.line(@curve) + [(100.0, 100.0), (0.0, 100.0)])}/>
+      <polyline points={axis.points_text(@plot.line(@curve))}/>
+    </Stretched>
+    if @charger_y >= 0.0 {
+      <line class="cap" x1="0" x2="100%" y1="{@charger_y}%" y2="{@charger_y}%"/>
+      <text x="100%" y="{@charger_y}%" dy="-4">"Charger's limit"</text>
+    }
+    for index, point in @curve key index {
+      <circle
+        class="handle"
+        cx="{point.percent}%"
+        cy="{@plot.powers.down(F64(point.power))}%"
+        r="7"
+        on.pointerdown={if event.button == 0 { @drag = Drag { index, plot: @plot } }}
+        on.pointermove={}
+      />
+    }
+  </Chart>
+}
+
+view PointRow(index: Int, point: Point) {
+  var problem = ""
+
+  task forget_problem {
+    restart on point
+
+    @problem = ""
+  }
+
+  <li>
+    <NumberField
+      label="Point {index + 1}'s charge"
+      current={point.percent}
+      scale={percent_scale}
+      on.change={state.set_point(index, Point { ..point, percent: value })}
+      on.refuse={@problem = value}
+    />
+    <NumberField
+      label="Point {index + 1}'s power"
+      current={point.power}
+      scale={power_scale}
+      on.change={state.set_point(index, Point { ..point, power: value })}
+      on.refuse={@problem = value}
+    />
+    <button
+      class="ghost icon"
+      aria-label="Remove point {index + 1}"
+      disabled={@curve.size == 1}
+      on.click={state.remove_point(index)}
+    >
+      <Icon name={icons.x}/>
+    </button>
+    if not @problem.is_empty() { <small role="alert" class="danger">{@problem}</small> }
+  </li>
+}

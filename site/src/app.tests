@@ -204,3 +204,35 @@ test "a point follows a drag, past its neighbor, and stays where it's let go" {
   tab.point_at(chart, 0.9 * box.width, 0.9 * box.height)
   expect tab.value("Point 1's charge") == "40" and tab.value("Point 1's power") == "100"
 }
+
+test "switching to miles converts the trip, and switching straight back loses nothing" {
+  tab = open_short_trip()
+  enter(tab, "Speed limit", "120")
+  tab.click("miles")
+  tab.click("miles")
+  expect tab.value("Trip length") == "124" and tab.value("Speed limit") == "75"
+
+  // 109.9 km/h, the fastest that gets there, is 68.3 mph.
+  expect headline(tab) == "Cruise at 68 mph. Don't stop to charge, and arrive in 1 h 49 min."
+  tab.click("km")
+  expect tab.value("Trip length") == "200" and tab.value("Speed limit") == "120"
+}
+
+test "a change that's made in miles is kept on switching back" {
+  tab = open_short_trip()
+  tab.click("miles")
+  enter(tab, "Trip length", "100")
+  tab.click("km")
+  expect tab.value("Trip length") == "161"
+}
+
+test "a typical car replaces one's own, which Undo brings back even in other units" {
+  tab = open_curve()
+  expect tab.value("Start from a typical car") == ""
+  tab.type("Start from a typical car", "Pickup truck")
+  expect tab.value("Usable battery") == "130.0" and tab.value("Point 1's power") == "165"
+  tab.click("miles")
+  expect tab.value("Start from a typical car") == "pickup"
+  tab.click("Undo")
+  expect tab.value("Usable battery") == "50.0" and tab.value("Consumption") == "322"
+}

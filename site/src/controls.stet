@@ -1,5 +1,7 @@
 // The panel where the trip is entered.
 import widgets/tabs
+import widgets/toasts
+import ./cars { Kind }
 import ./curve_editor { CurveEditor }
 import ./number_field { NumberField }
 import ./settings { Setting }
@@ -32,6 +34,7 @@ pub view Controls() {
             settings={[:distance, :spacing, :limit, :headwind, :heating, :start_charge, :reserve]}
           />
           :car => {
+            <CarChooser/>
             <Dials settings={[:battery, :consumption]}/>
             <CurveEditor/>
           }
@@ -40,6 +43,30 @@ pub view Controls() {
       </div>
     </tabs.Panel>
   </aside>
+}
+
+view CarChooser() {
+  live chosen = cars.matching(state.trip.car, state.trip.units)
+
+  <label>
+    "Start from a typical car"
+    <select value={@chosen} on.change={if value is some(kind) { choose_car(kind) }}>
+      if @chosen is none { <option value="">"Your own car"</option> }
+      for kind in Kind.all { <option value={kind.name}>{kind.label}</option> }
+    </select>
+  </label>
+}
+
+// A car that was entered by hand would be tiresome to enter again, so replacing it can be undone.
+action choose_car(kind: Kind) {
+  overlap if running
+
+  before = state.trip
+  state.set_car(kind.car(), :km)
+  if cars.matching(before.car, before.units) is not none { return }
+  if await toasts.show_with_button("Your own car was replaced.", "Undo") {
+    state.set_car(before.car, before.units)
+  }
 }
 
 view Dials(settings: [Setting]) {

@@ -98,6 +98,18 @@ pub fn Measure.convert(self, value: Int, from: Units, to: Units) -> Int {
   (F64(value) * factor).round().to_int_clamped()
 }
 
+// The same trip, as near as whole numbers in other units allow.
+pub fn in_units(trip: Trip, units: Units) -> Trip {
+  var converted = Trip { ..trip, units }
+  for setting in Setting.all {
+    scale = setting.scale(units)
+    value = setting.measure.convert(setting.of(trip), trip.units, units)
+    setting.set(edit converted, value.clamp(scale.low, scale.high))
+  }
+
+  converted
+}
+
 type Tenths = Decimal(1)
 
 pub fn Scale.write(self, value: Int) -> Text {

@@ -33,3 +33,18 @@ test "a mile is longer than a km, and so takes more energy" {
   expect Measure.consumption.convert(200, :km, :miles) == 322
   expect Measure.percent.convert(80, :km, :miles) == 80
 }
+
+test "a trip at either end of every scale is still on the scales in other units" {
+  for (from, to) in [(Units.km, Units.miles), (Units.miles, Units.km)] {
+    var lowest = Trip { ..example, units: from }, highest = Trip { ..example, units: from }
+    for setting in Setting.all {
+      setting.set(edit lowest, setting.scale(from).low)
+      setting.set(edit highest, setting.scale(from).high)
+    }
+
+    for setting in Setting.all {
+      expect setting.of(in_units(lowest, to)) == setting.scale(to).low
+      expect setting.of(in_units(highest, to)) == setting.scale(to).high
+    }
+  }
+}

@@ -1,7 +1,8 @@
 // What the page knows: the trip as it's been entered, and what follows from it.
+import ./cars
 import ./settings { Setting }
 import ./sweep { Sweep, Trial }
-import ./trip { Car, Curve, Point, Trip, example }
+import ./trip { Car, Curve, Point, Trip, Units, example }
 
 pub var trip = example
 
@@ -20,9 +21,14 @@ pub fn pick(speed: Int) { @picked = speed }
 
 pub fn show_best() { @picked = none }
 
+// The trip as it was before its units were switched, until something else changes. Converting
+// rounds, so without this a limit of 120 km/h would come back from miles as 121.
+var unconverted: Trip? = none
+
 // A pick belongs to the trip that it was made for, and may be over the next one's limit.
 fn change_to(changed: Trip) {
   @picked = none
+  @unconverted = none
   @trip = changed
 }
 
@@ -30,6 +36,18 @@ pub fn set(setting: Setting, value: Int) {
   var changed = copy @trip
   setting.set(edit changed, value)
   change_to(changed)
+}
+
+pub fn set_units(units: Units) {
+  if units == @trip.units { return }
+  before = @trip
+  change_to(@unconverted else settings.in_units(before, units))
+  @unconverted = before
+}
+
+// The car's consumption is for each of `units`, which needn't be the trip's.
+pub fn set_car(car: Car, units: Units) {
+  change_to(Trip { ..@trip, car: cars.in_units(car, units, @trip.units) })
 }
 
 fn set_curve(curve: Curve) { change_to(Trip { ..@trip, car: Car { ..@trip.car, curve } }) }

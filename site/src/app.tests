@@ -1,4 +1,4 @@
-import test_tabs { css }
+import test_tabs { BrowserTab, css, open_tab }
 import ./page_steps { enter, headline, open_short_trip, open_steady_trip }
 
 with test_tabs
@@ -12,14 +12,17 @@ test "the best speed is the fastest that gets there, unless the limit is lower" 
 }
 
 test "wind, heating, the reserve and the starting charge each slow the car down" {
+  tab = open_short_trip()
+
   // The first three leave just 200 Wh/km for driving. The wind takes its own speed off the 109.
   for (label, text, speed) in [
     ("Reserve", "20", 100), ("Starting charge", "90", 100), ("Cabin heating", "2.5", 100),
     ("Headwind", "20", 89),
   ] {
-    tab = open_short_trip()
+    usual = tab.value(label)
     enter(tab, label, text)
     expect tab.texts(css(".verdict h2")) == ["Cruise at {speed} km/h"]
+    enter(tab, label, usual)
   }
 }
 
@@ -154,7 +157,7 @@ test "the table has every speed, fastest first, and marks those that are impossi
   expect tab.texts(css(".speeds td"))[..8] == ["176", "Impossible", "", "", "", "", "", "175"]
 }
 
-fn open_curve() -> test_tabs.BrowserTab {
+fn open_curve() -> BrowserTab {
   tab = open_steady_trip()
   tab.click("Car and curve")
   tab
@@ -235,4 +238,58 @@ test "a typical car replaces one's own, which Undo brings back even in other uni
   expect tab.value("Start from a typical car") == "pickup"
   tab.click("Undo")
   expect tab.value("Usable battery") == "50.0" and tab.value("Consumption") == "322"
+}
+
+test "the trip is remembered, and a saved one that can't be read is passed over" {
+  tab = open_steady_trip()
+  tab.reload()
+  expect headline(tab) == "Cruise at 100 km/h. Charge to 58% at 1 stop, and arrive in 3 h 57 min."
+  tab.store(:local, "trip", "distance=far")
+  tab.reload()
+  expect tab.is_disabled("Reset")
+}
+
+test "the page works when nothing can be saved" {
+  tab = open_tab("/")
+  tab.set_storage_full(true)
+  enter(tab, "Speed limit", "90")
+  expect tab.texts(css(".verdict h2")) == ["Cruise at 90 km/h"]
+}
+
+test "a friend who follows the link sees the same trip, and keeps their changes to it" {
+  tab = open_steady_trip()
+  tab.click("Copy link")
+  expect tab.is_visible("Copied a link to this trip.")
+  copied = tab.copied() else ""
+  expect copied.starts_with("http")
+
+  friend = open_tab("/?{copied.cut('?').1 else ""}", browser: "phone")
+  expect headline(friend) == headline(tab)
+  expect friend.stored(:local, "trip") is none
+  enter(friend, "Reserve", "15")
+  friend.reload()
+  expect friend.value("Reserve") == "15" and friend.value("Trip length") == "320"
+}
+
+test "a damaged link is reported, but another site's parameter isn't" {
+  warning = "That link is incomplete or damaged, so this isn't its trip."
+  expect open_tab("/?distance=450&spac").is_visible(warning)
+  expect not open_tab("/?utm_source=chat").is_visible(warning)
+}
+
+test "a reset can be undone" {
+  tab = open_steady_trip()
+  before = headline(tab)
+  tab.click("Reset")
+  expect headline(tab) != before and tab.is_disabled("Reset")
+  tab.click("Undo")
+  expect headline(tab) == before
+}
+
+test "two tabs keep their own trips, and the last change is remembered" {
+  (first, second) = (open_tab("/"), open_tab("/"))
+  enter(first, "Trip length", "300")
+  enter(second, "Trip length", "400")
+  expect first.value("Trip length") == "300"
+  expect open_tab("/").value("Trip length") == "400"
 }

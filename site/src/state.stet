@@ -1,10 +1,31 @@
 // What the page knows: the trip as it's been entered, and what follows from it.
+import router
+import widgets/toasts
 import ./cars
+import ./link
 import ./settings { Setting }
 import ./sweep { Sweep, Trial }
 import ./trip { Car, Curve, Point, Trip, Units, example }
 
-pub var trip = example
+const storage_key = "trip"
+
+// Each tab has a trip of its own, so two can be compared. The last to be changed is remembered.
+pub var trip = link.read(address_query()) else saved_trip() else example
+
+fn address_query() -> Text { router.url.cut('#').0.cut('?').1 else "" }
+
+fn saved_trip() -> Trip? { link.read(try Storage.get(:local, storage_key)) }
+
+task report_damaged_link {
+  query = address_query()
+  if link.mentions_trip(query) and link.read(query) is none {
+    toasts.show(
+      "That link is incomplete or damaged, so this isn't its trip.",
+      kind: :error,
+      duration: 0s,
+    )
+  }
+}
 
 pub live sweep = Sweep(@trip)
 pub live best = @sweep.best()
@@ -25,11 +46,17 @@ pub fn show_best() { @picked = none }
 // rounds, so without this a limit of 120 km/h would come back from miles as 121.
 var unconverted: Trip? = none
 
-// A pick belongs to the trip that it was made for, and may be over the next one's limit.
-fn change_to(changed: Trip) {
+pub fn change_to(changed: Trip) {
+  // A pick belongs to the trip that it was made for, and may be over the next one's limit.
   @picked = none
   @unconverted = none
   @trip = changed
+
+  // If the browser won't save it, the page still works, and only forgets the trip when it's closed.
+  _ = Storage.set(:local, storage_key, link.write(changed))
+
+  // A link that was followed no longer describes the trip, and would undo this change on a reload.
+  if not address_query().is_empty() { router.replace("/") }
 }
 
 pub fn set(setting: Setting, value: Int) {

@@ -1,6 +1,31 @@
 // The controls that act on the whole trip.
+import browser
+import icons { Icon }
+import router
+import widgets/toasts
+import ./link
 import ./state
-import ./trip { Units }
+import ./trip { Units, example }
+
+action copy_link() {
+  skip if running
+
+  query = link.write(state.trip)
+  path = router.url.cut('#').0.cut('?').0
+  if await Clipboard.write("{window.origin}{path}?{query}") {
+    toasts.show("Copied a link to this trip.", kind: :success)
+  } else {
+    toasts.show("This browser wouldn't copy the link.", kind: :error)
+  }
+}
+
+action start_over() {
+  overlap if running
+
+  before = state.trip
+  state.change_to(example)
+  if await toasts.show_with_button("Back to the example trip.", "Undo") { state.change_to(before) }
+}
 
 pub view Toolbar() {
   <div class="row">
@@ -11,5 +36,10 @@ pub view Toolbar() {
         </button>
       }
     </div>
+    <button disabled={state.trip == example} on.click={start_over()}>
+      <Icon name={icons.rotate_ccw}/>
+      "Reset"
+    </button>
+    <button on.click={copy_link()}><Icon name={icons.link}/>"Copy link"</button>
   </div>
 }

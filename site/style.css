@@ -16,6 +16,7 @@ html, body { background: light-dark(#eef3f1, #0a100f); }
 
 .page { max-width: 80rem; margin-inline: auto; padding: 1.1rem 1.5rem 2rem; }
 .page > header { display: flex; flex-wrap: wrap; align-items: center; justify-content: space-between; gap: 0.75rem; margin-bottom: 1rem; }
+.page > header .row > * { background: light-dark(#dde7e3, #222b29); }
 h1 { display: flex; align-items: center; gap: 0.4rem; font-size: 1.4rem; }
 h1 svg { flex: none; color: var(--best); fill: currentColor; }
 
@@ -30,6 +31,8 @@ section > header { display: flex; flex-wrap: wrap; align-items: center; justify-
 section > header h2 { margin: 0; font-size: 1.1rem; }
 h2 small, h3 small { color: var(--muted-foreground); font-weight: 400; }
 
+.assumptions ul { display: grid; gap: 0.4rem; margin: 0; padding-inline-start: 1.1rem; color: var(--muted-foreground); }
+
 /* A setting's name, with its hint below. */
 .name { display: grid; font-weight: 550; line-height: 1.25; }
 .name small { color: var(--muted-foreground); font-weight: 400; }
@@ -42,5 +45,5 @@ main aside { grid-area: controls; position: sticky; top: 1rem; max-height: calc(
   h1 { font-size: 1.15rem; }
   main { grid-template: "answer" "controls" "details" / minmax(0, 1fr); }
   main section { padding-inline: 1rem; }
-  main aside { position: static; max-height: none; }
+  main aside { position: static; max-height: none; overflow: visible; }
 }

@@ -19,8 +19,32 @@ view Page() {
     <main>
       <div class="answer"><Verdict/><SpeedChart/></div>
       <Controls/>
-      <div class="details"><Journey/><SpeedTable/></div>
+      <div class="details"><Journey/><SpeedTable/><Assumptions/></div>
     </main>
     <toasts.ToastList/>
   </div>
+}
+
+view Assumptions() {
+  <section class="assumptions">
+    <header><h2>"How it's worked out"</h2></header>
+    <ul>
+      <li>
+        "The road is flat and clear, and you hold one speed. Chargers are evenly spaced, and all are "
+        "free and working, so keep a reserve."
+      </li>
+      <li>
+        "Three fifths of the consumption that you enter is taken to be air drag, which grows with "
+        "the square of your speed plus the headwind. Heating costs the same each hour."
+      </li>
+      <li>
+        "The car charges along straight lines between your points, up to the charger's power. After "
+        "the last point, it tapers to a fifth of that point's power when full."
+      </li>
+      <li>
+        "At each speed, every choice of chargers and of whole percents to charge to is weighed. The "
+        "line jumps where a charger goes out of reach, and ripples where a stop needs one more percent."
+      </li>
+    </ul>
+  </section>
 }

@@ -13,8 +13,10 @@ pub view BatteryChart(plan: Plan, unit: Str) {
   <figure>
     <figcaption>
       <h3>"Battery along the road " <small>"in {unit}"</small></h3>
-      <span class="key reserve">"Reserve"</span>
-      <span class="key charger">"Charger"</span>
+      <div class="row">
+        <span class="key reserve">"Reserve"</span>
+        <span class="key charger">"Charger"</span>
+      </div>
     </figcaption>
     <Chart
       label="The battery's charge along the road. The table below has the same figures."

@@ -7,6 +7,7 @@ import ./number_field { NumberField }
 import ./settings { Setting }
 import ./state
 import ./trip { Trip }
+import ./verdict { Reminder }
 
 table Section | label: Str {
   road        | "Trip"
@@ -18,6 +19,7 @@ pub view Controls() {
   var section = Section.road
 
   <aside class="controls" aria-label="Your trip">
+    <Reminder/>
     <tabs.Tabs
       id="settings"
       aria-label="Settings"

@@ -51,6 +51,9 @@ fn charging_after(road: Route, legs: [Leg], index: Int, timetable: Timetable) ->
 
 pub fn Plan.stops(self) -> Int { @legs.size - 1 }
 
+// The percent that each stop charges to.
+pub fn Plan.charge_levels(self) -> List<Int> { @legs[1..].map(leg => Int(leg.percent)) }
+
 // In milliwatt-hours.
 pub fn Plan.energy_used(self) -> Int { @route.distance * @route.drain }
 

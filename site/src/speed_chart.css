@@ -1,4 +1,6 @@
-.speed-chart { --chart-height: 17rem; }
+.speed-chart { --chart-height: 15.5rem; }
+.speed-chart > header { margin-bottom: 1.25rem; }
+p { margin: 0.2rem 0 -0.4rem 3.25rem; color: var(--muted-foreground); font-size: 0.8rem; text-align: center; }
 .speed-chart :global(#speed-chart) { cursor: crosshair; touch-action: pan-y; }
 input { display: block; width: calc(100% - 4rem + 8px); margin: 0 0 0 calc(3.25rem - 4px); }
 
@@ -9,7 +11,8 @@ pattern rect { fill: var(--impossible); opacity: 0.2; }
 .band.shaded rect { opacity: 0.14; }
 .band.impossible rect { fill: url(#hatching); opacity: 1; }
 .band text { fill: var(--muted-foreground); text-anchor: middle; }
-.band.impossible text { fill: var(--impossible); font-weight: 700; }
+.band.impossible text { fill: var(--impossible); font-size: 0.9rem; font-weight: 700; }
+.upright { writing-mode: vertical-rl; }
 
 circle { stroke: var(--panel); stroke-width: 2; }
 .best { fill: var(--best); }

@@ -37,6 +37,7 @@ pub view SpeedChart() {
       value={Int(state.shown.speed)}
       on.input={state.pick(value)}
     />
+    <p>"Slide, or click the chart, to see the journey at another speed."</p>
   </section>
 }
 
@@ -89,15 +90,17 @@ view Drawing() {
 
 view StopsBand(band: Band, is_shaded: Bool) {
   (left, width) = @plot.extent(band)
+  middle = left + width / 2.0
 
   <g class="band" class.shaded={is_shaded} class.impossible={band.stops is none}>
     <rect x="{left}%" width="{width}%" height="100%"/>
-    <text x="{left + width / 2.0}%" y="16">
-      match band.stops {
-        none => if width >= 18.0 { "Impossible" } else if width >= 3.0 { "✕" }
-        some(stops) => if width >= 16.0 { {wording.stops(stops)} } else if width >= 4.0 { {stops} }
-      }
-    </text>
+    match band.stops {
+      none => <text x="{middle}%" y="50%" class.upright={width < 25.0}>"Impossible"</text>
+      some(stops) if width >= 3.0 => <text x="{middle}%" y="-6">
+        if width >= 16.0 { {wording.stops(stops)} } else { {stops} }
+      </text>
+      else => {}
+    }
   </g>
 }
 
@@ -114,9 +117,9 @@ view Cursor(trial: Trial) {
   x = @plot.x(trial.speed)
 
   <g class="cursor">
-    <line x1="{x}%" x2="{x}%" y1="48" y2="100%"/>
+    <line x1="{x}%" x2="{x}%" y1="22" y2="100%"/>
     if trial.plan is some(plan) { <circle cx="{x}%" cy="{@plot.y(plan)}%" r="4.5"/> }
-    <text x="{x}%" y="42" text-anchor={anchor_at(x, 33.0)}>
+    <text x="{x}%" y="16" text-anchor={anchor_at(x, 33.0)}>
       {wording.outcome(trial, state.trip)}
     </text>
   </g>

@@ -77,7 +77,7 @@ fn time_axis(times_ms: [Size]) -> (Axis, List<Tick>) {
   step =
     axis.step_for(most - least, 5, [1, 2, 5, 10, 15, 30, 60, 120, 300, 600, 1200, 6000, 30_000])
 
-  // There's room below the line for the best speed's label, and above it for the bands' labels.
+  // There's room below the line for the best speed's label, and above it for the cursor's.
   margin = F64(max(most - least, 1)) * 0.2
   minutes = Axis { low: max(F64(least) - margin, 0.0), high: F64(most) + margin }
   (minutes, minutes.ticks_down(step, wording.short_duration))

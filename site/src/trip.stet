@@ -63,13 +63,13 @@ pub const example = Trip {
       Point { percent: 80, power: 28 },
     ],
   },
-  distance: 600,
-  spacing: 50,
+  distance: 500,
+  spacing: 40,
   limit: 160,
   headwind: 15,
   heating: 20,
   start_charge: 100,
   reserve: 10,
   charger_power: 150,
-  stop_minutes: 8,
+  stop_minutes: 10,
 }

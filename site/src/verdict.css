@@ -33,7 +33,8 @@
 h2, p, ul { margin: 0; }
 h2 { font-size: 1.9rem; line-height: 1.15; letter-spacing: -0.02em; }
 .advice { font-size: 1.15rem; }
-.advice b { color: #6ff0c0; white-space: nowrap; }
+.advice b { color: #6ff0c0; font-weight: 600; }
+.time { white-space: nowrap; }
 ul { display: grid; gap: 0.2rem; margin-top: 0.35rem; padding: 0; color: #bcd8d1; }
 li { display: flex; gap: 0.5rem; margin: 0; }
 li :global(svg) { flex: none; margin-top: 0.2em; }
@@ -42,6 +43,14 @@ li :global(svg) { flex: none; margin-top: 0.2em; }
   .verdict { display: grid; grid-template-columns: auto 1fr; gap: 0.6rem 1rem; padding: 1.1rem; }
   .sign { font-size: 0.6rem; }
   .words { display: contents; }
+  .advice { font-size: 1.05rem; }
   h2 { font-size: 1.5rem; }
   p, ul { grid-column: 1 / -1; }
+}
+
+.reminder { display: none; }
+.reminder b { color: #6ff0c0; }
+
+@media (max-width: 58rem) {
+  .reminder { display: block; position: sticky; top: 0.4rem; z-index: 1; margin: 0.6rem 0 0.25rem; padding: 0.5rem; border-radius: 2rem; color: #f2fbf7; background: #0f453c; text-align: center; }
 }

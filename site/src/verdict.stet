@@ -5,7 +5,7 @@ import ./state
 import ./wording
 
 pub view Verdict() {
-  <section class="verdict dark" aria-label="The answer">
+  <section class="verdict dark" aria-label="The answer" aria-live="polite">
     match state.best {
       some(best) => <Recommendation best={best}/>
       none => <NoWay/>
@@ -20,12 +20,9 @@ view Recommendation(best: Plan) {
   <div class="words">
     <h2>"Cruise at {best.speed} {unit}"</h2>
     <p class="advice">
-      match wording.charge_levels(best) {
-        some(levels) => "Charge to " <b>{levels}</b> " at {wording.stops(best.stops())}"
-        none => "Don't stop to charge"
-      }
+      <b>{wording.how_full(best.charge_levels())}</b>
       ", and arrive in "
-      <b>{wording.duration(best.minutes.total())}</b>
+      <b class="time">{wording.duration(best.minutes.total())}</b>
       "."
     </p>
     <ul>
@@ -44,4 +41,17 @@ view NoWay() {
     <p class="advice">{wording.why_impossible(state.sweep)}</p>
     <p class="muted">"Try a fuller start, a smaller reserve, less heating or closer chargers."</p>
   </div>
+}
+
+// On a phone the answer scrolls away while the settings are being changed, so this stays in sight.
+pub view Reminder() {
+  <p class="reminder" aria-hidden="true">
+    match state.best {
+      some(best) => {
+        <b>"{best.speed} {state.trip.units.speed}"</b>
+        " · {wording.stops(best.stops())} · {wording.duration(best.minutes.total())}"
+      }
+      none => "Impossible at any speed"
+    }
+  </p>
 }

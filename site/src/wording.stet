@@ -31,11 +31,26 @@ pub fn outcome(trial: Trial, trip: Trip) -> Text {
   "{trial.speed} {trip.units.speed}: {time}"
 }
 
-// The percent that the plan charges to, or the lowest and highest if its stops differ.
-pub fn charge_levels(plan: Plan) -> Text? {
-  levels = plan.legs[1..].map(leg => leg.percent)
-  (low, high) = (try levels.min(), try levels.max())
-  if low == high { "{low}%" } else { "{low}–{high}%" }
+// How full to charge, stop by stop while that's short enough to say.
+pub fn how_full(levels: [Int]) -> Text {
+  (low, high) = (levels.min() else return "Don't stop to charge", levels.max() else 0)
+  match runs_of(levels) {
+    [(_, 1)] => "Charge to {low}% at 1 stop"
+    [(_, count)] => "Charge to {low}% at each of {count} stops"
+    [(first, count), (second, more)] =>
+      "Charge to {first}% at {stops(count)}, then to {second}% at {more} more"
+    else => "Charge to between {low}% and {high}% at {stops(levels.size)}"
+  }
+}
+
+// Each value, and how many times in a row it comes.
+fn runs_of(values: [Int]) -> List<(Int, Int)> {
+  var runs = List<(Int, Int)>()
+  for value in values {
+    if runs.last()?.0 == value { runs[runs.size - 1].1 += 1 } else { runs.push((value, 1)) }
+  }
+
+  runs
 }
 
 // How much later a plan arrives than the best one.

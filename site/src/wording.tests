@@ -9,12 +9,12 @@ test "a duration has hours only when it needs them" {
   expect [0, 59, 60, 305].map(duration) == ["0 min", "59 min", "1 h 00 min", "5 h 05 min"]
 }
 
-test "charge levels are one figure, a range, or nothing" {
-  levels = [200, 300, 450].map(distance => {
-    about(Trip { ..simple_trip, distance }, (_, best) => charge_levels(best)) else "none"
-  })
-
-  expect levels == ["none", "50%", "30–50%"]
+test "how full to charge is said stop by stop, or as a range if that would be long" {
+  expect how_full([]) == "Don't stop to charge"
+  expect how_full([50]) == "Charge to 50% at 1 stop"
+  expect how_full([50, 50]) == "Charge to 50% at each of 2 stops"
+  expect how_full([50, 50, 30]) == "Charge to 50% at 2 stops, then to 30% at 1 more"
+  expect how_full([50, 70, 30, 50]) == "Charge to between 30% and 70% at 4 stops"
 }
 
 // With no stop, 200 km can be driven at up to 109 km/h, in 110 minutes. At 120 it takes 100 minutes

@@ -39,13 +39,13 @@ test "an entry that's off the scale is turned down, and the box shows the value 
   before = headline(tab)
   for text in ["5000", "", "far", "-3", "20.5"] {
     enter(tab, "Trip length", text)
-    expect tab.texts(css(".dial [role=alert]"))
-      == ["Trip length has to be a whole number from 10 to 3000."]
+    expect tab.is_visible("Trip length has to be a whole number from 10 to 3000.")
+    tab.click("Dismiss")
     expect tab.value("Trip length") == "200" and headline(tab) == before
   }
 
   enter(tab, "Trip length", "150")
-  expect tab.count(css(".dial [role=alert]")) == 0
+  expect tab.count(css(".toast")) == 0 and headline(tab) != before
 }
 
 fn number(text: Text?) -> F64 {
@@ -183,8 +183,16 @@ test "a point that makes no sense is turned down" {
   enter(tab, "Point 2's power", "0")
   expect tab.is_visible("Point 2's power has to be a whole number from 5 to 500.")
   expect tab.value("Point 2's charge") == "30" and tab.value("Point 2's power") == "75"
+}
+
+test "a click that ends a bad entry still lands on its button" {
+  tab = open_curve()
+  tab.resize(1280, 1000)
+  before = tab.bounding_box("Remove point 2")
+  tab.type("Usable battery", "")
   tab.click("Remove point 2")
-  expect tab.count(css(".curve [role=alert]")) == 0
+  expect tab.bounding_box("Remove point 2") == before
+  expect tab.count(css(".handle")) == 3 and tab.value("Point 2's charge") == "55"
 }
 
 test "a curve takes up to eight points" {
@@ -292,4 +300,19 @@ test "two tabs keep their own trips, and the last change is remembered" {
   enter(second, "Trip length", "400")
   expect first.value("Trip length") == "300"
   expect open_tab("/").value("Trip length") == "400"
+}
+
+test "the page fits a phone, and keeps the answer beside the settings" {
+  tab = open_steady_trip()
+  tab.resize(360, 740)
+  expect tab.texts(css(".reminder")) == ["100 km/h · 1 stop · 3 h 57 min"]
+  expect not tab.overflows_horizontally(css("html"))
+  tab.click("Car and curve")
+  tab.click("Show the table")
+  expect not tab.overflows_horizontally(css("html"))
+}
+
+test "no run of clicks and keys breaks the page" {
+  set_time_limit(120s)
+  open_tab("/").run_random_steps(80)
 }

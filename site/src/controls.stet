@@ -77,16 +77,8 @@ view Dials(settings: [Setting]) {
 
 // A setting's box and slider.
 view Dial(setting: Setting) {
-  var problem = ""
   live scale = setting.scale(state.trip.units)
   live current = setting.of(state.trip)
-
-  // A complaint is out of date once the value has changed, whatever changed it.
-  task forget_problem {
-    restart on @current, @scale
-
-    @problem = ""
-  }
 
   <div class="dial">
     <div class="name">
@@ -98,7 +90,6 @@ view Dial(setting: Setting) {
       current={@current}
       scale={@scale}
       on.change={state.set(setting, value)}
-      on.refuse={@problem = value}
     />
     <input
       type="range"
@@ -110,7 +101,6 @@ view Dial(setting: Setting) {
       value={@current}
       on.input={state.set(setting, value)}
     />
-    if not @problem.is_empty() { <small role="alert" class="danger">{@problem}</small> }
   </div>
 }
 

@@ -14,5 +14,4 @@ text { fill: var(--muted-foreground); text-anchor: end; }
 p { margin: 0; color: var(--muted-foreground); font-size: 0.85rem; }
 p b { color: var(--foreground); }
 ul { display: grid; gap: 0.35rem; margin: 0; padding: 0; outline: 0; }
-li { display: flex; flex-wrap: wrap; align-items: center; gap: 0.2rem 0.5rem; margin: 0; }
-li small { flex-basis: 100%; }
+li { display: flex; align-items: center; gap: 0.5rem; margin: 0; }

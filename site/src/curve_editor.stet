@@ -86,28 +86,18 @@ view Drawing() {
 }
 
 view PointRow(index: Int, point: Point) {
-  var problem = ""
-
-  task forget_problem {
-    restart on point
-
-    @problem = ""
-  }
-
   <li>
     <NumberField
       label="Point {index + 1}'s charge"
       current={point.percent}
       scale={percent_scale}
       on.change={state.set_point(index, Point { ..point, percent: value })}
-      on.refuse={@problem = value}
     />
     <NumberField
       label="Point {index + 1}'s power"
       current={point.power}
       scale={power_scale}
       on.change={state.set_point(index, Point { ..point, power: value })}
-      on.refuse={@problem = value}
     />
     <button
       class="ghost icon"
@@ -117,6 +107,5 @@ view PointRow(index: Int, point: Point) {
     >
       <Icon name={icons.x}/>
     </button>
-    if not @problem.is_empty() { <small role="alert" class="danger">{@problem}</small> }
   </li>
 }

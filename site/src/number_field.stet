@@ -1,13 +1,15 @@
+import widgets/toasts
 import ./settings { Scale }
 
 // A box for one number. It takes an entry only once that's finished, since on the way to 5000 the
 // text passes through 500. One that's off the scale is turned down, and the box goes back to the
 // value in use, so the results never belong to a different number from the one that's shown.
-pub view NumberField(label: Str, current: Int, scale: Scale, on.change: Int, on.refuse: Text) {
+pub view NumberField(label: Str, current: Int, scale: Scale, on.change: Int) {
   fn enter(text: Str) {
     match scale.read(text) {
       some(number) => on.change(number)
-      none => on.refuse("{label} has to be {scale.describe()}.")
+      // A message beside the box would move the controls below it in the middle of a click.
+      none => toasts.show("{label} has to be {scale.describe()}.", kind: :error, duration: 8s)
     }
   }
 

@@ -36,3 +36,9 @@ pub fn open_steady_trip() -> BrowserTab {
   tab.click("Trip")
   tab
 }
+
+pub fn open_curve() -> BrowserTab {
+  tab = open_steady_trip()
+  tab.click("Car and curve")
+  tab
+}

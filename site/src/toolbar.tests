@@ -1,0 +1,55 @@
+import test_tabs { open_tab }
+import ./page_steps { enter, headline, open_short_trip, open_steady_trip }
+
+with test_tabs
+
+test "switching to miles converts the trip, and switching straight back loses nothing" {
+  tab = open_short_trip()
+  enter(tab, "Speed limit", "120")
+  tab.click("miles")
+  tab.click("miles")
+  expect tab.value("Trip length") == "124" and tab.value("Speed limit") == "75"
+
+  // 109.9 km/h, the fastest that gets there, is 68.3 mph.
+  expect headline(tab) == "Cruise at 68 mph. Don't stop to charge, and arrive in 1 h 49 min."
+  tab.click("km")
+  expect tab.value("Trip length") == "200" and tab.value("Speed limit") == "120"
+}
+
+test "a change that's made in miles is kept on switching back" {
+  tab = open_short_trip()
+  tab.click("miles")
+  enter(tab, "Trip length", "100")
+  tab.click("km")
+  expect tab.value("Trip length") == "161"
+}
+
+test "a friend who follows the link sees the same trip, and keeps their changes to it" {
+  tab = open_steady_trip()
+  tab.click("Copy link")
+  expect tab.is_visible("Copied a link to this trip.")
+  copied = tab.copied() else ""
+  expect copied.starts_with("http")
+
+  friend = open_tab("/?{copied.cut('?').1 else ""}", browser: "phone")
+  expect headline(friend) == headline(tab)
+  expect friend.stored(:local, "trip") is none
+  enter(friend, "Reserve", "15")
+  friend.reload()
+  expect friend.value("Reserve") == "15" and friend.value("Trip length") == "320"
+}
+
+test "a damaged link is reported, but another site's parameter isn't" {
+  warning = "That link is incomplete or damaged, so this isn't its trip."
+  expect open_tab("/?distance=450&spac").is_visible(warning)
+  expect not open_tab("/?utm_source=chat").is_visible(warning)
+}
+
+test "a reset can be undone" {
+  tab = open_steady_trip()
+  before = headline(tab)
+  tab.click("Reset")
+  expect headline(tab) != before and tab.is_disabled("Reset")
+  tab.click("Undo")
+  expect headline(tab) == before
+}

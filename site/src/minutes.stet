@@ -6,7 +6,11 @@ pub fn nearest_minute(ms: Size) -> Size { (ms + ms_per_minute / 2) / ms_per_minu
 
 pub data Minutes { driving: Size, charging: Size, stopping: Size }
 
-pub fn Minutes.total(self) -> Int { @driving + @charging + @stopping }
+pub fn Minutes.total(self) -> Int {
+  claim result == @driving + @charging + @stopping
+
+  @driving + @charging + @stopping
+}
 
 // Rounding each part by itself could lose or gain a minute, so charging takes up the difference.
 pub fn rounded(driving_ms: Size, charging_ms: Size, stopping: Size) -> Minutes {

@@ -26,6 +26,10 @@ pub type Plan {
 pub fn plan_at(trip: Trip, speed: Speed, timetable: Timetable) -> Plan? {
   claim (result is none) == not Route(trip, speed).is_possible()
   claim if result is some(plan) { plan.speed == speed and plan.route == Route(trip, speed) }
+  claim if result is some(plan) {
+    plan.minutes.stopping == plan.stops() * trip.stop_minutes
+      and (plan.minutes.driving * 60_000 - trip.distance * 3_600_000 / speed).abs() <= 30_000
+  }
 
   road = Route(trip, speed)
   if not road.is_possible() { return none }
@@ -69,6 +73,7 @@ pub data Stage {
 
 pub fn Plan.stages(self) -> List<Stage> {
   claim result.map(stage => stage.leg) == @legs
+  claim result.sum(stage => stage.minutes.total()) == @minutes.total()
   claim result.sum(stage => stage.minutes.driving) == @minutes.driving
   claim result.sum(stage => stage.minutes.charging) == @minutes.charging
   claim result.sum(stage => stage.minutes.stopping) == @minutes.stopping

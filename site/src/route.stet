@@ -13,10 +13,12 @@ pub data Route {
 
 pub fn Route.new(trip: Trip, speed: Speed) -> Route {
   claim result.spacing == trip.spacing
+
   // In the owner's terms, a speed is possible just when the first gap takes no more than what the
   // battery starts with above the reserve.
-  claim result.is_possible() == (min(trip.spacing, trip.distance) * energy.drain(trip, speed)
-    <= (trip.start_charge - trip.reserve) * trip.car.battery * 1000)
+  claim result.is_possible()
+    == (min(trip.spacing, trip.distance) * energy.drain(trip, speed)
+      <= (trip.start_charge - trip.reserve) * trip.car.battery * 1000)
 
   Route {
     distance: trip.distance,

@@ -42,11 +42,16 @@ pub view SpeedChart() {
 }
 
 view Drawing() {
-  var hovered: Int? = none
+  // It keeps the pointer's place and not its speed, since the chart can change under a resting
+  // mouse.
+  var pointer_at: F64? = none
   var is_dragging = false
+  live hovered = @pointer_at.map(fraction => @plot.speeds.value_at(fraction))
 
-  fn speed_under(pointer: PointerEvent) -> Int {
-    @plot.speeds.value_at(pointer.x / max(pointer.width, 1.0))
+  fn follow(pointer: PointerEvent) {
+    fraction = pointer.x / max(pointer.width, 1.0)
+    @pointer_at = fraction
+    if @is_dragging { state.pick(@plot.speeds.value_at(fraction)) }
   }
 
   <Chart
@@ -55,16 +60,13 @@ view Drawing() {
     y_ticks={@plot.time_ticks}
     id="speed-chart"
     on.pointerdown={@is_dragging = event.button == 0}
-    on.pointermove={
-      @hovered = speed_under(event)
-      if @is_dragging { state.pick(speed_under(event)) }
-    }
+    on.pointermove={follow(event)}
     on.pointerup={
-      if @is_dragging { state.pick(speed_under(event)) }
+      follow(event)
       @is_dragging = false
     }
     on.pointercancel={@is_dragging = false}
-    on.pointerleave={@hovered = none}
+    on.pointerleave={@pointer_at = none}
   >
     <pattern
       id="hatching"
@@ -80,7 +82,7 @@ view Drawing() {
       for i, line in @plot.lines key i { <polyline class="time" points={axis.points_text(line)}/> }
     </Stretched>
     if state.best is some(best) { <BestMarker best={best}/> }
-    if state.sweep.at(@hovered else 0) is some(trial) {
+    if @hovered is some(speed) and state.sweep.at(speed) is some(trial) {
       <Cursor trial={trial}/>
     } else if state.is_exploring {
       <Cursor trial={state.shown}/>

@@ -62,3 +62,24 @@ test "hovering reads a speed off the chart, and dragging picks one" {
   tab.point_at(chart, 10.5 * column, 100.0)
   expect tab.value("Speed to look at") == "100"
 }
+
+test "a resting pointer reads the new chart when the trip changes under it" {
+  tab = open_short_trip()
+  tab.click("All speeds")
+  chart = css("#speed-chart")
+  tab.point_at(chart, tab.bounding_box(chart).width - 1.0, 100.0)
+  expect tab.texts(css(".cursor text")) == ["160 km/h: impossible"]
+  tab.press_in("Speed limit slider", "left")
+  expect tab.texts(css(".cursor text")) == ["155 km/h: impossible"]
+}
+
+test "a touch that turns into a scroll picks nothing" {
+  tab = test_tabs.open_blank_tab()
+  tab.add_touch_screen()
+  tab.visit("/")
+  tab.finger_down(css("#speed-chart"), 20.0, 100.0)
+  tab.cancel_touch()
+  expect tab.count(css(".cursor")) == 0
+  tab.tap(css("#speed-chart"))
+  expect tab.texts(css(".cursor text")) == ["125 km/h: 6 h 16 min"]
+}

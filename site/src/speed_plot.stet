@@ -63,7 +63,7 @@ pub fn SpeedPlot.extent(self, band: Band) -> (F64, F64) {
 
 // Near the best, the chart starts from the round speed below the first that's within a tenth of the
 // best time, and always has a run-up to the best.
-pub fn slowest_shown(sweep: Sweep, span: Span) -> Int {
+fn slowest_shown(sweep: Sweep, span: Span) -> Int {
   slowest = sweep.trials[0].speed
   if span == :whole { return slowest }
   best = sweep.best() else return slowest

@@ -53,3 +53,14 @@ test "a reset can be undone" {
   tab.click("Undo")
   expect headline(tab) == before
 }
+
+test "the sliders keep up when a change of units moves their ends" {
+  tab = open_tab("/")
+
+  // Only a real browser holds a slider between its ends, and measuring moves the test to one.
+  expect tab.bounding_box("Speed limit slider").width > 0.0
+  tab.click("miles")
+  expect tab.value("Speed limit slider") == "100"
+  tab.click("km")
+  expect tab.value("Speed limit slider") == "160" and tab.value("Speed to look at") == "124"
+}

@@ -26,6 +26,15 @@ test "wind, heating, the reserve and the starting charge each slow the car down"
   }
 }
 
+test "the answer says what a faster or a slower speed would do" {
+  // At 87 km/h it's 221 minutes of driving and 19 of charging, and takes 54.7 kWh in place of 64.
+  tab = open_steady_trip()
+  expect tab.texts(css(".verdict li")) == [
+    "That's your limit. No slower speed arrives sooner.",
+    "In no hurry? At 87 km/h you'd arrive 10 min later and save 9 kWh.",
+  ]
+}
+
 test "a trip that no speed can make says why" {
   tab = open_short_trip()
   enter(tab, "Starting charge", "40")

@@ -16,6 +16,13 @@ test "typing the curve's points changes the charging time" {
   expect tab.texts(css(".sum .charging dd")) == ["57 min"]
 }
 
+test "the charger's limit is drawn only while it's on the chart" {
+  tab = open_curve()
+  expect tab.attribute(css("line.cap"), "y1") == "76%"
+  tab.click("Reset")
+  expect tab.count(css("line.cap")) == 0
+}
+
 test "a point that makes no sense is turned down" {
   tab = open_curve()
   enter(tab, "Point 2's charge", "130")
@@ -50,6 +57,7 @@ test "a point follows a drag, past its neighbor, and stays where it's let go" {
   tab.point_at(chart, 0.1 * box.width, 0.32 * box.height)
   tab.pointer_down()
   tab.point_at(chart, 0.2 * box.width, 0.0)
+  expect tab.texts(css("#curve-chart .y-tick")).last() == "125"
   tab.point_at(chart, 0.4 * box.width, 0.2 * box.height)
   tab.pointer_up()
   tab.point_at(chart, 0.9 * box.width, 0.9 * box.height)

@@ -31,6 +31,8 @@ test "a speed is picked with the slider, and forgotten when the trip changes" {
   tab = open_short_trip()
   tab.type("Speed to look at", "100")
   expect tab.texts(css(".cursor text")) == ["100 km/h: 2 h 00 min"]
+  two_hours = tab.attribute(css("#speed-chart .y-tick", text: "2 h"), "y")
+  expect tab.attribute(css(".cursor circle"), "cy") == two_hours
   tab.type("Speed to look at", "150")
   expect tab.texts(css(".cursor text")) == ["150 km/h: impossible"]
   enter(tab, "Speed limit", "105")

@@ -1,4 +1,4 @@
-import ./trip { Car, Point, Trip }
+import ./trip { Car, Limit, Point, Trip }
 
 // A trip with round numbers, for answers that can be worked out by hand.
 //
@@ -17,7 +17,7 @@ pub const simple_trip = Trip {
   },
   distance: 450,
   spacing: 100,
-  limit: 100,
+  limit: Limit.km_h(100),
   headwind: 0,
   heating: 0,
   start_charge: 100,

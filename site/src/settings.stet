@@ -1,5 +1,5 @@
 // The numbers in a trip that the owner can set, with their labels, units and bounds.
-import ./trip { Trip, Units }
+import ./trip { Limit, Trip, Units }
 
 // A setting's unit, which for the first three depends on whether the trip is in km or miles.
 pub type Measure =
@@ -31,7 +31,7 @@ pub fn Setting.of(self, trip: Trip) -> Int {
   match self {
     :distance => trip.distance
     :spacing => trip.spacing
-    :limit => trip.limit
+    :limit => trip.top_speed()
     :headwind => trip.headwind
     :heating => trip.heating
     :start_charge => trip.start_charge
@@ -47,11 +47,14 @@ pub fn Setting.of(self, trip: Trip) -> Int {
 pub fn Setting.set(self, edit trip: Trip, value: Int) {
   claim @of(trip) == value
   claim every other: Setting { other == self or other.of(trip) == other.of(old trip) }
+  claim trip.units == old trip.units
+  claim trip.limit
+    == if self == :limit { Limit { speed: value, units: trip.units } } else { old trip.limit }
 
   match self {
     :distance => trip.distance = value
     :spacing => trip.spacing = value
-    :limit => trip.limit = value
+    :limit => trip.limit = Limit { speed: value, units: trip.units }
     :headwind => trip.headwind = value
     :heating => trip.heating = value
     :start_charge => trip.start_charge = value
@@ -90,18 +93,21 @@ fn Measure.unit(self, units: Units) -> Text {
 // Converts to the nearest whole number.
 pub fn Measure.convert(self, value: Int, from: Units, to: Units) -> Int {
   factor = match self {
-    :length | :speed => from.in_km / to.in_km
-    :consumption => to.in_km / from.in_km
+    :length | :speed => F64(from.in_mm) / F64(to.in_mm)
+    :consumption => F64(to.in_mm) / F64(from.in_mm)
     else => return value
   }
 
   (F64(value) * factor).round().to_int_clamped()
 }
 
-// The same trip, as near as whole numbers in other units allow.
+// The same trip, as near as whole numbers in other units allow. Its limit stays as it was entered.
 pub fn in_units(trip: Trip, units: Units) -> Trip {
+  claim result.units == units and result.limit == trip.limit
+
   var converted = Trip { ..trip, units }
   for setting in Setting.all {
+    if setting == :limit { continue }
     scale = setting.scale(units)
     value = setting.measure.convert(setting.of(trip), trip.units, units)
     setting.set(edit converted, value.clamp(scale.low, scale.high))

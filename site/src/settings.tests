@@ -34,7 +34,7 @@ test "a mile is longer than a km, and so takes more energy" {
   expect Measure.percent.convert(80, :km, :miles) == 80
 }
 
-test "a trip at either end of every scale is still on the scales in other units" {
+test "a trip at either end of every scale is still on the scales in other units, its limit apart" {
   for (from, to) in [(Units.km, Units.miles), (Units.miles, Units.km)] {
     var lowest = Trip { ..example, units: from }, highest = Trip { ..example, units: from }
     for setting in Setting.all {
@@ -42,9 +42,23 @@ test "a trip at either end of every scale is still on the scales in other units"
       setting.set(edit highest, setting.scale(from).high)
     }
 
-    for setting in Setting.all {
+    for setting in Setting.all.filter(it => it != :limit) {
       expect setting.of(in_units(lowest, to)) == setting.scale(to).low
       expect setting.of(in_units(highest, to)) == setting.scale(to).high
     }
+  }
+}
+
+test "in other units the limit is rounded down, even if that takes it off the scale" {
+  // These are 31.07, 74.56 and 124.27 mph, and 49.89, 112.65 and 199.56 km/h.
+  for (from, to, entered, shown) in [
+    (Units.km, Units.miles, 50, 31), (:km, :miles, 120, 74), (:km, :miles, 200, 124),
+    (:miles, :km, 31, 49), (:miles, :km, 70, 112), (:miles, :km, 124, 199),
+  ] {
+    var given = in_units(example, from)
+    Setting.limit.set(edit given, entered)
+    switched = in_units(given, to)
+    expect Setting.limit.of(switched) == shown
+    expect Setting.limit.of(in_units(switched, from)) == entered
   }
 }

@@ -33,7 +33,7 @@ pub view SpeedChart() {
       aria-label="Speed to look at"
       aria-valuetext={wording.outcome(state.shown, state.trip)}
       min={@plot.slowest}
-      max={state.trip.limit}
+      max={state.trip.top_speed()}
       value={Int(state.shown.speed)}
       on.input={state.pick(value)}
     />

@@ -31,8 +31,8 @@ pub data SpeedPlot {
 pub fn SpeedPlot.new(sweep: Sweep, span: Span) -> SpeedPlot {
   slowest = slowest_shown(sweep, span)
   trials = sweep.trials.filter(trial => trial.speed >= slowest)
-  speeds = Axis { low: F64(slowest) - 0.5, high: F64(sweep.trip.limit) + 0.5 }
-  speed_step = axis.step_for(sweep.trip.limit - slowest, 8, [1, 2, 5, 10, 20])
+  speeds = Axis { low: F64(slowest) - 0.5, high: F64(sweep.trip.top_speed()) + 0.5 }
+  speed_step = axis.step_for(sweep.trip.top_speed() - slowest, 8, [1, 2, 5, 10, 20])
   (minutes, time_ticks) = time_axis(trials.filter_map(trial => trial.plan?.total_ms))
 
   var plot = SpeedPlot {

@@ -1,8 +1,8 @@
 import ./samples { simple_trip }
-import ./trip { Trip }
+import ./trip { Limit, Trip }
 
 // It needs no stop up to 109 km/h, and can't get to the charger from 176.
-const one_jump = Trip { ..simple_trip, distance: 200, limit: 180 }
+const one_jump = Trip { ..simple_trip, distance: 200, limit: Limit.km_h(180) }
 
 test "speeds are banded by their stops" {
   expect SpeedPlot(Sweep(one_jump), :whole).bands == [
@@ -28,7 +28,7 @@ test "the time ticks line up with the line" {
 }
 
 test "near the best, the slowest speeds are left out" {
-  expect SpeedPlot(Sweep(Trip { ..one_jump, limit: 109 }), :near_best).slowest == 80
+  expect SpeedPlot(Sweep(Trip { ..one_jump, limit: Limit.km_h(109) }), :near_best).slowest == 80
 }
 
 test "with no possible speed there's one band, and no line" {
@@ -41,7 +41,7 @@ test "any trip's line stays inside the chart" (given: Trip, span: Span) {
   short = Trip {
     ..given,
     distance: min(given.distance, 5 * given.spacing),
-    limit: min(given.limit, 70),
+    limit: Limit { ..given.limit, speed: min(given.limit.speed, 70) },
   }
 
   for line in SpeedPlot(Sweep(short), span).lines {

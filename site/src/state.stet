@@ -34,7 +34,7 @@ pub live best = @sweep.best()
 var picked: Int? = none
 
 pub live shown: Trial =
-  @sweep.at(@picked else @best?.speed else @trip.limit) else panic("not tried")
+  @sweep.at(@picked else @best?.speed else @trip.top_speed()) else panic("not tried")
 
 pub live is_exploring = @picked is not none and @picked != @best?.speed
 
@@ -43,7 +43,7 @@ pub fn pick(speed: Int) { @picked = speed }
 pub fn show_best() { @picked = none }
 
 // The trip as it was before its units were switched, until something else changes. Converting
-// rounds, so without this a limit of 120 km/h would come back from miles as 121.
+// rounds, so without this a trip of 500 km would come back from miles as 501.
 var unconverted: Trip? = none
 
 pub fn change_to(changed: Trip) {

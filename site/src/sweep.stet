@@ -8,11 +8,11 @@ import ./trip { Speed, Trip }
 // A speed with no plan is impossible.
 pub data Trial { key speed: Speed, plan: Plan? }
 
-pub fn slowest_tried(trip: Trip) -> Speed { min(trip.units.slowest_speed, trip.limit) }
+pub fn slowest_tried(trip: Trip) -> Speed { min(trip.units.slowest_speed, trip.top_speed()) }
 
 pub type Sweep { pub readonly trip: Trip, pub readonly trials: List<Trial> }
   // Each whole speed is tried, in order, and the last is the limit.
-  claim @trials.size == @trip.limit - slowest_tried(@trip) + 1
+  claim @trials.size == @trip.top_speed() - slowest_tried(@trip) + 1
   claim every i, trial in @trials { trial.speed == slowest_tried(@trip) + i }
   claim every trial in @trials { is_fair(@trip, trial) }
 
@@ -30,7 +30,7 @@ pub fn Sweep.new(trip: Trip) -> Sweep {
 
   timetable = Timetable(trip)
   var trials = List<Trial>()
-  for speed in slowest_tried(trip)..=trip.limit {
+  for speed in slowest_tried(trip)..=trip.top_speed() {
     trials.push(Trial { speed, plan: plan_at(trip, speed, timetable) })
   }
 
@@ -68,7 +68,7 @@ pub fn Sweep.plans(self) -> List<Plan> { @trials.filter_map(trial => trial.plan)
 // What the driver relies on, in the terms that they entered: no speeding, and no leg that ends
 // below the reserve. A tenth of a kWh of battery is 1,000 mWh for each percent.
 spec fn is_fit_to_recommend(trip: Trip, plan: Plan) -> Bool {
-  plan.speed <= trip.limit
+  trip.limit.allows(plan.speed, trip.units)
     and route.is_safe(Route(trip, plan.speed), plan.legs)
     and plan.legs[0].percent == trip.start_charge
     and plan.legs[plan.legs.size - 1].to == trip.distance

@@ -1,5 +1,5 @@
 import ./samples { simple_trip }
-import ./trip { Car, Point }
+import ./trip { Car, Limit, Point }
 
 fn best_speed(given: Trip) -> Int? { Sweep(given).best()?.speed }
 
@@ -8,7 +8,7 @@ const slow_charger = Trip {
   ..simple_trip,
   car: Car { ..simple_trip.car, curve: [Point { percent: 100, power: 30 }] },
   distance: 1000,
-  limit: 160,
+  limit: Limit.km_h(160),
   stop_minutes: 0,
 }
 
@@ -19,11 +19,11 @@ test "the best speed is where calculus puts it" {
 }
 
 test "the limit is recommended when going faster would still pay" {
-  expect best_speed(Trip { ..slow_charger, limit: 90 }) == 90
+  expect best_speed(Trip { ..slow_charger, limit: Limit.km_h(90) }) == 90
 }
 
 test "the speeds that can't bridge the gap are impossible, and no others" {
-  trials = Sweep(Trip { ..simple_trip, limit: 178 }).trials
+  trials = Sweep(Trip { ..simple_trip, limit: Limit.km_h(178) }).trials
   expect trials.filter(it => it.plan is none).map(it => Int(it.speed)) == [176, 177, 178]
 }
 

@@ -1,4 +1,4 @@
-import test_tabs { open_tab }
+import test_tabs { css, open_tab }
 import ./page_steps { enter, headline, open_short_trip, open_steady_trip }
 
 with test_tabs
@@ -8,12 +8,40 @@ test "switching to miles converts the trip, and switching straight back loses no
   enter(tab, "Speed limit", "120")
   tab.click("miles")
   tab.click("miles")
-  expect tab.value("Trip length") == "124" and tab.value("Speed limit") == "75"
+  expect tab.value("Trip length") == "124" and tab.value("Speed limit") == "74"
 
   // 109.9 km/h, the fastest that gets there, is 68.3 mph.
   expect headline(tab) == "Cruise at 68 mph. Don't stop to charge, and arrive in 1 h 49 min."
   tab.click("km")
   expect tab.value("Trip length") == "200" and tab.value("Speed limit") == "120"
+
+  // 500 km is 311 miles, which is 501 km.
+  enter(tab, "Trip length", "500")
+  tab.click("miles")
+  tab.click("km")
+  expect tab.value("Trip length") == "500"
+}
+
+test "switching units doesn't raise the limit, and nor does a reload after it" {
+  // 75 mph would be 120.7 km/h.
+  tab = open_tab("/")
+  enter(tab, "Speed limit", "120")
+  tab.click("miles")
+  expect tab.texts(css(".verdict h2")) == ["Cruise at 74 mph"]
+  tab.reload()
+  expect tab.texts(css(".verdict h2")) == ["Cruise at 74 mph"]
+  tab.click("km")
+  expect tab.value("Speed limit") == "120"
+}
+
+test "the lowest limit in miles holds in km, where it's lower than can be entered" {
+  // 31 mph is 49.9 km/h.
+  tab = open_tab("/")
+  tab.click("miles")
+  enter(tab, "Speed limit", "31")
+  tab.click("km")
+  tab.reload()
+  expect tab.value("Speed limit") == "49" and tab.texts(css(".verdict h2")) == ["Cruise at 49 km/h"]
 }
 
 test "a change that's made in miles is kept on switching back" {

@@ -61,10 +61,12 @@ pub fn delay(plan: Plan, best: Plan) -> Text {
 
 // What would come of driving flat out.
 pub fn why_not_faster(sweep: Sweep, best: Plan) -> Text {
-  limit = "{sweep.trip.limit} {sweep.trip.units.speed}"
-  if best.speed == sweep.trip.limit { return "That's your limit. No slower speed arrives sooner." }
+  limit = "{sweep.trip.top_speed()} {sweep.trip.units.speed}"
+  if best.speed == sweep.trip.top_speed() {
+    return "That's your limit. No slower speed arrives sooner."
+  }
 
-  flat_out = sweep.at(sweep.trip.limit)?.plan
+  flat_out = sweep.at(sweep.trip.top_speed())?.plan
     else return "At your limit of {limit}, the car can't {first_task(sweep.trip)} and keep its reserve."
 
   gained = best.minutes.driving - flat_out.minutes.driving

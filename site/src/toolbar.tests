@@ -34,6 +34,20 @@ test "switching units doesn't raise the limit, and nor does a reload after it" {
   expect tab.value("Speed limit") == "120"
 }
 
+test "typing the limit that's shown enters it, but passing through its box doesn't" {
+  // The example's 160 km/h shows as 99 mph, which is 159.3 km/h.
+  for (is_typed, key, limit) in [
+    (true, "enter", "159"), (true, "tab", "159"), (false, "tab", "160"),
+  ] {
+    tab = open_tab("/", browser: "{is_typed} {key}")
+    tab.click("miles")
+    if is_typed { tab.type("Speed limit", "99") }
+    tab.press_in("Speed limit", key)
+    tab.click("km")
+    expect tab.value("Speed limit") == limit
+  }
+}
+
 test "the lowest limit in miles holds in km, where it's lower than can be entered" {
   // 31 mph is 49.9 km/h.
   tab = open_tab("/")

@@ -1,0 +1,65 @@
+import test_tabs { css, open_tab }
+import ./link
+import ./page_steps { enter }
+import ./trip { Limit }
+
+with test_tabs
+
+// The box takes these in either units.
+type Entry = Int where 50 <= it <= 124
+
+type Step =
+  | enter_limit(Entry)
+  | retype_limit
+  | switch_units
+  | change_reserve
+  | reload
+  | follow_link
+  | reset_and_undo
+
+type Steps = List<Step> where it.size <= 4
+
+fn mm_in(units: Str) -> Int {
+  if units == "miles" { 1_609_344 } else { 1_000_000 }
+}
+
+test "whatever is done to the page, it advises the limit that was entered, or just under" (
+  steps: Steps,
+) {
+  // The trip is too short for a stop, so the faster the better.
+  tab = open_tab("/?{link.write(Trip { ..example, distance: 20, limit: Limit.km_h(120) })}")
+  var units = "km", mm_an_hour = 120_000_000
+  for step in [Step.switch_units] + steps + [Step.switch_units] {
+    match step {
+      :enter_limit(speed) => {
+        enter(tab, "Speed limit", "{speed}")
+        mm_an_hour = speed * mm_in(units)
+      }
+      :retype_limit => {
+        speed = mm_an_hour / mm_in(units)
+        enter(tab, "Speed limit", "{speed}")
+        mm_an_hour = speed * mm_in(units)
+      }
+      :switch_units => {
+        units = if units == "km" { "miles" } else { "km" }
+        tab.click(units)
+      }
+      :change_reserve =>
+        enter(tab, "Reserve", if tab.value("Reserve") == "10" { "11" } else { "10" })
+      :reload => tab.reload()
+      :follow_link => {
+        tab.click("Copy link")
+        tab.visit("/?{(tab.copied() else "").cut('?').1 else ""}")
+      }
+      :reset_and_undo => {
+        tab.click("Reset")
+        tab.click("Undo")
+      }
+    }
+
+    speed = mm_an_hour / mm_in(units)
+    unit = if units == "km" { "km/h" } else { "mph" }
+    expect tab.texts(css(".verdict h2")) == ["Cruise at {speed} {unit}"]
+    expect tab.value("Speed limit") == "{speed}"
+  }
+}

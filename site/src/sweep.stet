@@ -37,16 +37,26 @@ pub fn Sweep.new(trip: Trip) -> Sweep {
   Sweep { trip, trials }
 }
 
-pub fn Sweep.at(self, speed: Int) -> read Trial? { @trials.get(speed - slowest_tried(@trip)) }
+pub fn Sweep.at(self, speed: Int) -> read Trial? {
+  claim (result is not none) == (slowest_tried(@trip) <= speed <= @trip.top_speed())
+  claim if result is some(trial) { trial.speed == speed and @trials.has(trial) }
+
+  @trials.get(speed - slowest_tried(@trip))
+}
+
+spec fn Sweep.has_plan(self, plan: Plan) -> Bool {
+  any trial in @trials { trial.plan == some(plan) }
+}
 
 // The plan that arrives soonest. In a tie, it's the slower speed.
 pub fn Sweep.best(self) -> Plan? {
-  claim if result is some(best) { is_fit_to_recommend(@trip, best) }
+  claim if result is some(best) { is_fit_to_recommend(@trip, best) and @has_plan(best) }
   claim every trial in @trials {
     if trial.plan is some(plan) {
       result is some(best)
         and best.total_ms <= plan.total_ms
         and best.minutes.total() <= plan.minutes.total()
+        and (best.total_ms < plan.total_ms or best.speed <= plan.speed)
     }
   }
 
@@ -56,7 +66,13 @@ pub fn Sweep.best(self) -> Plan? {
 // The slowest plan that takes no more than `minutes`.
 pub fn Sweep.slowest_within(self, minutes: Int) -> Plan? {
   claim if result is some(plan) {
-    is_fit_to_recommend(@trip, plan) and plan.minutes.total() <= minutes
+    is_fit_to_recommend(@trip, plan) and @has_plan(plan) and plan.minutes.total() <= minutes
+  }
+
+  claim every trial in @trials {
+    if trial.plan is some(plan) and plan.minutes.total() <= minutes {
+      result is some(slowest) and slowest.speed <= plan.speed
+    }
   }
 
   @plans().first_where(plan => plan.minutes.total() <= minutes)

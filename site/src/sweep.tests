@@ -22,6 +22,30 @@ test "the limit is recommended when going faster would still pay" {
   expect best_speed(Trip { ..slow_charger, limit: Limit.km_h(90) }) == 90
 }
 
+test "of two speeds that take exactly as long, the slower is recommended" {
+  // At 100 km/h, the fastest that needs no stop, 200 km takes two hours. At 150 it takes 80
+  // minutes, 22 for a stop, and 18 to charge from 30% to 90% at a steady 100 kW.
+  tied = Trip {
+    ..simple_trip,
+    car: Car { ..simple_trip.car, curve: [Point { percent: 100, power: 100 }] },
+    distance: 200,
+    limit: Limit.km_h(150),
+    reserve: 20,
+    stop_minutes: 22,
+  }
+
+  quickest = Sweep(tied).plans().filter(plan => plan.total_ms <= 120 * 60_000)
+  expect quickest.map(plan => (Int(plan.speed), Int(plan.total_ms)))
+    == [(100, 7_200_000), (150, 7_200_000)]
+  expect best_speed(tied) == 100
+  expect best_speed(Trip { ..tied, stop_minutes: 21 }) == 150
+}
+
+test "speeds that arrive in the same minute aren't a tie" {
+  // 10 km takes six minutes, to the nearest, at any speed from 93 km/h to 109.
+  expect best_speed(Trip { ..simple_trip, distance: 10 }) == 100
+}
+
 test "the speeds that can't bridge the gap are impossible, and no others" {
   trials = Sweep(Trip { ..simple_trip, limit: Limit.km_h(178) }).trials
   expect trials.filter(it => it.plan is none).map(it => Int(it.speed)) == [176, 177, 178]

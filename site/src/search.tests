@@ -1,5 +1,5 @@
 import ./route { Leg }
-import ./trip { Car, Curve, Point, Trip, example }
+import ./trip { Car, Curve, Point, Speed, Trip, example }
 
 const minute = 60_000
 
@@ -88,8 +88,67 @@ test "no way of stopping loses less time than the one advised" (sample: Sample) 
     reserve: sample.reserve,
   }
 
-  timetable = timetable_for(sample.curve)
-  stop_time = sample.stop_minutes * minute
+  expect_quickest(route, timetable_for(sample.curve), sample.stop_minutes * minute)
+}
+
+// A route of 12 to 60 gaps, each of which takes from 3% to 9%, so a leg can pass many chargers.
+data LongSample {
+  curve: Curve,
+  shortened_by: Int where 0 <= it <= 960,
+  extra_drain: Int where 0 <= it <= 150,
+  missing_at_start: Int where 0 <= it <= 60,
+  reserve: Int where 0 <= it <= 30,
+  stop_minutes: Int where 0 <= it <= 30,
+}
+
+test "nor does any where the chargers are close together" (sample: LongSample) {
+  route = Route {
+    ..road,
+    distance: 1200 - sample.shortened_by,
+    spacing: 20,
+    drain: 225_000 - sample.extra_drain * 999,
+    start_charge: 100 - sample.missing_at_start,
+    reserve: sample.reserve,
+  }
+
+  expect_quickest(route, timetable_for(sample.curve), sample.stop_minutes * minute)
+}
+
+test "nor does any on whatever trip is entered" (given: Trip, speed: Speed) {
+  expect_quickest(Route(given, speed), Timetable(given), given.stop_minutes * minute)
+}
+
+test "nor does any on the longest trip, with the biggest battery and the closest chargers" {
+  longest = Trip {
+    ..example,
+    car: Car { ..example.car, battery: 2000 },
+    distance: 3000,
+    spacing: 20,
+  }
+
+  expect_quickest(Route(longest, 120), Timetable(longest), 10 * minute)
+}
+
+test "the car passes any number of chargers, if it's quickest to charge when empty" {
+  timetable = timetable_for([Point { percent: 0, power: 500 }, Point { percent: 14, power: 5 }])
+  for gaps in [9, 17, 33, 65, 129, 149] {
+    // A full battery just covers all but the last gap.
+    route = Route {
+      ..road,
+      distance: (gaps + 1) * 20,
+      spacing: 20,
+      start_charge: 100,
+      reserve: 0,
+      drain: 100 * road.one_percent / (gaps * 20),
+    }
+
+    advice = advise(route, timetable, minute)
+    expect advice.map((place, percent) => (place, Int(percent)))
+      == [(gaps * 20, 100.ceil_div(gaps))]
+  }
+}
+
+fn expect_quickest(route: Route, timetable: Timetable, stop_time: Int) {
   least = least_time_lost(route, timetable, stop_time)
   expect route.is_possible() == (least is not none)
   if not route.is_possible() { return }

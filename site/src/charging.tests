@@ -45,3 +45,26 @@ test "on any curve, each percent takes time, and no less than the charger allows
     expect timetable.to_percent(percent + 1) - timetable.to_percent(percent) >= least > 0
   }
 }
+
+// The curve's kW at a charge that's between two whole percents, as README.md describes it.
+fn plain_power(curve: Curve, charge: F64) -> F64 {
+  before = curve.filter(it => F64(it.percent) < charge).max_by(it => (it.percent, -it.power))
+  after = curve.filter(it => F64(it.percent) > charge).min_by(it => (it.percent, -it.power))
+  left = before else return F64(after?.power else panic("no points"))
+  (end, end_power) =
+    after.map(it => (F64(it.percent), F64(it.power))) else (100.0, F64(left.power) / 5.0)
+  along = (charge - F64(left.percent)) / (end - F64(left.percent))
+  F64(left.power) * (1.0 - along) + end_power * along
+}
+
+test "on any curve, each percent takes as long as its power says" (given: Trip) {
+  timetable = Timetable(given)
+  kwh = F64(given.car.battery) / 1000.0
+  for percent in 0..100 {
+    kw = min(plain_power(given.car.curve, F64(percent) + 0.5), F64(given.charger_power))
+    ms = F64(timetable.to_percent(percent + 1) - timetable.to_percent(percent))
+
+    // The code counts in whole watts and whole milliseconds.
+    expect kwh / (kw + 0.001) * 3_600_000.0 - 1.0 <= ms <= kwh / (kw - 0.001) * 3_600_000.0
+  }
+}

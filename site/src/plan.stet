@@ -12,18 +12,37 @@ pub type Plan {
   pub readonly route: Route,
   pub readonly legs: List<Leg>,
   // The time spent charging at the end of each leg, which is 0 for the last.
-  charging_ms: List<Size>,
+  pub readonly charging_ms: List<Size>,
   // Plans are compared by this, since several speeds may round to the same minute.
   pub readonly total_ms: Size,
   pub readonly minutes: Minutes,
 }
   claim route.is_safe(@route, @legs)
-  claim @charging_ms.size == @legs.size
+  claim @charging_ms.size == @legs.size and @charging_ms[@legs.size - 1] == 0
   // The three kinds of minutes add up to the journey's true length, to the nearest minute.
   claim -30_000 < @minutes.total() * 60_000 - @total_ms <= 30_000
+  // Each of them is its own true length, but for rounding.
+  claim (@minutes.driving * 60_000 - @route.distance * 3_600_000 / @speed).abs() <= 30_000
+  claim (@minutes.charging * 60_000 - @charging_ms.sum()).abs() < 60_000
+
+// How long `legs` take at `speed`: the driving, each stop's charging, and each stop's own minutes.
+pub spec fn journey_ms(trip: Trip, speed: Speed, timetable: Timetable, legs: [Leg]) -> Int {
+  trip.distance * 3_600_000 / speed
+    + timetable.ms_lost(Route(trip, speed), legs, trip.stop_minutes * 60_000)
+}
+
+// The plan's times are those of its own legs and stops.
+pub spec fn Plan.is_timed_by(self, trip: Trip, timetable: Timetable) -> Bool {
+  @total_ms == journey_ms(trip, @speed, timetable, @legs)
+    and @minutes.stopping == (@legs.size - 1) * trip.stop_minutes
+    and (every i in 1..@legs.size {
+      @charging_ms[i - 1] == timetable.ms_between(@route, @legs[i - 1], @legs[i])
+    })
+}
 
 // Returns none if the speed is impossible.
 pub fn plan_at(trip: Trip, speed: Speed, timetable: Timetable) -> Plan? {
+  claim if result is some(plan) { plan.is_timed_by(trip, timetable) }
   claim (result is none) == not Route(trip, speed).is_possible()
   claim if result is some(plan) { plan.speed == speed and plan.route == Route(trip, speed) }
   claim if result is some(plan) {
@@ -38,6 +57,7 @@ pub fn plan_at(trip: Trip, speed: Speed, timetable: Timetable) -> Plan? {
   driving_ms = trip.distance * ms_per_hour / speed
   charging_ms = List.filled_by(legs.size, i => charging_after(road, legs, i, timetable))
   stopping = (legs.size - 1) * trip.stop_minutes
+  proof charging_adds_up(timetable, road, legs, trip.stop_minutes * 60_000, charging_ms)
   Plan {
     speed,
     route: road,
@@ -45,6 +65,25 @@ pub fn plan_at(trip: Trip, speed: Speed, timetable: Timetable) -> Plan? {
     total_ms: driving_ms + charging_ms.sum() + stopping * ms_per_minute,
     minutes: minutes.rounded(driving_ms, charging_ms.sum(), stopping),
     charging_ms,
+  }
+}
+
+proof fn charging_adds_up(
+  timetable: Timetable,
+  road: Route,
+  legs: [Leg],
+  stop_time: Int,
+  charging_ms: [Size],
+) {
+  require charging_ms.size == legs.size > 0 and charging_ms[legs.size - 1] == 0
+  require every i in 1..legs.size {
+    charging_ms[i - 1] == timetable.ms_between(road, legs[i - 1], legs[i])
+  }
+
+  claim timetable.ms_lost(road, legs, stop_time) == charging_ms.sum() + (legs.size - 1) * stop_time
+
+  if legs.size > 1 {
+    charging_adds_up(timetable, road, legs[1..], stop_time, charging_ms[1..])
   }
 }
 

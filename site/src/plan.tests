@@ -1,3 +1,4 @@
+import ./energy
 import ./samples { simple_trip }
 
 fn planned(given: Trip, speed: Speed) -> Plan? { plan_at(given, speed, Timetable(given)) }
@@ -38,4 +39,19 @@ test "any trip's stages add up, and only its last has no stop" (given: Trip, spe
   expect stages.sum(stage => stage.minutes.total()) == plan.minutes.total()
   expect stages.map(stage => Int(stage.minutes.stopping))
     == List.filled(plan.stops(), Int(given.stop_minutes)) + [0]
+}
+
+test "any plan takes as long as its own driving, charging and stops" (given: Trip, speed: Speed) {
+  plan = planned(given, speed) else return
+  timetable = Timetable(given)
+  var total_ms = given.distance * 3_600_000 / speed
+  for i in 1..plan.legs.size {
+    leg = plan.legs[i - 1]
+    left = leg.percent * given.car.battery * 1000 - (leg.to - leg.from) * energy.drain(given, speed)
+    total_ms += timetable.to_percent(plan.legs[i].percent) - timetable.to_charge(left)
+    total_ms += given.stop_minutes * 60_000
+  }
+
+  expect plan.total_ms == total_ms
+  expect plan.minutes.total() == (total_ms + 30_000) / 60_000
 }

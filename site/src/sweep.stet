@@ -10,23 +10,26 @@ pub data Trial { key speed: Speed, plan: Plan? }
 
 pub fn slowest_tried(trip: Trip) -> Speed { min(trip.units.slowest_speed, trip.top_speed()) }
 
-pub type Sweep { pub readonly trip: Trip, pub readonly trials: List<Trial> }
+pub type Sweep { pub readonly trip: Trip, timetable: Timetable, pub readonly trials: List<Trial> }
   // Each whole speed is tried, in order, and the last is the limit.
   claim @trials.size == @trip.top_speed() - slowest_tried(@trip) + 1
   claim every i, trial in @trials { trial.speed == slowest_tried(@trip) + i }
-  claim every trial in @trials { is_fair(@trip, trial) }
+  claim every trial in @trials { is_fair(@trip, @timetable, trial) }
 
 // A speed is impossible just when it can't bridge the gap, and otherwise its plan is for this trip.
-spec fn is_fair(trip: Trip, trial: Trial) -> Bool {
+spec fn is_fair(trip: Trip, timetable: Timetable, trial: Trial) -> Bool {
   road = Route(trip, trial.speed)
   match trial.plan {
-    some(plan) => road.is_possible() and plan.speed == trial.speed and plan.route == road
+    some(plan) => road.is_possible()
+      and plan.speed == trial.speed
+      and plan.route == road
+      and plan.is_timed_by(trip, timetable)
     none => not road.is_possible()
   }
 }
 
 pub fn Sweep.new(trip: Trip) -> Sweep {
-  claim result.trip == trip
+  claim result.trip == trip and result.timetable == Timetable(trip)
 
   timetable = Timetable(trip)
   var trials = List<Trial>()
@@ -34,7 +37,7 @@ pub fn Sweep.new(trip: Trip) -> Sweep {
     trials.push(Trial { speed, plan: plan_at(trip, speed, timetable) })
   }
 
-  Sweep { trip, trials }
+  Sweep { trip, timetable, trials }
 }
 
 pub fn Sweep.at(self, speed: Int) -> read Trial? {
@@ -79,7 +82,15 @@ pub fn Sweep.slowest_within(self, minutes: Int) -> Plan? {
 }
 
 // The plans for the speeds that are possible, slowest first.
-pub fn Sweep.plans(self) -> List<Plan> { @trials.filter_map(trial => trial.plan) }
+pub fn Sweep.plans(self) -> List<Plan> {
+  claim every plan in result { @has_plan(plan) }
+  claim every trial in @trials { if trial.plan is some(plan) { result.has(plan) } }
+  claim every later in 0..result.size {
+    every earlier in 0..later { result[earlier].speed < result[later].speed }
+  }
+
+  @trials.filter_map(trial => trial.plan)
+}
 
 // What the driver relies on, in the terms that they entered: no speeding, and no leg that ends
 // below the reserve. A tenth of a kWh of battery is 1,000 mWh for each percent.

@@ -18,9 +18,8 @@ data Row {
 pub Row is fields.Fields
 
 fn rows_of(plan: Plan, unit: Str) -> List<Row> {
-  var rows = List<Row>(), elapsed = 0
+  var rows = List<Row>()
   for index, stage in plan.stages() {
-    elapsed += stage.minutes.total()
     is_stop = stage.charges_to is not none
     rows.push(Row {
       name: if is_stop { "Stop {index + 1}" } else { "Destination" },
@@ -30,7 +29,7 @@ fn rows_of(plan: Plan, unit: Str) -> List<Row> {
       driving: "{stage.minutes.driving} min",
       charging: if is_stop { "{stage.minutes.charging} min" } else { "–" },
       stopping: if is_stop { "{stage.minutes.stopping} min" } else { "–" },
-      elapsed: wording.duration(elapsed),
+      elapsed: wording.duration(stage.elapsed),
     })
   }
 

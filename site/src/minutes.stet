@@ -30,12 +30,16 @@ pub fn share_out(total: Size, weights: [Size]) -> List<Size> {
   require total == 0 or weights.sum() > 0
   claim result.size == weights.size
   claim result.sum() == total
+  claim every i, share in result {
+    is_fair_share(share, total, weights[i], max(weights.sum(), 1))
+  }
 
   whole = max(weights.sum(), 1)
   var shares = List<Size>(), carry = whole / 2
   for at, weight in weights {
     invariant shares.size == at and 0 <= carry < whole
     invariant shares.sum() * whole + carry == total * weights[..at].sum() + whole / 2
+    invariant every i in 0..at { is_fair_share(shares[i], total, weights[i], whole) }
 
     due = total * weight + carry
     shares.push(due / whole)
@@ -43,4 +47,33 @@ pub fn share_out(total: Size, weights: [Size]) -> List<Size> {
   }
 
   shares
+}
+
+// The share is less than one away from its exact size, which is `total * weight / whole`.
+pub spec fn is_fair_share(share: Int, total: Int, weight: Int, whole: Int) -> Bool {
+  -whole < share * whole - total * weight < whole
+}
+
+// A fair share of some rounded minutes is off by less than a minute, plus what that rounding was
+// off by. Times are multiplied by `scale`, so that they needn't be whole milliseconds.
+pub proof fn share_is_close(
+  share: Int,
+  total: Int,
+  weight: Int,
+  whole: Int,
+  rate: Int,
+  scale: Int,
+  error: Int,
+) {
+  require 0 <= weight <= whole
+    and whole > 0
+    and scale > 0
+    and is_fair_share(share, total, weight, whole)
+  require -error <= total * scale - whole * rate <= error
+  claim -(scale + error) < share * scale - weight * rate < scale + error
+
+  spec (off, total_off) = (share * whole - total * weight, total * scale - whole * rate)
+  prove (share * scale - weight * rate) * whole == off * scale + total_off * weight
+  prove -whole * scale < off * scale < whole * scale
+  prove -error * whole <= total_off * weight <= error * whole
 }

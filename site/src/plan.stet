@@ -13,6 +13,8 @@ pub type Plan {
   pub readonly legs: List<Leg>,
   // The time spent charging at the end of each leg, which is 0 for the last.
   pub readonly charging_ms: List<Size>,
+  // What each stop costs apart from charging.
+  pub readonly stop_minutes: Size,
   // Plans are compared by this, since several speeds may round to the same minute.
   pub readonly total_ms: Size,
   pub readonly minutes: Minutes,
@@ -24,6 +26,7 @@ pub type Plan {
   // Each of them is its own true length, but for rounding.
   claim (@minutes.driving * 60_000 - @route.distance * 3_600_000 / @speed).abs() <= 30_000
   claim (@minutes.charging * 60_000 - @charging_ms.sum()).abs() < 60_000
+  claim @minutes.stopping == (@legs.size - 1) * @stop_minutes
 
 // How long `legs` take at `speed`: the driving, each stop's charging, and each stop's own minutes.
 pub spec fn journey_ms(trip: Trip, speed: Speed, timetable: Timetable, legs: [Leg]) -> Int {
@@ -34,7 +37,7 @@ pub spec fn journey_ms(trip: Trip, speed: Speed, timetable: Timetable, legs: [Le
 // The plan's times are those of its own legs and stops.
 pub spec fn Plan.is_timed_by(self, trip: Trip, timetable: Timetable) -> Bool {
   @total_ms == journey_ms(trip, @speed, timetable, @legs)
-    and @minutes.stopping == (@legs.size - 1) * trip.stop_minutes
+    and @stop_minutes == trip.stop_minutes
     and (every i in 1..@legs.size {
       @charging_ms[i - 1] == timetable.ms_between(@route, @legs[i - 1], @legs[i])
     })
@@ -65,6 +68,7 @@ pub fn plan_at(trip: Trip, speed: Speed, timetable: Timetable) -> Plan? {
     total_ms: driving_ms + charging_ms.sum() + stopping * ms_per_minute,
     minutes: minutes.rounded(driving_ms, charging_ms.sum(), stopping),
     charging_ms,
+    stop_minutes: trip.stop_minutes,
   }
 }
 
@@ -95,7 +99,12 @@ fn charging_after(road: Route, legs: [Leg], index: Int, timetable: Timetable) ->
 pub fn Plan.stops(self) -> Int { @legs.size - 1 }
 
 // The percent that each stop charges to.
-pub fn Plan.charge_levels(self) -> List<Int> { @legs[1..].map(leg => Int(leg.percent)) }
+pub fn Plan.charge_levels(self) -> List<Int> {
+  claim result.size == @stops()
+  claim every i, level in result { level == @legs[i + 1].percent }
+
+  @legs[1..].map(leg => Int(leg.percent))
+}
 
 // In milliwatt-hours.
 pub fn Plan.energy_used(self) -> Int { @route.distance * @route.drain }
@@ -108,6 +117,8 @@ pub data Stage {
   // This is none at the destination.
   charges_to: Percent?,
   minutes: Minutes,
+  // The minutes from the start of the trip to the end of this stage.
+  elapsed: Int,
 }
 
 pub fn Plan.stages(self) -> List<Stage> {
@@ -117,20 +128,123 @@ pub fn Plan.stages(self) -> List<Stage> {
   claim result.sum(stage => stage.minutes.charging) == @minutes.charging
   claim result.sum(stage => stage.minutes.stopping) == @minutes.stopping
   claim every stage in result { stage.arrives_with >= @route.reserve }
+  claim every i, stage in result {
+    @has_true_charges(i, stage) and @has_true_minutes(i, stage.minutes)
+  }
 
-  driving = minutes.share_out(@minutes.driving, @legs.map(leg => Size(leg.to - leg.from)))
-  charging = minutes.share_out(@minutes.charging, @charging_ms)
-  stopping = minutes.share_out(@minutes.stopping, List.filled(@stops(), Size(1)) + [0])
+  claim every i, stage in result {
+    stage.elapsed == stage.minutes.total() + if i == 0 { 0 } else { result[i - 1].elapsed }
+  }
 
-  var stages = List<Stage>()
+  claim result[result.size - 1].elapsed == @minutes.total()
+
+  spent = @minutes_by_leg()
+  var stages = List<Stage>(), elapsed = 0
   for i, leg in @legs {
+    invariant stages.size == i and elapsed == spent[..i].sum(it => it.total())
+    invariant elapsed == if i == 0 { 0 } else { stages[i - 1].elapsed }
+    invariant every j, stage in stages {
+      stage.leg == @legs[j]
+        and stage.minutes == spent[j]
+        and @has_true_charges(j, stage)
+        and stage.elapsed == stage.minutes.total() + if j == 0 { 0 } else { stages[j - 1].elapsed }
+    }
+
+    elapsed += spent[i].total()
     stages.push(Stage {
       leg,
       arrives_with: @route.charge_at_end(leg) / @route.one_percent,
       charges_to: @legs.get(i + 1)?.percent,
-      minutes: Minutes { driving: driving[i], charging: charging[i], stopping: stopping[i] },
+      minutes: spent[i],
+      elapsed,
     })
+
+    prove @has_true_charges(i, stages[i])
   }
 
+  prove stages.map(stage => stage.minutes) == spent
   stages
+}
+
+// Shares out the plan's minutes, with each stop's going to the leg that it ends.
+fn Plan.minutes_by_leg(self) -> List<Minutes> {
+  claim result.size == @legs.size
+  claim result.sum(it => it.driving) == @minutes.driving
+  claim result.sum(it => it.charging) == @minutes.charging
+  claim result.sum(it => it.stopping) == @minutes.stopping
+  claim result.sum(it => it.total()) == @minutes.total()
+  claim every i, spent in result { @has_true_minutes(i, spent) }
+
+  lengths = @legs.map(leg => Size(leg.to - leg.from))
+  prove every n in 1..=@legs.size { lengths[..n].sum() == @legs[n - 1].to }
+  prove lengths.sum() == @route.distance
+  driving = minutes.share_out(@minutes.driving, lengths)
+  charging = minutes.share_out(@minutes.charging, @charging_ms)
+
+  var spent = List<Minutes>()
+  for i in 0..@legs.size {
+    invariant spent.size == i
+    invariant spent.sum(it => it.driving) == driving[..i].sum()
+    invariant spent.sum(it => it.charging) == charging[..i].sum()
+    invariant spent.sum(it => it.stopping) == min(i, @stops()) * @stop_minutes
+    invariant spent.sum(it => it.total())
+      == driving[..i].sum() + charging[..i].sum() + min(i, @stops()) * @stop_minutes
+    invariant every j in 0..i { @has_true_minutes(j, spent[j]) }
+
+    stopping = if i < @stops() { @stop_minutes } else { 0 }
+    spent.push(Minutes { driving: driving[i], charging: charging[i], stopping })
+    proof minutes.share_is_close(
+      driving[i],
+      @minutes.driving,
+      lengths[i],
+      @route.distance,
+      3_600_000,
+      60_000 * @speed,
+      30_001 * @speed,
+    )
+    prove (charging[i] * 60_000 - @charging_ms[i]).abs() < 120_000 by {
+      if @charging_ms.sum() > 0 {
+        minutes.share_is_close(
+          charging[i],
+          @minutes.charging,
+          @charging_ms[i],
+          @charging_ms.sum(),
+          1,
+          60_000,
+          60_000,
+        )
+      }
+    }
+
+    prove @has_true_minutes(i, spent[i])
+  }
+
+  spent
+}
+
+// A row never promises more charge than there is, and charges to what the next leg sets off with.
+spec fn Plan.has_true_charges(self, index: Int, stage: Stage) -> Bool {
+  left = @route.charge_at_end(stage.leg)
+  stage.arrives_with * @route.one_percent <= left < (stage.arrives_with + 1) * @route.one_percent
+    and if 0 <= index < @legs.size - 1 {
+      stage.charges_to == some(@legs[index + 1].percent)
+        and stage.arrives_with < @legs[index + 1].percent
+    } else {
+      stage.charges_to is none
+    }
+}
+
+// A row's minutes are those of its own leg and stop. Rounding so that the rows add up can move its
+// driving by a minute and a half, and its charging by two. Only driving counts in the last row.
+spec fn Plan.has_true_minutes(self, index: Int, spent: Minutes) -> Bool {
+  require 0 <= index < @legs.size
+
+  leg = @legs[index]
+  (spent.driving * 60_000 * @speed - (leg.to - leg.from) * 3_600_000).abs() < 90_001 * @speed
+    and (spent.charging * 60_000 - @charging_ms[index]).abs() < 120_000
+    and if index < @legs.size - 1 {
+      spent.stopping == @stop_minutes
+    } else {
+      spent.charging == 0 and spent.stopping == 0
+    }
 }

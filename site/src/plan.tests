@@ -1,5 +1,6 @@
 import ./energy
 import ./samples { simple_trip }
+import ./trip { Car }
 
 fn planned(given: Trip, speed: Speed) -> Plan? { plan_at(given, speed, Timetable(given)) }
 
@@ -20,6 +21,15 @@ test "a plan matches one that's worked out by hand" {
   expect plan.energy_used() == 90_000_000
   expect itinerary(plan)
     == ["200: 20-50, 120+9+5", "300: 10-50, 60+12+5", "400: 10-30, 60+6+5", "450: 10-0, 30+0+0"]
+}
+
+test "a long leg gets its own share of the driving" {
+  // With 100 kWh, the car gets 400 km before it has to stop, with 20% left. It needs 30% to finish,
+  // and below 50% a percent takes 36 seconds.
+  roomy = Trip { ..simple_trip, car: Car { ..simple_trip.car, battery: 1000 }, distance: 500 }
+  plan = planned(roomy, 100) else panic("impossible")
+  expect itinerary(plan) == ["400: 20-30, 240+6+5", "500: 10-0, 60+0+0"]
+  expect plan.stages().map(stage => stage.elapsed) == [251, 311]
 }
 
 test "a short trip has no stops" {
@@ -54,4 +64,21 @@ test "any plan takes as long as its own driving, charging and stops" (given: Tri
 
   expect plan.total_ms == total_ms
   expect plan.minutes.total() == (total_ms + 30_000) / 60_000
+}
+
+test "any trip's rows are true to their own legs and stops" (given: Trip, speed: Speed) {
+  plan = planned(given, speed) else return
+  timetable = Timetable(given)
+  var place = 0, percent = given.start_charge
+  for stage in plan.stages() {
+    length = stage.leg.to - place
+    left = percent * given.car.battery * 1000 - length * energy.drain(given, speed)
+    expect stage.arrives_with == left / (given.car.battery * 1000)
+    expect (F64(stage.minutes.driving) - F64(length * 60) / F64(speed)).abs() <= 1.5
+
+    charging_ms = stage.charges_to.map(to => timetable.to_percent(to) - timetable.to_charge(left))
+    expect (stage.minutes.charging * 60_000 - (charging_ms else 0)).abs() < 120_000
+    expect (stage.charges_to is none) == (stage.leg.to == given.distance)
+    (place, percent) = (stage.leg.to, stage.charges_to else 0)
+  }
 }

@@ -84,7 +84,10 @@ pub fn Sweep.slowest_within(self, minutes: Int) -> Plan? {
 // The plans for the speeds that are possible, slowest first.
 pub fn Sweep.plans(self) -> List<Plan> {
   claim every plan in result { @has_plan(plan) }
-  claim every trial in @trials { if trial.plan is some(plan) { result.has(plan) } }
+  claim every trial in @trials {
+    if trial.plan is some(plan) { result.has(plan) }
+  }
+
   claim every later in 0..result.size {
     every earlier in 0..later { result[earlier].speed < result[later].speed }
   }

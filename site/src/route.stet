@@ -57,12 +57,16 @@ pub fn Route.is_possible(self) -> Bool { @can_cover(@start_charge, @first_gap())
 // them ends below the reserve.
 pub spec fn is_safe(route: Route, legs: [Leg]) -> Bool { leads_to(route, legs, route.distance) }
 
-spec fn leads_to(route: Route, legs: [Leg], place: Int) -> Bool {
+pub spec fn leads_to(route: Route, legs: [Leg], place: Int) -> Bool {
   legs.size > 0
     and legs[0].from == 0
     and legs[0].percent == route.start_charge
     and legs[legs.size - 1].to == place
-    and (every leg in legs { is_safe_leg(route, leg) })
+    and is_chain(route, legs)
+}
+
+pub spec fn is_chain(route: Route, legs: [Leg]) -> Bool {
+  (every leg in legs { is_safe_leg(route, leg) })
     and (every i in 1..legs.size { is_stop(route, legs[i - 1], legs[i]) })
 }
 
@@ -76,6 +80,14 @@ spec fn is_stop(route: Route, before: Leg, after: Leg) -> Bool {
     and after.percent * route.one_percent > route.charge_at_end(before)
 }
 
+// The advice is to make the stops between these legs, and no others.
+pub spec fn describes(advice: Map<Int, Percent>, legs: [Leg]) -> Bool {
+  (every i in 1..legs.size { advice.get(legs[i].from) == some(legs[i].percent) })
+    and (every leg in legs {
+      every place in leg.from + 1..leg.to { not advice.has(place) }
+    })
+}
+
 // Drives the route, and at each place in `advice` charges to the percent that's given there.
 //
 // The advice needn't be any good. Where following it would leave the car short of the next charger,
@@ -84,11 +96,26 @@ pub fn Route.drive(self, advice: Map<Int, Percent>) -> List<Leg> {
   proved require @is_possible()
   claim is_safe(self, result)
 
+  // Advice that's safe is followed exactly.
+  claim every wanted: List<Leg> {
+    if is_safe(self, wanted) and describes(advice, wanted) { result == wanted }
+  }
+
   var legs: List<Leg> = [Leg { from: 0, to: @first_gap(), percent: @start_charge }]
   var chargers_seen = 1
+  prove every wanted: List<Leg> {
+    if is_safe(self, wanted) { is_start_of(legs, wanted) }
+  } by {
+    reaches_next_charger(self, wanted, 0, 0)
+  }
+
   while legs[legs.size - 1].to < @distance {
     invariant legs.size > 0 and leads_to(self, legs, min(chargers_seen * @spacing, @distance))
+    invariant every wanted: List<Leg> {
+      if is_safe(self, wanted) and describes(advice, wanted) { is_start_of(legs, wanted) }
+    }
 
+    spec before = legs
     leg = legs[legs.size - 1]
     next = min(leg.to + @spacing, @distance)
     if @top_up(leg, next, advice.get(leg.to)) is some(percent) {
@@ -97,7 +124,31 @@ pub fn Route.drive(self, advice: Map<Int, Percent>) -> List<Leg> {
       legs[legs.size - 1].to = next
     }
 
+    prove every wanted: List<Leg> {
+      if is_safe(self, wanted) and describes(advice, wanted) { is_start_of(legs, wanted) }
+    } by {
+      prove is_start_of(before, wanted)
+      prove leg.to % @spacing == 0
+      if leg.to < wanted[before.size - 1].to {
+        reaches_next_charger(self, wanted, before.size - 1, leg.to)
+        prove not advice.has(leg.to)
+        prove @can_cover(leg.percent, next - leg.from)
+      } else {
+        prove before.size < wanted.size
+        prove is_stop(self, wanted[before.size - 1], wanted[before.size])
+        reaches_next_charger(self, wanted, before.size, leg.to)
+        prove advice.get(leg.to) == some(wanted[before.size].percent)
+        prove leg == wanted[before.size - 1]
+      }
+    }
+
     chargers_seen += 1
+  }
+
+  prove every wanted: List<Leg> {
+    if is_safe(self, wanted) and describes(advice, wanted) { legs == wanted }
+  } by {
+    ends_in_order(self, wanted, legs.size - 1)
   }
 
   legs
@@ -125,4 +176,36 @@ pub proof fn never_below_reserve(route: Route, legs: [Leg], leg: Leg, place: Pla
 pub proof fn possible_if_any_way_is_safe(route: Route, legs: [Leg]) {
   require is_safe(route, legs)
   claim route.is_possible()
+}
+
+// The legs are the first of those that are `wanted`, though the last may have further to go.
+spec fn is_start_of(legs: [Leg], wanted: [Leg]) -> Bool {
+  last = legs.size - 1
+  0 <= last < wanted.size
+    and (every i in 0..last { legs[i] == wanted[i] })
+    and legs[last].from == wanted[last].from
+    and legs[last].percent == wanted[last].percent
+    and legs[last].to <= wanted[last].to
+}
+
+// Each leg but the last ends before the last does.
+pub proof fn ends_in_order(route: Route, legs: [Leg], index: Int) {
+  require is_chain(route, legs) and 0 <= index < legs.size
+  claim index == legs.size - 1 or legs[index].to < legs[legs.size - 1].to
+  decreases legs.size - index
+
+  if index < legs.size - 1 { ends_in_order(route, legs, index + 1) }
+}
+
+// A safe leg that goes on from a charger gets at least as far as the next, or to the destination.
+proof fn reaches_next_charger(route: Route, legs: [Leg], index: Int, place: Int) {
+  require is_safe(route, legs) and 0 <= index < legs.size
+  require legs[index].from <= place < legs[index].to and place % route.spacing == 0
+
+  spec next = min(place + route.spacing, route.distance)
+  claim next <= legs[index].to and route.can_cover(legs[index].percent, next - legs[index].from)
+
+  if index < legs.size - 1 { prove is_stop(route, legs[index], legs[index + 1]) }
+  prove next <= legs[index].to
+  prove is_safe_leg(route, legs[index])
 }

@@ -45,7 +45,12 @@ pub spec fn Plan.is_timed_by(self, trip: Trip, timetable: Timetable) -> Bool {
 
 // Returns none if the speed is impossible.
 pub fn plan_at(trip: Trip, speed: Speed, timetable: Timetable) -> Plan? {
+  proved require timetable.one_percent == trip.car.battery * 1000
   claim if result is some(plan) { plan.is_timed_by(trip, timetable) }
+  claim if result is some(plan) {
+    search.is_quickest(plan.route, timetable, trip.stop_minutes * 60_000, plan.legs)
+  }
+
   claim (result is none) == not Route(trip, speed).is_possible()
   claim if result is some(plan) { plan.speed == speed and plan.route == Route(trip, speed) }
   claim if result is some(plan) {

@@ -1,8 +1,9 @@
 // Tries each cruising speed up to the limit, and picks the one to recommend.
 import ./charging { Timetable }
 import ./energy
-import ./plan { Plan, plan_at }
-import ./route { Route }
+import ./plan { Plan, journey_ms, plan_at }
+import ./route { Leg, Route }
+import ./search
 import ./trip { Speed, Trip }
 
 // A speed with no plan is impossible.
@@ -10,7 +11,11 @@ pub data Trial { key speed: Speed, plan: Plan? }
 
 pub fn slowest_tried(trip: Trip) -> Speed { min(trip.units.slowest_speed, trip.top_speed()) }
 
-pub type Sweep { pub readonly trip: Trip, timetable: Timetable, pub readonly trials: List<Trial> }
+pub type Sweep {
+  pub readonly trip: Trip,
+  pub readonly timetable: Timetable,
+  pub readonly trials: List<Trial>,
+}
   // Each whole speed is tried, in order, and the last is the limit.
   claim @trials.size == @trip.top_speed() - slowest_tried(@trip) + 1
   claim every i, trial in @trials { trial.speed == slowest_tried(@trip) + i }
@@ -24,6 +29,7 @@ spec fn is_fair(trip: Trip, timetable: Timetable, trial: Trial) -> Bool {
       and plan.speed == trial.speed
       and plan.route == road
       and plan.is_timed_by(trip, timetable)
+      and search.is_quickest(road, timetable, trip.stop_minutes * 60_000, plan.legs)
     none => not road.is_possible()
   }
 }
@@ -106,4 +112,23 @@ spec fn is_fit_to_recommend(trip: Trip, plan: Plan) -> Bool {
       (leg.to - leg.from) * energy.drain(trip, plan.speed)
         <= (leg.percent - trip.reserve) * trip.car.battery * 1000
     })
+}
+
+// Nobody could do better: take any speed that's in range, and any safe way of stopping and charging
+// at it. Then there's a recommendation, and it arrives no later.
+pub proof fn nothing_beats_the_best(sweep: Sweep, speed: Speed, legs: List<Leg>) {
+  spec (trip, timetable) = (sweep.trip, sweep.timetable)
+
+  require speed >= slowest_tried(trip) and trip.limit.allows(speed, trip.units)
+  require route.is_safe(Route(trip, speed), legs)
+
+  claim sweep.best() is some(best)
+    and best.total_ms == journey_ms(trip, best.speed, timetable, best.legs)
+    and best.total_ms <= journey_ms(trip, speed, timetable, legs)
+
+  route.possible_if_any_way_is_safe(Route(trip, speed), legs)
+  prove speed <= trip.top_speed()
+  spec trial = sweep.trials[speed - slowest_tried(trip)]
+  prove trial.speed == speed and is_fair(trip, timetable, trial)
+  prove trial.plan is some(plan) and plan.total_ms <= journey_ms(trip, speed, timetable, legs)
 }

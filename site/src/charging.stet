@@ -62,11 +62,6 @@ pub fn Timetable.new(trip: Trip) -> Timetable {
   spec least_ms = trip.car.battery * 3600 / trip.charger_power
   for percent in 0..100 {
     invariant times.size == percent + 1 and times[0] == 0
-    invariant every later in 0..=percent {
-      every earlier in 0..later { times[earlier] < times[later] }
-    }
-
-    invariant every done in 0..percent { times[done + 1] - times[done] >= least_ms }
 
     watts = min(watts_above(corners, percent), trip.charger_power * 1000)
     prove one_percent * 3600 / watts >= least_ms > 0

@@ -73,7 +73,6 @@ pub proof fn share_is_close(
   claim -(scale + error) < share * scale - weight * rate < scale + error
 
   spec (off, total_off) = (share * whole - total * weight, total * scale - whole * rate)
-  prove (share * scale - weight * rate) * whole == off * scale + total_off * weight
   prove -whole * scale < off * scale < whole * scale
   prove -error * whole <= total_off * weight <= error * whole
 }

@@ -167,7 +167,6 @@ pub fn Plan.stages(self) -> List<Stage> {
     prove @has_true_charges(i, stages[i])
   }
 
-  prove stages.map(stage => stage.minutes) == spent
   stages
 }
 

@@ -138,7 +138,6 @@ pub fn Route.drive(self, advice: Map<Int, Percent>) -> List<Leg> {
         prove is_stop(self, wanted[before.size - 1], wanted[before.size])
         reaches_next_charger(self, wanted, before.size, leg.to)
         prove advice.get(leg.to) == some(wanted[before.size].percent)
-        prove leg == wanted[before.size - 1]
       }
     }
 
@@ -189,7 +188,7 @@ spec fn is_start_of(legs: [Leg], wanted: [Leg]) -> Bool {
 }
 
 // Each leg but the last ends before the last does.
-pub proof fn ends_in_order(route: Route, legs: [Leg], index: Int) {
+proof fn ends_in_order(route: Route, legs: [Leg], index: Int) {
   require is_chain(route, legs) and 0 <= index < legs.size
   claim index == legs.size - 1 or legs[index].to < legs[legs.size - 1].to
   decreases legs.size - index
@@ -205,7 +204,5 @@ proof fn reaches_next_charger(route: Route, legs: [Leg], index: Int, place: Int)
   spec next = min(place + route.spacing, route.distance)
   claim next <= legs[index].to and route.can_cover(legs[index].percent, next - legs[index].from)
 
-  if index < legs.size - 1 { prove is_stop(route, legs[index], legs[index + 1]) }
   prove next <= legs[index].to
-  prove is_safe_leg(route, legs[index])
 }

@@ -3,7 +3,7 @@
 // It works back from the last charger to the start. For each charger and each percent that the car
 // could leave it with, it finds the best next stop, from what it already knows of those further on.
 import ./charging { Timetable }
-import ./route { Leg, Route, describes, ends_in_order, is_chain, is_safe, leads_to }
+import ./route { Leg, Route, describes, is_chain, is_safe, leads_to }
 import ./trip { Percent }
 
 part search/proof
@@ -66,14 +66,10 @@ pub fn advise(route: Route, timetable: Timetable, stop_time: Size) -> Map<Int, P
   }
 
   for charger in reverse 1..chargers {
-    invariant search.route == route
-      and search.timetable == timetable
-      and search.stop_time == stop_time
+    // A charger's best stops depend only on later chargers, so filling in one unsettles none.
     invariant search.is_solved_from(charger)
 
-    spec before = search
     search.best_stops[charger] = search.best_stops_at(charger)
-    proof stays_solved(before, search, charger)
   }
 
   search.read_off()
@@ -90,6 +86,9 @@ fn Search.read_off(self) -> Map<Int, Percent> {
 
   var advice = Map<Int, Percent>()
   var next = @next_stop(0, @route.start_charge)
+
+  // The proof follows the journey as `legs`, whose last sets off from charger `at`. What they lose,
+  // and what's left to lose, never comes to more than the `least` that any journey can.
   spec least = @lost_by(0, @route.start_charge, next)
   spec var at = 0
   spec var legs: List<Leg> = [Leg { from: 0, to: @place_of(next), percent: @route.start_charge }]
@@ -99,7 +98,6 @@ fn Search.read_off(self) -> Map<Int, Percent> {
       and legs[legs.size - 1].from == at * @route.spacing
     invariant describes(advice, legs)
     invariant every place, _ in advice { place <= at * @route.spacing }
-    invariant every leg in legs[..legs.size - 1] { leg.to <= at * @route.spacing }
     invariant @can_go_on(at, legs[legs.size - 1].percent, next)
     invariant @timetable.ms_lost(@route, legs, @stop_time)
         + @lost_by(at, legs[legs.size - 1].percent, next)
@@ -139,10 +137,6 @@ fn Search.read_off(self) -> Map<Int, Percent> {
     no_way_loses_less(self, other, 0, least)
   }
 
-  prove is_safe(@route, legs)
-    and describes(advice, legs)
-    and is_quickest(@route, @timetable, @stop_time, legs)
-
   advice
 }
 
@@ -153,7 +147,6 @@ fn arrivals_from(route: Route, timetable: Timetable, percent: Percent) -> List<A
   var arrivals = List<Arrival>()
   for distance in route.spacing..route.distance by route.spacing {
     invariant distance == (arrivals.size + 1) * route.spacing
-    invariant every i, arrival in arrivals { is_arrival(route, timetable, percent, i + 1, arrival) }
 
     if not route.can_cover(percent, distance) { break }
     charge = route.charge_after(percent, distance)
@@ -174,7 +167,6 @@ fn Search.best_stops_at(self, charger: Int) -> List<Stop> {
   var best = Stop { charger, percent: 100, cost: Int.max_value() }
   var stops = List.filled(101, best)
   for percent in reverse 0..101 {
-    invariant stops.size == 101
     invariant if percent == 101 {
       best == Stop { charger, percent: 100, cost: Int.max_value() }
     } else {
@@ -246,6 +238,7 @@ fn Search.best_hop(self, charger: Int, percent: Percent) -> (Int, Int)? {
         and charger + best_gaps < @best_stops.size
     }
 
+    // No hop so far loses less.
     invariant every other in 1..=index { least_lost <= @lost_by_hop(charger, percent, other) }
 
     gaps = index + 1

@@ -127,7 +127,6 @@ pub proof fn nothing_beats_the_best(sweep: Sweep, speed: Speed, legs: List<Leg>)
     and best.total_ms <= journey_ms(trip, speed, timetable, legs)
 
   route.possible_if_any_way_is_safe(Route(trip, speed), legs)
-  prove speed <= trip.top_speed()
   spec trial = sweep.trials[speed - slowest_tried(trip)]
   prove trial.speed == speed and is_fair(trip, timetable, trial)
   prove trial.plan is some(plan) and plan.total_ms <= journey_ms(trip, speed, timetable, legs)

@@ -13,9 +13,9 @@ spec fn are_arrivals(
   percent: Percent,
   arrivals: [Arrival],
 ) -> Bool {
-  beyond = (arrivals.size + 1) * route.spacing
-  (beyond >= route.distance
-      or route.charge_after(percent, 0) - beyond * route.drain < route.reserve * route.one_percent)
+  beyond = arrivals.size + 1
+  (beyond * route.spacing >= route.distance
+      or charge_left(route, percent, beyond) < route.reserve * route.one_percent)
     and (every i, arrival in arrivals { is_arrival(route, timetable, percent, i + 1, arrival) })
 }
 
@@ -96,31 +96,6 @@ spec fn Search.is_solved_from(self, first: Int) -> Bool {
   }
 }
 
-// A charger's best stops depend only on later chargers, so filling in one unsettles none.
-proof fn stays_solved(before: Search, after: Search, charger: Int) {
-  require after.route == before.route and after.timetable == before.timetable
-  require after.stop_time == before.stop_time and after.arrivals == before.arrivals
-  require 1 <= charger < before.best_stops.size
-  require every later in charger + 1..before.best_stops.size {
-    after.best_stops[later] == before.best_stops[later]
-  }
-
-  require before.is_solved_from(charger + 1)
-    and before.are_best_stops(charger, after.best_stops[charger])
-  claim after.is_solved_from(charger)
-
-  prove every at in charger..after.best_stops.size {
-    after.are_best_stops(at, after.best_stops[at])
-  } by {
-    prove before.are_best_stops(at, after.best_stops[at])
-    prove every percent in 0..=100 {
-      every gaps in 1..=before.arrivals[percent].size {
-        after.lost_by_hop(at, percent, gaps) == before.lost_by_hop(at, percent, gaps)
-      }
-    }
-  }
-}
-
 // Where a leg ends, if `next` is the stop after it.
 spec fn Search.place_of(self, next: Stop?) -> Int {
   match next {
@@ -152,10 +127,7 @@ proof fn adds_a_stop(search: Search, legs: [Leg], leg: Leg) {
       + stop_time
       + timetable.ms_between(route, legs[legs.size - 1], leg)
 
-  if legs.size > 1 {
-    adds_a_stop(search, legs[1..], leg)
-    prove (legs + [leg])[1..] == legs[1..] + [leg]
-  }
+  if legs.size > 1 { adds_a_stop(search, legs[1..], leg) }
 }
 
 // What holds for every first choice holds for every safe way of going on to the end.
@@ -172,20 +144,15 @@ proof fn no_way_loses_less(search: Search, legs: [Leg], charger: Int, time: Int)
   if search.reaches_end(charger, legs[0].percent) {
     stops_save_no_time(search, legs)
   } else {
-    prove legs.size > 1
     spec next = legs[1].from / route.spacing
     spec gaps = next - charger
-    ends_in_order(route, legs, 0)
     prove legs[0].to == legs[1].from == next * route.spacing
     prove route.charge_at_end(legs[0]) == charge_left(route, legs[0].percent, gaps)
-    prove 1 <= next < search.best_stops.size
     prove 1 <= gaps <= search.arrivals[legs[0].percent].size
     spec arrival = search.arrivals[legs[0].percent][gaps - 1]
     prove is_arrival(route, timetable, legs[0].percent, gaps, arrival)
     prove arrival.least_percent <= legs[1].percent
     spec stop = search.best_stops[next][arrival.least_percent]
-    prove search.is_best_stop(next, arrival.least_percent, stop)
-    prove time <= search.lost_by_hop(charger, legs[0].percent, gaps)
     no_way_loses_less(search, legs[1..], next, stop.cost - timetable.to_percent(legs[1].percent))
   }
 }

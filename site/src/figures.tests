@@ -1,0 +1,235 @@
+// Opens the page on all sorts of trips, and reads its figures back. The answers come from the
+// proved rules, and are put into words here, apart from the page's own wording.
+import test_tabs { BrowserTab, css, open_tab }
+import ./energy
+import ./link
+import ./minutes { Minutes }
+import ./page_steps { headline }
+import ./plan { Plan }
+import ./settings
+import ./sweep { Sweep, Trial }
+import ./trip { Car, Limit, Speed, Trip, example }
+
+with test_tabs
+
+// Generated numbers lean toward zero, where few trips are possible or need a stop. So this folds
+// them into a road trip that could have been entered.
+fn road_trip(given: Trip) -> Trip {
+  folded = Trip {
+    ..given,
+    distance: 1000 - given.distance % 990,
+    spacing: 20 + given.spacing % 180,
+    start_charge: 100 - given.start_charge * 4 / 5,
+    reserve: given.reserve / 4,
+  }
+
+  settings.in_units(folded, folded.units)
+}
+
+fn open_on(given: Trip) -> BrowserTab { open_tab("/?{link.write(given)}") }
+
+fn speed_unit(given: Trip) -> Str {
+  if given.units == :km { "km/h" } else { "mph" }
+}
+
+fn clock(minutes: Int) -> Text {
+  (hours, rest) = (minutes / 60, minutes % 60)
+  if hours == 0 { "{rest} min" } else { "{hours} h {rest / 10}{rest % 10} min" }
+}
+
+fn numbers_in(text: Str) -> List<Int> {
+  text.replace("%", " ").words().list().filter_map(word => word.to_int())
+}
+
+// The numbers in the sentence about charging.
+fn charging_figures(plan: Plan) -> List<Int> {
+  levels = plan.legs[1..].map(leg => Int(leg.percent))
+  first = levels.first() else return []
+  change = levels.find_where(level => level != first) else return [first, levels.size]
+  if levels[change..].all(level => level == levels[change]) {
+    return [first, change, levels[change], levels.size - change]
+  }
+
+  [levels.min() else 0, levels.max() else 0, levels.size]
+}
+
+fn expect_answer(tab: BrowserTab, sweep: Sweep) {
+  best = sweep.best() else {
+    expect headline(tab).starts_with("Impossible at any speed. ")
+    return
+  }
+
+  (speed, time) = ("{best.speed} {speed_unit(sweep.trip)}", clock(best.minutes.total()))
+  expect tab.texts(css(".sign b, .verdict h2")) == ["{best.speed}", "Cruise at {speed}"]
+  advice = tab.texts(css(".advice b"))
+  expect numbers_in(advice[0]) == charging_figures(best) and advice[1] == time
+
+  remarks = tab.texts(css(".verdict li")).map(it => Text(it))
+  expect remarks[0].starts_with(limit_remark(sweep, best))
+  expect remarks.get(1) == easier_remark(sweep, best)
+}
+
+fn limit_remark(sweep: Sweep, best: Plan) -> Text {
+  fastest = sweep.trials[sweep.trials.size - 1]
+  if fastest.speed == best.speed { return "That's your limit." }
+  start = "At your limit of {fastest.speed} {speed_unit(sweep.trip)}, "
+  plan = fastest.plan else return "{start}the car can't "
+  lost =
+    plan.minutes.charging + plan.minutes.stopping - best.minutes.charging - best.minutes.stopping
+  gained = best.minutes.driving - plan.minutes.driving
+  "{start}you'd gain {clock(gained)} on the road and lose {clock(lost)} at chargers."
+}
+
+fn easier_remark(sweep: Sweep, best: Plan) -> Text? {
+  easy = try sweep.plans().first_where(plan => plan.minutes.total() <= best.minutes.total() + 10)
+  saved = sweep.trip.distance * (best.route.drain - easy.route.drain) / 1_000_000
+  if saved < 1 { return none }
+  late = easy.minutes.total() - best.minutes.total()
+  arrival = if late == 0 { "in the same minute" } else { "{late} min later" }
+  "In no hurry? At {easy.speed} {speed_unit(sweep.trip)} you'd arrive {arrival} and save {saved} kWh."
+}
+
+fn expect_journey(tab: BrowserTab, sweep: Sweep, speed: Speed) {
+  title = "The journey at {speed} {speed_unit(sweep.trip)}"
+  plan = sweep.at(speed)?.plan else {
+    expect tab.texts(css(".journey h2")) == ["{title} Impossible"]
+    expect tab.count(css(".sum, .itinerary")) == 0
+    expect numbers_in(tab.texts(css(".shortfall")).join(" "))
+      == shortfall_figures(sweep.trip, speed)
+    return
+  }
+
+  best = sweep.best() else panic("no best")
+  late = plan.minutes.total() - best.minutes.total()
+  badge = if speed == best.speed {
+    "Best"
+  } else if late == 0 {
+    "Arrives in the same minute"
+  } else {
+    "Arrives {clock(late)} later"
+  }
+
+  expect tab.texts(css(".journey h2")) == ["{title} {badge}"]
+
+  parts = [plan.minutes.driving, plan.minutes.charging, plan.minutes.stopping]
+  total = "{parts.sum()} min" + if parts.sum() < 60 { "" } else { " {clock(parts.sum())}" }
+  expect tab.texts(css(".sum dd")) == parts.map(part => "{part} min") + [total]
+
+  expect tab.texts(css(".itinerary th")).join(" | ")
+    == "Where | At | Arrive with | Charge to | Driving | Charging | Stopping | Time so far"
+  rows = tab.texts(css(".itinerary td")).chunks(8).map(row => row.join(" | "))
+  expect rows == itinerary_of(plan, if sweep.trip.units == :km { "km" } else { "mi" })
+  expect_safe_to_follow(rows, sweep.trip, speed)
+}
+
+fn shortfall_figures(given: Trip, speed: Speed) -> List<Int> {
+  spare = given.start_charge - given.reserve
+  if spare <= 0 { return [given.start_charge, given.reserve] }
+  gap = min(given.spacing, given.distance)
+  needed = (gap * energy.drain(given, speed)).ceil_div(given.car.battery * 1000)
+  expect needed > spare
+  [speed, needed, gap, spare]
+}
+
+fn itinerary_of(plan: Plan, unit: Str) -> List<Text> {
+  var rows = List<Text>(), so_far = 0
+  for i, stage in plan.stages() {
+    spent = stage.minutes
+    so_far += spent.driving + spent.charging + spent.stopping
+    arrival = "{stage.leg.to} {unit} | {stage.arrives_with}%"
+    rows.push(match plan.legs.get(i + 1) {
+      some(next) => "Stop {i + 1} | {arrival} | {next.percent}% | {spent.driving} min | "
+        + "{spent.charging} min | {spent.stopping} min | {clock(so_far)}"
+      none => "Destination | {arrival} | – | {spent.driving} min | – | – | {clock(so_far)}"
+    })
+  }
+
+  rows
+}
+
+// A driver who does just what the rows say stops at chargers, keeps the reserve, and arrives.
+fn expect_safe_to_follow(rows: [Text], given: Trip, speed: Speed) {
+  one_percent = given.car.battery * 1000
+  var place = 0, charge = given.start_charge * one_percent
+  for row in rows {
+    figures = numbers_in(row.cut('|').1 else "")
+    charge -= (figures[0] - place) * energy.drain(given, speed)
+    place = figures[0]
+    expect charge >= figures[1] * one_percent and figures[1] >= given.reserve
+    if place < given.distance {
+      expect place % given.spacing == 0
+      charge = figures[2] * one_percent
+    }
+  }
+
+  expect place == given.distance
+}
+
+test "any trip's answer, sum and itinerary are shown, at the best speed or another" (
+  given: Trip,
+  below_limit: u8,
+) {
+  entered = road_trip(given)
+  (tab, sweep) = (open_on(entered), Sweep(entered))
+  expect_answer(tab, sweep)
+  expect_journey(tab, sweep, sweep.best()?.speed else entered.top_speed())
+
+  picked = sweep.trials[sweep.trials.size - 1 - Int(below_limit) % sweep.trials.size].speed
+  tab.click("All speeds")
+  tab.type("Speed to look at", "{picked}")
+  expect_journey(tab, sweep, picked)
+  expect_answer(tab, sweep)
+}
+
+test "the itinerary has every row, though the car stops at all 149 chargers" {
+  crawl = Trip {
+    ..example,
+    car: Car { ..example.car, battery: 100 },
+    distance: 3000,
+    spacing: 20,
+    limit: Limit.km_h(60),
+    stop_minutes: 0,
+    start_charge: 50,
+  }
+
+  (tab, sweep) = (open_on(crawl), Sweep(crawl))
+  expect tab.count(css(".itinerary td")) == 150 * 8
+  expect_answer(tab, sweep)
+  expect_journey(tab, sweep, 60)
+}
+
+fn speed_row(trial: Trial, sweep: Sweep, best_speed: Int?) -> Text {
+  plan = trial.plan else return "{trial.speed} | Impossible |  |  |  |  | "
+  Minutes { driving, charging, stopping } = plan.minutes
+  kwh = (sweep.trip.distance * energy.drain(sweep.trip, trial.speed) + 500_000) / 1_000_000
+  badge = if trial.speed == best_speed { "Best " } else { "" }
+  "{badge}{trial.speed} | {driving + charging + stopping} | {driving} | {charging} | {stopping} | "
+    + "{plan.legs.size - 1} | {kwh}"
+}
+
+// Only the rows in view are drawn, so this scrolls through them.
+fn read_speeds(tab: BrowserTab, count: Int) -> List<Text> {
+  var rows = List<Text>()
+  for _ in 0..=count / 10 {
+    for cells in tab.texts(css(".speeds td")).chunks(7) {
+      row = cells.join(" | ")
+      if not rows.has(row) { rows.push(row) }
+    }
+
+    if rows.size >= count { break }
+    tab.scroll_by(css(".speeds"), 0.0, 800.0)
+  }
+
+  rows
+}
+
+test "any trip's table has the figures for every speed" (given: Trip) {
+  entered = road_trip(given)
+  (tab, sweep) = (open_on(entered), Sweep(entered))
+  tab.click("Show the table")
+  best_speed = sweep.best()?.speed
+  expect tab.texts(css(".speeds th"))
+    == [speed_unit(entered), "Total", "Driving", "Charging", "Stopping", "Stops", "kWh used"]
+  expect read_speeds(tab, sweep.trials.size)
+    == sweep.trials.reversed().map(trial => speed_row(trial, sweep, best_speed))
+}

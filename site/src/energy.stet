@@ -17,6 +17,16 @@ pub fn one_percent(car: Car) -> OnePercent { car.battery * per_kwh / 1000 }
 
 // The energy that each km or mile takes. Fractions are rounded up, to err on the safe side.
 pub fn drain(trip: Trip, speed: Speed) -> Drain {
+  // It's never less than the formula's exact answer, and is over by less than 2 mWh. Both sides are
+  // multiplied by `scale`, to clear the fractions.
+  spec rated = if trip.units == :km { 100 } else { 62 }
+  spec through_air = max(speed + trip.headwind, 0)
+  spec scale = rated * rated * speed
+  spec exact = trip.car.consumption * (400 * rated * rated + 600 * through_air * through_air)
+      * speed
+    + trip.heating * 100_000 * rated * rated
+  claim exact <= result * scale < exact + 2 * scale
+
   rated_speed = trip.units.rated_speed
   air_speed = max(speed + trip.headwind, 0)
 

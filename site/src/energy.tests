@@ -35,3 +35,13 @@ test "more wind or heat never saves energy" (any_trip: Trip, speed: Speed) {
   expect drain(Trip { ..any_trip, headwind: 60 }, speed) >= drain(any_trip, speed)
   expect drain(Trip { ..any_trip, heating: 80 }, speed) >= drain(any_trip, speed)
 }
+
+test "any trip's drain is the formula's, rounded up" (given: Trip, speed: Speed) {
+  through_air = F64(max(speed + given.headwind, 0)) / if given.units == :km { 100.0 } else { 62.0 }
+  driving_wh = F64(given.car.consumption) * (0.4 + 0.6 * through_air * through_air)
+  heating_wh = F64(given.heating) * 100.0 / F64(speed)
+  over = F64(drain(given, speed)) - (driving_wh + heating_wh) * 1000.0
+
+  // The millionth is for the floats here.
+  expect -0.000001 < over < 2.0
+}

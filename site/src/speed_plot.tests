@@ -48,3 +48,24 @@ test "any trip's line stays inside the chart" (given: Trip, span: Span) {
     expect line.all(((x, y)) => 0.0 <= x <= 100.0 and 0.0 <= y <= 100.0)
   }
 }
+
+test "any trip's chart has each speed's own time and stops" (given: Trip) {
+  sweep = Sweep(Trip { ..given, distance: min(given.distance, 12 * given.spacing) })
+  plot = SpeedPlot(sweep, :whole)
+  points = plot.lines.flat_map(line => line)
+  expect points.size == sweep.plans().size
+
+  // Positions are rounded to a hundredth of a percent.
+  for i, plan in sweep.plans() {
+    column = F64(plan.speed - sweep.trials[0].speed) + 0.5
+    height = F64(plan.total_ms) / 60_000.0 - plot.minutes.low
+    expect (points[i].0 - 100.0 * column / F64(sweep.trials.size)).abs() < 0.006
+    expect (100.0 - points[i].1 - 100.0 * height / (plot.minutes.high - plot.minutes.low)).abs()
+      < 0.006
+  }
+
+  for trial in sweep.trials {
+    bands = plot.bands.filter(band => band.slowest <= trial.speed <= band.fastest)
+    expect bands.map(band => band.stops) == [trial.plan.map(plan => plan.legs.size - 1)]
+  }
+}

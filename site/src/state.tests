@@ -1,4 +1,4 @@
-import test_tabs { css, open_tab }
+import test_tabs { css, open_tab, wait }
 import ./link
 import ./page_steps { enter }
 import ./trip { Limit }
@@ -13,6 +13,7 @@ type Step =
   | retype_limit
   | switch_units
   | change_reserve
+  | change_car
   | reload
   | follow_link
   | reset_and_undo
@@ -46,12 +47,20 @@ test "whatever is done to the page, it advises the limit that was entered, or ju
       }
       :change_reserve =>
         enter(tab, "Reserve", if tab.value("Reserve") == "10" { "11" } else { "10" })
+      :change_car => {
+        tab.click("Car and curve")
+        tab.type("Start from a typical car", "Long-range sedan")
+        tab.click("Add a point")
+        tab.click("Trip")
+      }
       :reload => tab.reload()
       :follow_link => {
         tab.click("Copy link")
         tab.visit("/?{(tab.copied() else "").cut('?').1 else ""}")
       }
       :reset_and_undo => {
+        // An earlier toast has an Undo of its own, so let that go first.
+        wait(1m)
         tab.click("Reset")
         tab.click("Undo")
       }

@@ -15,6 +15,8 @@ test "how full to charge is said stop by stop, or as a range if that would be lo
   expect how_full([50]) == "Charge to 50% at 1 stop"
   expect how_full([50, 50]) == "Charge to 50% at each of 2 stops"
   expect how_full([50, 50, 30]) == "Charge to 50% at 2 stops, then to 30% at 1 more"
+  expect how_full([30, 30, 30, 30, 50, 50, 50]) == "Charge to 30% at 4 stops, then to 50% at 3 more"
+  expect how_full([50, 30, 50]) == "Charge to between 30% and 50% at 3 stops"
   expect how_full([50, 70, 30, 50]) == "Charge to between 30% and 70% at 4 stops"
 }
 

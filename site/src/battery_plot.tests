@@ -1,0 +1,26 @@
+import ./charging { Timetable }
+import ./energy
+import ./plan { plan_at }
+import ./trip { Speed, Trip }
+
+// Positions are rounded to a hundredth of a percent.
+fn is_at(point: (F64, F64), across: F64, percent: F64) -> Bool {
+  (point.0 - 100.0 * across).abs() < 0.006 and (100.0 - point.1 - percent).abs() < 0.006
+}
+
+test "any plan's line has the charge at both ends of each leg, and stays above the reserve" (
+  given: Trip,
+  speed: Speed,
+) {
+  planned = plan_at(given, speed, Timetable(given)) else return
+  plot = BatteryPlot(planned)
+  expect plot.line.size == 2 * planned.legs.size and plot.reserve_y == F64(100 - given.reserve)
+  for i, leg in planned.legs {
+    used = F64((leg.to - leg.from) * energy.drain(given, speed)) / F64(given.car.battery * 1000)
+    expect is_at(plot.line[2 * i], F64(leg.from) / F64(given.distance), F64(leg.percent))
+    expect is_at(plot.line[2 * i + 1], F64(leg.to) / F64(given.distance), F64(leg.percent) - used)
+  }
+
+  expect plot.line.all(point => point.1 <= plot.reserve_y)
+  expect plot.stops.map(stop => stop.percent) == planned.charge_levels()
+}

@@ -7,19 +7,16 @@ import ./settings { Scale }
 pub view NumberField(label: Str, current: Int, scale: Scale, on.change: Int) {
   var draft: Text? = none
 
-  fn enter(text: Str) {
+  // A browser reports no change if the box ends up as it began, so Enter and leaving the box call
+  // this too. Retyping a figure is an entry, since it may have been rounded from other units.
+  fn finish_entry() {
+    text = @draft else return
     @draft = none
     match scale.read(text) {
       some(number) => on.change(number)
       // A message beside the box would move the controls below it in the middle of a click.
       none => toasts.show("{label} has to be {scale.describe()}.", kind: :error, duration: 8s)
     }
-  }
-
-  // A browser reports no change if the box ends up as it began. That's an entry all the same, since
-  // the box may have been showing a figure that was rounded from other units.
-  fn enter_if_retyped() {
-    if @draft == scale.write(current) { enter(scale.write(current)) }
   }
 
   // A phone's number pad has no minus sign.
@@ -32,9 +29,9 @@ pub view NumberField(label: Str, current: Int, scale: Scale, on.change: Int) {
       autocomplete="off"
       value={@draft else scale.write(current)}
       on.input={@draft = value}
-      on.change={enter(value)}
-      on.keydown.enter={enter_if_retyped()}
-      on.blur={enter_if_retyped()}
+      on.change={finish_entry()}
+      on.keydown.enter={finish_entry()}
+      on.blur={finish_entry()}
     />
     <span class="unit">{scale.unit}</span>
   </span>

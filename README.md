@@ -15,16 +15,28 @@ It's written in Stet, whose pages are experimental. It needs no server, and has 
 
 These are **proved** for every trip:
 
-- **The recommended speed is never over the limit,** and no speed that was tried has a quicker plan. There's a recommendation whenever any of them is possible. (sweep.stet)
-- **No plan takes the battery below the reserve,** anywhere on the road. Each runs from the start to the destination, stops only at chargers, and never charges past 100%. (route.stet, sweep.stet)
-- **Driving, charging and stopping minutes add up exactly to the total,** which is the unrounded time to the nearest minute. The itinerary's rows add up to the same four figures. (minutes.stet, plan.stet)
+- **The recommended speed is never over the limit that was entered,** whichever units the limit and the trip are in. Converting a trip, or setting any of its other numbers, leaves the limit as it was. (trip.stet, settings.stet, sweep.stet)
+- **Nothing beats the recommendation.** Take any whole speed from 50 km/h (30 mph) to the limit, and any safe way of stopping at chargers and charging to whole percents. Then there's a recommendation, and it arrives no later. Of two speeds that take exactly as long, to the millisecond, it's the slower. (search.stet, sweep.stet)
+- **No plan takes the battery below the reserve,** anywhere on the road. Each runs from the start to the destination, stops only at chargers, and never charges past 100%. The energy for each km is that of the formula below, rounded up. (energy.stet, route.stet, sweep.stet)
+- **Driving, charging and stopping minutes add up exactly to the total.** To the nearest minute, that's the time that the plan's own driving, charging and stops take. (minutes.stet, plan.stet)
+- **Each row of the itinerary is true.** It charges to what the next leg sets off with, and its charge on arriving is rounded down. Its minutes are within a minute and a half of its own leg's driving, and two of its own stop's charging. The rows add up to the journey's four figures, and the last "Time so far" is the total. (plan.stet)
 - **A speed is impossible just when it can't bridge the gap** to the first charger, or to the destination if that's nearer, and keep the reserve. No later gap is harder, and no way of stopping could make such a speed safe. (route.stet, sweep.stet)
 
-The proofs take the energy used for each km, and the time to charge, as given. These are **only tested**:
+### Where the proofs stop
 
-- Those two formulas, against answers worked out by hand.
-- That each speed's stops are the quickest ones. The search is compared with a plain one that tries every stop and every percent, on generated routes. A mistake in it could cost time, but couldn't break the rules above.
-- All that the page shows and does: its sentences, charts and tables, its fields, units, saving and links.
+- They're about the figures that are worked out, and not about how a trip gets from the page to the rules, or the figures back to the page.
+- They take the time to charge each percent as given. Of that, it's only proved that more charge takes longer, and that it's never quicker than the charger allows.
+- They say what an answer is, and not that working it out can't panic. The indexes, ranges and sums that aren't proved safe are **checked at run time**.
+
+### Only tested
+
+- Reading the charging times off the curve, against answers worked out by hand and a plain version on generated curves.
+- That the page keeps the limit that was typed, through generated runs of switching units, other changes, reloads, links and Undo.
+- That the page shows the proved figures. The answer, the sum, the itinerary and the table of speeds are read back on generated trips, in both units.
+- The charts. Their layout is checked on generated trips, and what's drawn on a few fixed ones.
+- Converting the other settings, and the rest of what the page does: its fields, curve editor, saving and links.
+
+The search is also compared with a plain one that tries every stop and every percent, on routes up to the longest.
 
 ## What it assumes
 
@@ -34,8 +46,9 @@ It's an estimate, and nothing here has been measured against a real car.
 - There's a working charger, with no queue, at every multiple of the spacing. There's none at the start.
 - At 100 km/h (62 mph), three fifths of the consumption is air drag, which grows with the square of the air speed. The rest is the same for each km. Heating is a steady load while driving.
 - The charging curve is straight between its points, level before the first, and tapers after the last to a fifth of that point's power. The charger's power caps it. Cold batteries and charging losses are left out.
-- Each stop charges to a whole percent. Of two speeds that take exactly as long, the slower is recommended.
-- A row of the itinerary may be a minute or so from its exact time, so that the rows add up.
+- Each stop charges to a whole percent.
+- The limit stays in the units that it was entered in, and is rounded down in the others. So 120 km/h shows as 74 mph, and is 120 again on switching back. The lowest, 31 mph, shows as 49 km/h, which is then the only speed tried.
+- Switching units rounds the other distances, the wind and the consumption to the nearest whole number, and the plan is for the figures that the boxes then show.
 - The typical cars are round figures, and not any real model's.
 
 An ordinary trip is worked out in a few hundredths of a second. The largest, 3,000 km with a charger every 20 km and a huge battery, takes most of a second.
@@ -46,7 +59,7 @@ It's all in site/src, with each file's tests and styles beside it.
 
 | | |
 |-|-|
-| The rules | `trip`, `energy`, `charging`, `route`, `search`, `minutes`, `plan` and `sweep`, each built on those before it |
+| The rules | `trip`, `energy`, `route`, `charging`, `search`, `minutes`, `plan` and `sweep`, each built on those before it. `search/proof` says why the search is right |
 | Entries and words | `settings`, `cars`, `link`, `wording` |
 | The charts' geometry | `axis`, `speed_plot`, `battery_plot`, `curve_plot` |
 | The state | `state` |

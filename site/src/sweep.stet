@@ -9,7 +9,11 @@ import ./trip { Speed, Trip }
 // A speed with no plan is impossible.
 pub data Trial { key speed: Speed, plan: Plan? }
 
-pub fn slowest_tried(trip: Trip) -> Speed { min(trip.units.slowest_speed, trip.top_speed()) }
+pub fn slowest_tried(trip: Trip) -> Speed {
+  claim result == min(if trip.units == :km { 50 } else { 30 }, trip.top_speed())
+
+  min(trip.units.slowest_speed, trip.top_speed())
+}
 
 pub type Sweep {
   pub readonly trip: Trip,

@@ -15,7 +15,7 @@ It's written in Stet, whose pages are experimental. It needs no server, and has 
 
 These are **proved** for every trip:
 
-- **The recommended speed is never over the limit that was entered,** whichever units the limit and the trip are in. Converting a trip, or setting any of its other numbers, leaves the limit as it was. (trip.stet, settings.stet, sweep.stet)
+- **The recommended speed is never over the limit that was entered,** whichever units the limit and the trip are in. Converting a trip, or changing another of its settings, leaves the limit as it was. (trip.stet, settings.stet, sweep.stet)
 - **Nothing beats the recommendation.** Take any whole speed from 50 km/h (30 mph) to the limit, and any safe way of stopping at chargers and charging to whole percents. Then there's a recommendation, and it arrives no later. Of two speeds that take exactly as long, to the millisecond, it's the slower. (search.stet, sweep.stet)
 - **No plan takes the battery below the reserve,** anywhere on the road. Each runs from the start to the destination, stops only at chargers, and never charges past 100%. The energy for each km is that of the formula below, rounded up. (energy.stet, route.stet, sweep.stet)
 - **Driving, charging and stopping minutes add up exactly to the total.** To the nearest minute, that's the time that the plan's own driving, charging and stops take. (minutes.stet, plan.stet)

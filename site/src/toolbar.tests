@@ -22,6 +22,27 @@ test "switching to miles converts the trip, and switching straight back loses no
   expect tab.value("Trip length") == "500"
 }
 
+test "switching to miles doesn't bring the chargers any closer" {
+  // There's 2.12 kWh above the reserve. At 30 mph, 20 km takes 2.16 kWh, though 12 miles takes
+  // 2.09.
+  tab = open_short_trip()
+  enter(tab, "Charger spacing", "20")
+  enter(tab, "Starting charge", "14")
+  tab.click("Car and curve")
+  enter(tab, "Usable battery", "53")
+  expect headline(tab).starts_with("Impossible")
+  tab.click("miles")
+  expect headline(tab).starts_with("Impossible")
+}
+
+test "a change to something else, in miles, leaves the length and the wind as they were entered" {
+  tab = open_tab("/")
+  tab.click("miles")
+  enter(tab, "Reserve", "15")
+  tab.click("km")
+  expect tab.value("Trip length") == "500" and tab.value("Headwind") == "15"
+}
+
 test "switching units doesn't raise the limit, and nor does a reload after it" {
   // 75 mph would be 120.7 km/h.
   tab = open_tab("/")

@@ -13,9 +13,9 @@ It's written in Stet, whose pages are experimental. It needs no server, and has 
 
 ## The rules
 
-These are **proved** for every trip:
+These are **proved** for every trip, on its figures as they were entered, in any mix of km and miles:
 
-- **The recommended speed is never over the limit that was entered,** whichever units the limit and the trip are in. Converting a trip, or changing another of its settings, leaves the limit as it was. (trip.stet, settings.stet, sweep.stet)
+- **The recommended speed is never over the limit that was entered,** whichever units the limit and the speed are in. Changing one setting leaves the others, the limit among them, as they were entered. (trip.stet, settings.stet, sweep.stet)
 - **Nothing beats the recommendation.** Take any whole speed from 50 km/h (30 mph) to the limit, and any safe way of stopping at chargers and charging to whole percents. Then there's a recommendation, and it arrives no later. Of two speeds that take exactly as long, to the millisecond, it's the slower. (search.stet, sweep.stet)
 - **No plan takes the battery below the reserve,** anywhere on the road. Each runs from the start to the destination, stops only at chargers, and never charges past 100%. The energy for each km is that of the formula below, rounded up. (energy.stet, route.stet, sweep.stet)
 - **Driving, charging and stopping minutes add up exactly to the total.** To the nearest minute, that's the time that the plan's own driving, charging and stops take. (minutes.stet, plan.stet)
@@ -32,9 +32,10 @@ These are **proved** for every trip:
 
 - Reading the charging times off the curve, against answers worked out by hand and a plain version on generated curves.
 - That the page keeps the limit that was typed, through generated runs of switching units, other changes, reloads, links and Undo.
+- That switching units changes nothing that was entered. Generated trips are typed in a mix of units, and the itinerary is driven along the road that was entered.
 - That the page shows the proved figures. The answer, the sum, the itinerary and the table of speeds are read back on generated trips, in both units.
 - The charts. Their layout is checked on generated trips, and what's drawn on a few fixed ones.
-- Converting the other settings, and the rest of what the page does: its fields, curve editor, saving and links.
+- Rounding a figure to show it in other units, and the rest of what the page does: its fields, curve editor, saving and links.
 
 The search is also compared with a plain one that tries every stop and every percent, on routes up to the longest.
 
@@ -47,11 +48,11 @@ It's an estimate, and nothing here has been measured against a real car.
 - At 100 km/h (62 mph), three fifths of the consumption is air drag, which grows with the square of the air speed. The rest is the same for each km. Heating is a steady load while driving.
 - The charging curve is straight between its points, level before the first, and tapers after the last to a fifth of that point's power. The charger's power caps it. Cold batteries and charging losses are left out.
 - Each stop charges to a whole percent.
-- The limit stays in the units that it was entered in, and is rounded down in the others. So 120 km/h shows as 74 mph, and is 120 again on switching back. The lowest, 31 mph, shows as 49 km/h, which is then the only speed tried.
-- Switching units rounds the other distances, the wind and the consumption to the nearest whole number, and the plan is for the figures that the boxes then show.
+- Each figure stays in the units that it was entered in, and the plan is for that figure. In other units its box shows the nearest whole number, and says what that's rounded from. Typing the number makes it exact. The itinerary's places are to the nearest km or mile.
+- A limit is rounded down. So 120 km/h shows as 74 mph, and is 120 again on switching back. The lowest, 31 mph, shows as 49 km/h, which is then the only speed tried.
 - The typical cars are round figures, and not any real model's.
 
-An ordinary trip is worked out in a few hundredths of a second. The largest, 3,000 km with a charger every 20 km and a huge battery, takes most of a second.
+An ordinary trip is worked out in a few hundredths of a second. The largest, 3,000 km with a charger every 20 km and a huge battery, takes about a second.
 
 ## The code
 

@@ -7,12 +7,12 @@ import ./plan { Plan }
 // With more stops than this, their labels would run together.
 const max_labeled_stops = 10
 
-pub view BatteryChart(plan: Plan, unit: Str) {
+pub view BatteryChart(plan: Plan) {
   live plot = BatteryPlot(plan)
 
   <figure>
     <figcaption>
-      <h3>"Battery along the road " <small>"in {unit}"</small></h3>
+      <h3>"Battery along the road " <small>"in {plan.units.distance}"</small></h3>
       <div class="row">
         <span class="key reserve">"Reserve"</span>
         <span class="key charger">"Charger"</span>

@@ -1,6 +1,5 @@
 // Typical cars to start from. They're round figures for a kind of car, and not any real model's.
-import ./settings { Measure }
-import ./trip { Car, Point, Units, example }
+import ./trip { Car, Point, example, in_km }
 
 pub table Kind  | label: Str {
   city          | "City car"
@@ -11,7 +10,6 @@ pub table Kind  | label: Str {
   pickup        | "Pickup truck"
 }
 
-// Its consumption is for each km.
 pub fn Kind.car(self) -> Car {
   match self {
     :city => car_of(36, 155, [(10, 45), (50, 42), (80, 22)])
@@ -23,19 +21,13 @@ pub fn Kind.car(self) -> Car {
   }
 }
 
-fn car_of(kwh: Int, consumption: Int, points: [(Int, Int)]) -> Car {
+fn car_of(kwh: Int, wh_per_km: Int, points: [(Int, Int)]) -> Car {
   Car {
     battery: kwh * 10,
-    consumption,
+    consumption: in_km(wh_per_km),
     curve: points.map(((percent, power)) => Point { percent, power }),
   }
 }
 
-pub fn in_units(car: Car, from: Units, to: Units) -> Car {
-  Car { ..car, consumption: Measure.consumption.convert(car.consumption, from, to) }
-}
-
 // The kind whose figures a car still has, if it hasn't been changed.
-pub fn matching(car: Car, units: Units) -> Kind? {
-  Kind.all.first_where(kind => in_units(kind.car(), :km, units) == car)
-}
+pub fn matching(car: Car) -> Kind? { Kind.all.first_where(kind => kind.car() == car) }

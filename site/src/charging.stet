@@ -47,7 +47,7 @@ pub type Timetable { pub readonly one_percent: OnePercent, times: List<Size> }
   }
 
 pub fn Timetable.new(trip: Trip) -> Timetable {
-  claim result.one_percent == trip.car.battery * 1000
+  claim result.one_percent == trip.car.battery * 1_000_000_000
 
   // No plan counts on more power than the charger has. A percent of the battery takes 3,600 ms for
   // each tenth of a kWh, at 1 kW.
@@ -64,8 +64,9 @@ pub fn Timetable.new(trip: Trip) -> Timetable {
     invariant times.size == percent + 1 and times[0] == 0
 
     watts = min(watts_above(corners, percent), trip.charger_power * 1000)
-    prove one_percent * 3600 / watts >= least_ms > 0
-    times.push(times[percent] + one_percent * 3600 / watts)
+    ms = one_percent / energy.per_wh * 3_600_000 / watts
+    prove ms >= least_ms > 0
+    times.push(times[percent] + ms)
   }
 
   Timetable { one_percent, times }
@@ -74,14 +75,14 @@ pub fn Timetable.new(trip: Trip) -> Timetable {
 // Milliseconds from empty to `percent`.
 pub fn Timetable.to_percent(self, percent: Percent) -> Int { @times[percent] }
 
-// Milliseconds from empty until the battery holds `charge`, in milliwatt-hours.
+// Milliseconds from empty until the battery holds `charge`, in nanowatt-hours.
 pub fn Timetable.to_charge(self, charge: Int) -> Int {
   require 0 <= charge <= 100 * @one_percent
   claim result == @ms_to(charge)
 
   (percent, part) = (charge / @one_percent, charge % @one_percent)
   if part == 0 { return @times[percent] }
-  @times[percent] + (@times[percent + 1] - @times[percent]) * part / @one_percent
+  @times[percent] + Int(i128(@times[percent + 1] - @times[percent]) * part / @one_percent)
 }
 
 // Within each percent, the charge goes in at a steady rate.

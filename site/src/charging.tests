@@ -13,7 +13,7 @@ fn seconds(given: Trip, from: Percent, to: Percent) -> Int {
 test "60 kWh at a steady 60 kW takes an hour" {
   steady = trip_with([(100, 60)])
   expect seconds(steady, 0, 100) == 3600
-  expect Timetable(steady).to_charge(1_500_000) == 90_000
+  expect Timetable(steady).to_charge(1_500_000_000_000) == 90_000
 }
 
 test "a weaker charger holds the car back" {
@@ -40,7 +40,7 @@ test "two points at one percent are a step down, in whichever order they come" {
 
 test "on any curve, each percent takes time, and no less than the charger allows" (given: Trip) {
   timetable = Timetable(given)
-  least = energy.one_percent(given.car) * 3600 / (given.charger_power * 1000)
+  least = given.car.battery * 3600 / given.charger_power
   for percent in 0..100 {
     expect timetable.to_percent(percent + 1) - timetable.to_percent(percent) >= least > 0
   }

@@ -48,7 +48,7 @@ pub view Controls() {
 }
 
 view CarChooser() {
-  live chosen = cars.matching(state.trip.car, state.trip.units)
+  live chosen = cars.matching(state.trip.car)
 
   <label>
     "Start from a typical car"
@@ -63,12 +63,10 @@ view CarChooser() {
 action choose_car(kind: Kind) {
   overlap if running
 
-  before = state.trip
-  state.set_car(kind.car(), :km)
-  if cars.matching(before.car, before.units) is not none { return }
-  if await toasts.show_with_button("Your own car was replaced.", "Undo") {
-    state.set_car(before.car, before.units)
-  }
+  before = state.trip.car
+  state.set_car(kind.car())
+  if cars.matching(before) is not none { return }
+  if await toasts.show_with_button("Your own car was replaced.", "Undo") { state.set_car(before) }
 }
 
 view Dials(settings: [Setting]) {
@@ -79,6 +77,7 @@ view Dials(settings: [Setting]) {
 view Dial(setting: Setting) {
   live scale = setting.scale(state.trip.units)
   live current = setting.of(state.trip)
+  live entered = setting.entered(state.trip)
 
   <div class="dial">
     <div class="name">
@@ -91,6 +90,11 @@ view Dial(setting: Setting) {
       scale={@scale}
       on.change={state.set(setting, value)}
     />
+    if @entered.units != state.trip.units and @entered.amount != 0 {
+      <small class="entered">
+        "Rounded from {@entered.amount} {setting.scale(@entered.units).unit}"
+      </small>
+    }
     <input
       type="range"
       aria-label="{setting.label} slider"
@@ -106,7 +110,7 @@ view Dial(setting: Setting) {
 
 fn hint(setting: Setting, trip: Trip) -> Text? {
   match setting {
-    :headwind if trip.headwind < 0 => "That's a tailwind"
+    :headwind if trip.headwind.amount < 0 => "That's a tailwind"
     :headwind => "Below 0 for a tailwind"
     :reserve => "Never go below this"
     :consumption => "At {trip.units.rated_speed} {trip.units.speed}, heating off"

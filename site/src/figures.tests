@@ -6,30 +6,38 @@ import ./link
 import ./minutes { Minutes }
 import ./page_steps { headline }
 import ./plan { Plan }
-import ./settings
+import ./samples { on_scales }
 import ./sweep { Sweep, Trial }
-import ./trip { Car, Limit, Speed, Trip, example }
+import ./trip { Car, Figure, Speed, Trip, example, in_km }
 
 with test_tabs
+
+// In nanowatt-hours.
+const kwh = 1_000_000_000_000
 
 // Generated numbers lean toward zero, where few trips are possible or need a stop. So this folds
 // them into a road trip that could have been entered.
 fn road_trip(given: Trip) -> Trip {
   folded = Trip {
     ..given,
-    distance: 1000 - given.distance % 990,
-    spacing: 20 + given.spacing % 180,
+    distance: Figure { ..given.distance, amount: 1000 - given.distance.amount % 990 },
+    spacing: Figure { ..given.spacing, amount: 20 + given.spacing.amount % 180 },
     start_charge: 100 - given.start_charge * 4 / 5,
     reserve: given.reserve / 4,
   }
 
-  settings.in_units(folded, folded.units)
+  on_scales(folded)
 }
 
 fn open_on(given: Trip) -> BrowserTab { open_tab("/?{link.write(given)}") }
 
 fn speed_unit(given: Trip) -> Str {
   if given.units == :km { "km/h" } else { "mph" }
+}
+
+// A length in mm, to the nearest of the trip's units.
+fn shown(mm: Int, given: Trip) -> Int {
+  (F64(mm) / if given.units == :km { 1_000_000.0 } else { 1_609_344.0 }).round().to_int_clamped()
 }
 
 fn clock(minutes: Int) -> Text {
@@ -82,7 +90,7 @@ fn limit_remark(sweep: Sweep, best: Plan) -> Text {
 
 fn easier_remark(sweep: Sweep, best: Plan) -> Text? {
   easy = try sweep.plans().first_where(plan => plan.minutes.total() <= best.minutes.total() + 10)
-  saved = sweep.trip.distance * (best.route.drain - easy.route.drain) / 1_000_000
+  saved = sweep.trip.distance.mm() * (best.route.drain - easy.route.drain) / kwh
   if saved < 1 { return none }
   late = easy.minutes.total() - best.minutes.total()
   arrival = if late == 0 { "in the same minute" } else { "{late} min later" }
@@ -118,25 +126,26 @@ fn expect_journey(tab: BrowserTab, sweep: Sweep, speed: Speed) {
   expect tab.texts(css(".itinerary th")).join(" | ")
     == "Where | At | Arrive with | Charge to | Driving | Charging | Stopping | Time so far"
   rows = tab.texts(css(".itinerary td")).chunks(8).map(row => row.join(" | "))
-  expect rows == itinerary_of(plan, if sweep.trip.units == :km { "km" } else { "mi" })
+  expect rows == itinerary_of(plan, sweep.trip)
   expect_safe_to_follow(rows, sweep.trip, speed)
 }
 
 fn shortfall_figures(given: Trip, speed: Speed) -> List<Int> {
   spare = given.start_charge - given.reserve
   if spare <= 0 { return [given.start_charge, given.reserve] }
-  gap = min(given.spacing, given.distance)
-  needed = (gap * energy.drain(given, speed)).ceil_div(given.car.battery * 1000)
+  gap = min(given.spacing.mm(), given.distance.mm())
+  needed = (gap * energy.drain(given, speed)).ceil_div(given.car.battery * kwh / 1000)
   expect needed > spare
-  [speed, needed, gap, spare]
+  [speed, needed, shown(gap, given), spare]
 }
 
-fn itinerary_of(plan: Plan, unit: Str) -> List<Text> {
+fn itinerary_of(plan: Plan, given: Trip) -> List<Text> {
+  unit = if given.units == :km { "km" } else { "mi" }
   var rows = List<Text>(), so_far = 0
   for i, stage in plan.stages() {
     spent = stage.minutes
     so_far += spent.driving + spent.charging + spent.stopping
-    arrival = "{stage.leg.to} {unit} | {stage.arrives_with}%"
+    arrival = "{shown(stage.leg.to, given)} {unit} | {stage.arrives_with}%"
     rows.push(match plan.legs.get(i + 1) {
       some(next) => "Stop {i + 1} | {arrival} | {next.percent}% | {spent.driving} min | "
         + "{spent.charging} min | {spent.stopping} min | {clock(so_far)}"
@@ -149,20 +158,23 @@ fn itinerary_of(plan: Plan, unit: Str) -> List<Text> {
 
 // A driver who does just what the rows say stops at chargers, keeps the reserve, and arrives.
 fn expect_safe_to_follow(rows: [Text], given: Trip, speed: Speed) {
-  one_percent = given.car.battery * 1000
+  one_percent = given.car.battery * kwh / 1000
+  (distance, spacing) = (given.distance.mm(), given.spacing.mm())
   var place = 0, charge = given.start_charge * one_percent
   for row in rows {
     figures = numbers_in(row.cut('|').1 else "")
-    charge -= (figures[0] - place) * energy.drain(given, speed)
-    place = figures[0]
+    is_stop = row.starts_with("Stop")
+    nearest_charger = (figures[0] * given.units.in_mm + spacing / 2) / spacing * spacing
+    next = if is_stop { nearest_charger } else { distance }
+    expect figures[0] == shown(next, given)
+
+    charge -= (next - place) * energy.drain(given, speed)
+    place = next
     expect charge >= figures[1] * one_percent and figures[1] >= given.reserve
-    if place < given.distance {
-      expect place % given.spacing == 0
-      charge = figures[2] * one_percent
-    }
+    if is_stop { charge = figures[2] * one_percent }
   }
 
-  expect place == given.distance
+  expect place == distance
 }
 
 test "any trip's answer, sum and itinerary are shown, at the best speed or another" (
@@ -185,9 +197,9 @@ test "the itinerary has every row, though the car stops at all 149 chargers" {
   crawl = Trip {
     ..example,
     car: Car { ..example.car, battery: 100 },
-    distance: 3000,
-    spacing: 20,
-    limit: Limit.km_h(60),
+    distance: in_km(3000),
+    spacing: in_km(20),
+    limit: in_km(60),
     stop_minutes: 0,
     start_charge: 50,
   }
@@ -201,10 +213,10 @@ test "the itinerary has every row, though the car stops at all 149 chargers" {
 fn speed_row(trial: Trial, sweep: Sweep, best_speed: Int?) -> Text {
   plan = trial.plan else return "{trial.speed} | Impossible |  |  |  |  | "
   Minutes { driving, charging, stopping } = plan.minutes
-  kwh = (sweep.trip.distance * energy.drain(sweep.trip, trial.speed) + 500_000) / 1_000_000
+  used = (sweep.trip.distance.mm() * energy.drain(sweep.trip, trial.speed) + kwh / 2) / kwh
   badge = if trial.speed == best_speed { "Best " } else { "" }
   "{badge}{trial.speed} | {driving + charging + stopping} | {driving} | {charging} | {stopping} | "
-    + "{plan.legs.size - 1} | {kwh}"
+    + "{plan.legs.size - 1} | {used}"
 }
 
 // Only the rows in view are drawn, so this scrolls through them.

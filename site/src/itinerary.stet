@@ -17,13 +17,13 @@ data Row {
 
 pub Row is fields.Fields
 
-fn rows_of(plan: Plan, unit: Str) -> List<Row> {
+fn rows_of(plan: Plan) -> List<Row> {
   var rows = List<Row>()
   for index, stage in plan.stages() {
     is_stop = stage.charges_to is not none
     rows.push(Row {
       name: if is_stop { "Stop {index + 1}" } else { "Destination" },
-      place: "{stage.leg.to} {unit}",
+      place: "{plan.units.nearest(stage.leg.to)} {plan.units.distance}",
       arrives_with: "{stage.arrives_with}%",
       charges_to: stage.charges_to.map(percent => "{percent}%") else "–",
       driving: "{stage.minutes.driving} min",
@@ -41,7 +41,7 @@ fn figure(field: Str, label: Str) -> data_table.Column {
   data_table.column(field, label, sortable: false, numeric: true)
 }
 
-pub view Itinerary(plan: Plan, unit: Str) {
+pub view Itinerary(plan: Plan) {
   live columns = [
     data_table.column("name", "Where", sortable: false),
     figure("place", "At"),
@@ -52,7 +52,7 @@ pub view Itinerary(plan: Plan, unit: Str) {
     figure("stopping", "Stopping"),
     figure("elapsed", "Time so far"),
   ]
-  live rows = rows_of(plan, unit)
+  live rows = rows_of(plan)
   live one_page = data_table.Query { page_size: @rows.size }
   live table = data_table.table(@rows, row => row.name, @columns, @one_page)
 

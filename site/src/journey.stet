@@ -27,8 +27,8 @@ pub view Journey() {
     match state.shown.plan {
       some(plan) => {
         <Sum minutes={plan.minutes}/>
-        <BatteryChart plan={plan} unit={trip.units.distance}/>
-        <Itinerary plan={plan} unit={trip.units.distance}/>
+        <BatteryChart plan={plan}/>
+        <Itinerary plan={plan}/>
       }
       none => <p class="shortfall">{wording.shortfall(trip, speed)}</p>
     }

@@ -3,12 +3,13 @@ import ./charging { Timetable }
 import ./minutes { Minutes, ms_per_minute }
 import ./route { Leg, Route }
 import ./search
-import ./trip { Percent, Speed, Trip }
+import ./trip { Percent, Speed, Trip, Units, exact_mm }
 
 const ms_per_hour = 3_600_000
 
 pub type Plan {
   pub readonly speed: Speed,
+  pub readonly units: Units,
   pub readonly route: Route,
   pub readonly legs: List<Leg>,
   // The time spent charging at the end of each leg, which is 0 for the last.
@@ -24,19 +25,22 @@ pub type Plan {
   // The three kinds of minutes add up to the journey's true length, to the nearest minute.
   claim -30_000 < @minutes.total() * 60_000 - @total_ms <= 30_000
   // Each of them is its own true length, but for rounding.
-  claim (@minutes.driving * 60_000 - @route.distance * 3_600_000 / @speed).abs() <= 30_000
+  claim (@minutes.driving * 60_000 - @route.distance * 3_600_000 / @mm_an_hour()).abs() <= 30_000
   claim (@minutes.charging * 60_000 - @charging_ms.sum()).abs() < 60_000
   claim @minutes.stopping == (@legs.size - 1) * @stop_minutes
 
+spec fn Plan.mm_an_hour(self) -> Int { exact_mm(@speed, @units) }
+
 // How long `legs` take at `speed`: the driving, each stop's charging, and each stop's own minutes.
 pub spec fn journey_ms(trip: Trip, speed: Speed, timetable: Timetable, legs: [Leg]) -> Int {
-  trip.distance * 3_600_000 / speed
+  trip.distance.mm() * 3_600_000 / exact_mm(speed, trip.units)
     + timetable.ms_lost(Route(trip, speed), legs, trip.stop_minutes * 60_000)
 }
 
 // The plan's times are those of its own legs and stops.
 pub spec fn Plan.is_timed_by(self, trip: Trip, timetable: Timetable) -> Bool {
   @total_ms == journey_ms(trip, @speed, timetable, @legs)
+    and @units == trip.units
     and @stop_minutes == trip.stop_minutes
     and (every i in 1..@legs.size {
       @charging_ms[i - 1] == timetable.ms_between(@route, @legs[i - 1], @legs[i])
@@ -45,7 +49,7 @@ pub spec fn Plan.is_timed_by(self, trip: Trip, timetable: Timetable) -> Bool {
 
 // Returns none if the speed is impossible.
 pub fn plan_at(trip: Trip, speed: Speed, timetable: Timetable) -> Plan? {
-  proved require timetable.one_percent == trip.car.battery * 1000
+  proved require timetable.one_percent == trip.car.battery * 1_000_000_000
   claim if result is some(plan) { plan.is_timed_by(trip, timetable) }
   claim if result is some(plan) {
     search.is_quickest(plan.route, timetable, trip.stop_minutes * 60_000, plan.legs)
@@ -55,19 +59,22 @@ pub fn plan_at(trip: Trip, speed: Speed, timetable: Timetable) -> Plan? {
   claim if result is some(plan) { plan.speed == speed and plan.route == Route(trip, speed) }
   claim if result is some(plan) {
     plan.minutes.stopping == plan.stops() * trip.stop_minutes
-      and (plan.minutes.driving * 60_000 - trip.distance * 3_600_000 / speed).abs() <= 30_000
+      and (
+        plan.minutes.driving * 60_000 - trip.distance.mm() * 3_600_000 / exact_mm(speed, trip.units)
+      ).abs() <= 30_000
   }
 
   road = Route(trip, speed)
   if not road.is_possible() { return none }
 
   legs = road.drive(search.advise(road, timetable, trip.stop_minutes * ms_per_minute))
-  driving_ms = trip.distance * ms_per_hour / speed
+  driving_ms = road.distance * ms_per_hour / (speed * trip.units.in_mm)
   charging_ms = List.filled_by(legs.size, i => charging_after(road, legs, i, timetable))
   stopping = (legs.size - 1) * trip.stop_minutes
   proof charging_adds_up(timetable, road, legs, trip.stop_minutes * 60_000, charging_ms)
   Plan {
     speed,
+    units: trip.units,
     route: road,
     legs,
     total_ms: driving_ms + charging_ms.sum() + stopping * ms_per_minute,
@@ -111,7 +118,7 @@ pub fn Plan.charge_levels(self) -> List<Int> {
   @legs[1..].map(leg => Int(leg.percent))
 }
 
-// In milliwatt-hours.
+// In nanowatt-hours.
 pub fn Plan.energy_used(self) -> Int { @route.distance * @route.drain }
 
 // A leg and the stop that ends it, as a line of the itinerary.
@@ -203,8 +210,8 @@ fn Plan.minutes_by_leg(self) -> List<Minutes> {
       lengths[i],
       @route.distance,
       3_600_000,
-      60_000 * @speed,
-      30_001 * @speed,
+      60_000 * @mm_an_hour(),
+      30_001 * @mm_an_hour(),
     )
     prove (charging[i] * 60_000 - @charging_ms[i]).abs() < 120_000 by {
       if @charging_ms.sum() > 0 {
@@ -244,7 +251,8 @@ spec fn Plan.has_true_minutes(self, index: Int, spent: Minutes) -> Bool {
   require 0 <= index < @legs.size
 
   leg = @legs[index]
-  (spent.driving * 60_000 * @speed - (leg.to - leg.from) * 3_600_000).abs() < 90_001 * @speed
+  (spent.driving * 60_000 * @mm_an_hour() - (leg.to - leg.from) * 3_600_000).abs()
+      < 90_001 * @mm_an_hour()
     and (spent.charging * 60_000 - @charging_ms[index]).abs() < 120_000
     and if index < @legs.size - 1 {
       spent.stopping == @stop_minutes

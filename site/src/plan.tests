@@ -1,6 +1,6 @@
 import ./energy
-import ./samples { simple_trip }
-import ./trip { Car }
+import ./samples { km, simple_trip }
+import ./trip { Car, in_km }
 
 fn planned(given: Trip, speed: Speed) -> Plan? { plan_at(given, speed, Timetable(given)) }
 
@@ -8,7 +8,7 @@ fn planned(given: Trip, speed: Speed) -> Plan? { plan_at(given, speed, Timetable
 fn itinerary(plan: Plan) -> List<Text> {
   plan.stages().map(stage => {
     Minutes { driving, charging, stopping } = stage.minutes
-    "{stage.leg.to}: {stage.arrives_with}-{stage.charges_to else 0}, {driving}+{charging}+{stopping}"
+    "{stage.leg.to / km}: {stage.arrives_with}-{stage.charges_to else 0}, {driving}+{charging}+{stopping}"
   })
 }
 
@@ -18,7 +18,7 @@ test "a plan matches one that's worked out by hand" {
   plan = planned(simple_trip, 100) else panic("impossible")
   expect plan.minutes == Minutes { driving: 270, charging: 27, stopping: 15 }
   expect plan.total_ms == 312 * 60_000
-  expect plan.energy_used() == 90_000_000
+  expect plan.energy_used() == 90_000_000_000_000
   expect itinerary(plan)
     == ["200: 20-50, 120+9+5", "300: 10-50, 60+12+5", "400: 10-30, 60+6+5", "450: 10-0, 30+0+0"]
 }
@@ -26,14 +26,19 @@ test "a plan matches one that's worked out by hand" {
 test "a long leg gets its own share of the driving" {
   // With 100 kWh, the car gets 400 km before it has to stop, with 20% left. It needs 30% to finish,
   // and below 50% a percent takes 36 seconds.
-  roomy = Trip { ..simple_trip, car: Car { ..simple_trip.car, battery: 1000 }, distance: 500 }
+  roomy = Trip {
+    ..simple_trip,
+    car: Car { ..simple_trip.car, battery: 1000 },
+    distance: in_km(500),
+  }
+
   plan = planned(roomy, 100) else panic("impossible")
   expect itinerary(plan) == ["400: 20-30, 240+6+5", "500: 10-0, 60+0+0"]
   expect plan.stages().map(stage => stage.elapsed) == [251, 311]
 }
 
 test "a short trip has no stops" {
-  plan = planned(Trip { ..simple_trip, distance: 201 }, 100) else panic("impossible")
+  plan = planned(Trip { ..simple_trip, distance: in_km(201) }, 100) else panic("impossible")
   expect itinerary(plan) == ["201: 19-0, 121+0+0"]
 }
 
@@ -54,10 +59,11 @@ test "any trip's stages add up, and only its last has no stop" (given: Trip, spe
 test "any plan takes as long as its own driving, charging and stops" (given: Trip, speed: Speed) {
   plan = planned(given, speed) else return
   timetable = Timetable(given)
-  var total_ms = given.distance * 3_600_000 / speed
+  var total_ms = given.distance.mm() * 3_600_000 / (speed * given.units.in_mm)
   for i in 1..plan.legs.size {
     leg = plan.legs[i - 1]
-    left = leg.percent * given.car.battery * 1000 - (leg.to - leg.from) * energy.drain(given, speed)
+    left = leg.percent * given.car.battery * 1_000_000_000
+      - (leg.to - leg.from) * energy.drain(given, speed)
     total_ms += timetable.to_percent(plan.legs[i].percent) - timetable.to_charge(left)
     total_ms += given.stop_minutes * 60_000
   }
@@ -72,13 +78,14 @@ test "any trip's rows are true to their own legs and stops" (given: Trip, speed:
   var place = 0, percent = given.start_charge
   for stage in plan.stages() {
     length = stage.leg.to - place
-    left = percent * given.car.battery * 1000 - length * energy.drain(given, speed)
-    expect stage.arrives_with == left / (given.car.battery * 1000)
-    expect (F64(stage.minutes.driving) - F64(length * 60) / F64(speed)).abs() <= 1.5
+    left = percent * given.car.battery * 1_000_000_000 - length * energy.drain(given, speed)
+    expect stage.arrives_with == left / (given.car.battery * 1_000_000_000)
+    expect (F64(stage.minutes.driving) - F64(length * 60) / F64(speed * given.units.in_mm)).abs()
+      <= 1.5
 
     charging_ms = stage.charges_to.map(to => timetable.to_percent(to) - timetable.to_charge(left))
     expect (stage.minutes.charging * 60_000 - (charging_ms else 0)).abs() < 120_000
-    expect (stage.charges_to is none) == (stage.leg.to == given.distance)
+    expect (stage.charges_to is none) == (stage.leg.to == given.distance.mm())
     (place, percent) = (stage.leg.to, stage.charges_to else 0)
   }
 }

@@ -1,10 +1,14 @@
 // The road at one cruising speed, and what makes a way of driving it safe.
 import ./energy { Drain, OnePercent }
-import ./trip { Distance, Percent, Spacing, Speed, Trip }
+import ./trip { Percent, Speed, Trip }
+
+// A distance from the start, in mm.
+pub type Place = Int where 0 <= it <= 5_000_000_000
+pub type Length = Int where 6_000_000 <= it <= 5_000_000_000
 
 pub data Route {
-  distance: Distance,
-  spacing: Spacing,
+  distance: Length,
+  spacing: Length,
   start_charge: Percent,
   reserve: Percent,
   one_percent: OnePercent,
@@ -12,26 +16,23 @@ pub data Route {
 }
 
 pub fn Route.new(trip: Trip, speed: Speed) -> Route {
-  claim result.spacing == trip.spacing
+  claim result.distance == trip.distance.mm() and result.spacing == trip.spacing.mm()
 
   // In the owner's terms, a speed is possible just when the first gap takes no more than what the
   // battery starts with above the reserve.
   claim result.is_possible()
-    == (min(trip.spacing, trip.distance) * energy.drain(trip, speed)
-      <= (trip.start_charge - trip.reserve) * trip.car.battery * 1000)
+    == (min(trip.spacing.mm(), trip.distance.mm()) * energy.drain(trip, speed)
+      <= (trip.start_charge - trip.reserve) * trip.car.battery * 1_000_000_000)
 
   Route {
-    distance: trip.distance,
-    spacing: trip.spacing,
+    distance: trip.distance.mm(),
+    spacing: trip.spacing.mm(),
     start_charge: trip.start_charge,
     reserve: trip.reserve,
     one_percent: energy.one_percent(trip.car),
     drain: energy.drain(trip, speed),
   }
 }
-
-// A distance from the start.
-pub type Place = Int where 0 <= it <= 3000
 
 // A stretch that's driven without stopping, which begins with the battery `percent` full.
 pub data Leg { from: Place, to: Place, percent: Percent }

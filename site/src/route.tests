@@ -1,15 +1,18 @@
+import ./samples { km }
+
 // Each km takes half a percent, so a gap takes 40%.
 const road = Route {
-  distance: 300,
-  spacing: 80,
+  distance: 300 * km,
+  spacing: 80 * km,
   start_charge: 90,
   reserve: 10,
-  one_percent: 500_000,
+  one_percent: 500_000_000_000,
   drain: 250_000,
 }
 
 fn driven(advice: [(Int, Percent)]) -> List<(Int, Int, Int)> {
-  road.drive(Map.of(advice, it => it)).map(leg => (leg.from, leg.to, leg.percent))
+  road.drive(Map.of(advice, it => (it.0 * km, it.1)))
+    .map(leg => (leg.from / km, leg.to / km, leg.percent))
 }
 
 test "arriving with exactly the reserve is possible, and with any less isn't" {
@@ -18,8 +21,8 @@ test "arriving with exactly the reserve is possible, and with any less isn't" {
 }
 
 test "a trip that ends before the first charger only has to cover its own length" {
-  expect Route { ..road, distance: 20, start_charge: 20 }.is_possible()
-  expect not Route { ..road, distance: 21, start_charge: 20 }.is_possible()
+  expect Route { ..road, distance: 20 * km, start_charge: 20 }.is_possible()
+  expect not Route { ..road, distance: 21 * km, start_charge: 20 }.is_possible()
 }
 
 test "good advice is followed" {

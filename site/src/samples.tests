@@ -1,4 +1,8 @@
-import ./trip { Car, Limit, Point, Trip }
+import ./settings { Setting }
+import ./trip { Car, Point, Trip, in_km }
+
+// A km, in the mm that a route is measured in.
+pub const km = 1_000_000
 
 // A trip with round numbers, for answers that can be worked out by hand.
 //
@@ -8,20 +12,33 @@ pub const simple_trip = Trip {
   units: :km,
   car: Car {
     battery: 500,
-    consumption: 200,
+    consumption: in_km(200),
     curve: [
       Point { percent: 50, power: 100 },
       Point { percent: 50, power: 25 },
       Point { percent: 100, power: 25 },
     ],
   },
-  distance: 450,
-  spacing: 100,
-  limit: Limit.km_h(100),
-  headwind: 0,
+  distance: in_km(450),
+  spacing: in_km(100),
+  limit: in_km(100),
+  headwind: in_km(0),
   heating: 0,
   start_charge: 100,
   reserve: 10,
   charger_power: 150,
   stop_minutes: 5,
+}
+
+// Moves each number onto its box's scale, to make a trip that could have been entered.
+pub fn on_scales(given: Trip) -> Trip {
+  var entered = copy given
+  for setting in Setting.all {
+    figure = setting.entered(given)
+    scale = setting.scale(figure.units)
+    entered.units = figure.units
+    setting.set(edit entered, figure.amount.clamp(scale.low, scale.high))
+  }
+
+  Trip { ..entered, units: given.units }
 }

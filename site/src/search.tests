@@ -1,5 +1,6 @@
 import ./route { Leg }
-import ./trip { Car, Curve, Point, Speed, Trip, example }
+import ./samples { km }
+import ./trip { Car, Curve, Point, Speed, Trip, example, in_km }
 
 const minute = 60_000
 
@@ -9,17 +10,17 @@ fn timetable_for(curve: Curve) -> Timetable {
 
 // Each km takes half a percent, so a gap takes 20%.
 const road = Route {
-  distance: 360,
-  spacing: 40,
+  distance: 360 * km,
+  spacing: 40 * km,
   start_charge: 90,
   reserve: 10,
-  one_percent: 500_000,
+  one_percent: 500_000_000_000,
   drain: 250_000,
 }
 
 fn stops(curve: [(Int, Int)], stop_minutes: Int) -> List<(Int, Int)> {
   timetable = timetable_for(curve.map(((percent, power)) => Point { percent, power }))
-  advise(road, timetable, stop_minutes * minute).map((place, percent) => (place, Int(percent)))
+  advise(road, timetable, stop_minutes * minute).map((place, percent) => (place / km, Int(percent)))
 }
 
 test "quick stops favor the bottom of the battery, and slow ones favor filling up" {
@@ -82,7 +83,7 @@ data Sample {
 test "no way of stopping loses less time than the one advised" (sample: Sample) {
   route = Route {
     ..road,
-    distance: 320 - sample.shortened_by,
+    distance: (320 - sample.shortened_by) * km,
     drain: 150_000 + sample.extra_drain * 1001,
     start_charge: 100 - sample.missing_at_start,
     reserve: sample.reserve,
@@ -104,8 +105,8 @@ data LongSample {
 test "nor does any where the chargers are close together" (sample: LongSample) {
   route = Route {
     ..road,
-    distance: 1200 - sample.shortened_by,
-    spacing: 20,
+    distance: (1200 - sample.shortened_by) * km,
+    spacing: 20 * km,
     drain: 225_000 - sample.extra_drain * 999,
     start_charge: 100 - sample.missing_at_start,
     reserve: sample.reserve,
@@ -122,8 +123,8 @@ test "nor does any on the longest trip, with the biggest battery and the closest
   longest = Trip {
     ..example,
     car: Car { ..example.car, battery: 2000 },
-    distance: 3000,
-    spacing: 20,
+    distance: in_km(3000),
+    spacing: in_km(20),
   }
 
   expect_quickest(Route(longest, 120), Timetable(longest), 10 * minute)
@@ -135,16 +136,16 @@ test "the car passes any number of chargers, if it's quickest to charge when emp
     // A full battery just covers all but the last gap.
     route = Route {
       ..road,
-      distance: (gaps + 1) * 20,
-      spacing: 20,
+      distance: (gaps + 1) * 20 * km,
+      spacing: 20 * km,
       start_charge: 100,
       reserve: 0,
-      drain: 100 * road.one_percent / (gaps * 20),
+      drain: 100 * road.one_percent / (gaps * 20 * km),
     }
 
     advice = advise(route, timetable, minute)
     expect advice.map((place, percent) => (place, Int(percent)))
-      == [(gaps * 20, 100.ceil_div(gaps))]
+      == [(gaps * 20 * km, 100.ceil_div(gaps))]
   }
 }
 

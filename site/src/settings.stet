@@ -1,5 +1,5 @@
 // The numbers in a trip that the owner can set, with their labels, units and bounds.
-import ./trip { Limit, Trip, Units }
+import ./trip { Figure, Trip, Units }
 
 // A setting's unit, which for the first three depends on whether the trip is in km or miles.
 pub type Measure =
@@ -27,40 +27,54 @@ pub table Setting | label: Str           | measure: Measure | low: Int | high: I
   stop_minutes    | "Time lost per stop" | :time            | 0        | 30        | 1
 }
 
-pub fn Setting.of(self, trip: Trip) -> Int {
-  match self {
-    :distance => trip.distance
-    :spacing => trip.spacing
-    :limit => trip.top_speed()
-    :headwind => trip.headwind
-    :heating => trip.heating
+// The setting as it was entered. One that's the same in km and miles is in the trip's units.
+pub fn Setting.entered(self, trip: Trip) -> Figure {
+  amount = match self {
+    :distance => return trip.distance
+    :spacing => return trip.spacing
+    :limit => return trip.limit
+    :headwind => return trip.headwind
+    :consumption => return trip.car.consumption
+    :heating => Int(trip.heating)
     :start_charge => trip.start_charge
     :reserve => trip.reserve
     :battery => trip.car.battery
-    :consumption => trip.car.consumption
     :charger_power => trip.charger_power
     :stop_minutes => trip.stop_minutes
   }
+
+  Figure { amount, units: trip.units }
 }
 
-// The value has to be within the setting's scale.
-pub fn Setting.set(self, edit trip: Trip, value: Int) {
-  claim @of(trip) == value
-  claim every other: Setting { other == self or other.of(trip) == other.of(old trip) }
-  claim trip.units == old trip.units
-  claim trip.limit
-    == if self == :limit { Limit { speed: value, units: trip.units } } else { old trip.limit }
+// What the setting's box shows, in the trip's units. A limit is rounded down.
+pub fn Setting.of(self, trip: Trip) -> Int {
+  if self == :limit { return trip.top_speed() }
+  figure = @entered(trip)
+  @measure.convert(figure.amount, figure.units, trip.units)
+}
 
+// The value is in the trip's units, and has to be within the setting's scale.
+pub fn Setting.set(self, edit trip: Trip, value: Int) {
+  claim @of(trip) == value and @entered(trip) == Figure { amount: value, units: trip.units }
+  claim every other: Setting {
+    other == self or other.entered(trip) == other.entered(old trip)
+  }
+
+  claim trip.units == old trip.units and trip.car.curve == old trip.car.curve
+  claim trip.limit
+    == if self == :limit { Figure { amount: value, units: trip.units } } else { old trip.limit }
+
+  figure = Figure { amount: value, units: trip.units }
   match self {
-    :distance => trip.distance = value
-    :spacing => trip.spacing = value
-    :limit => trip.limit = Limit { speed: value, units: trip.units }
-    :headwind => trip.headwind = value
+    :distance => trip.distance = figure
+    :spacing => trip.spacing = figure
+    :limit => trip.limit = figure
+    :headwind => trip.headwind = figure
+    :consumption => trip.car.consumption = figure
     :heating => trip.heating = value
     :start_charge => trip.start_charge = value
     :reserve => trip.reserve = value
     :battery => trip.car.battery = value
-    :consumption => trip.car.consumption = value
     :charger_power => trip.charger_power = value
     :stop_minutes => trip.stop_minutes = value
   }
@@ -90,8 +104,9 @@ fn Measure.unit(self, units: Units) -> Text {
   }
 }
 
-// Converts to the nearest whole number.
-pub fn Measure.convert(self, value: Int, from: Units, to: Units) -> Int {
+// Converts to the nearest whole number, which will do for showing but not for planning.
+fn Measure.convert(self, value: Int, from: Units, to: Units) -> Int {
+  if from == to { return value }
   factor = match self {
     :length | :speed => F64(from.in_mm) / F64(to.in_mm)
     :consumption => F64(to.in_mm) / F64(from.in_mm)
@@ -99,21 +114,6 @@ pub fn Measure.convert(self, value: Int, from: Units, to: Units) -> Int {
   }
 
   (F64(value) * factor).round().to_int_clamped()
-}
-
-// The same trip, as near as whole numbers in other units allow. Its limit stays as it was entered.
-pub fn in_units(trip: Trip, units: Units) -> Trip {
-  claim result.units == units and result.limit == trip.limit
-
-  var converted = Trip { ..trip, units }
-  for setting in Setting.all {
-    if setting == :limit { continue }
-    scale = setting.scale(units)
-    value = setting.measure.convert(setting.of(trip), trip.units, units)
-    setting.set(edit converted, value.clamp(scale.low, scale.high))
-  }
-
-  converted
 }
 
 type Tenths = Decimal(1)

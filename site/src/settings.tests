@@ -1,4 +1,6 @@
-import ./trip { example }
+import ./trip { example, in_miles }
+
+fn in_units(given: Trip, units: Units) -> Trip { Trip { ..given, units } }
 
 test "a trip can hold both ends of every scale" {
   for units in Units.all {
@@ -34,18 +36,22 @@ test "a mile is longer than a km, and so takes more energy" {
   expect Measure.percent.convert(80, :km, :miles) == 80
 }
 
-test "a trip at either end of every scale is still on the scales in other units, its limit apart" {
-  for (from, to) in [(Units.km, Units.miles), (Units.miles, Units.km)] {
-    var lowest = Trip { ..example, units: from }, highest = Trip { ..example, units: from }
-    for setting in Setting.all {
-      setting.set(edit lowest, setting.scale(from).low)
-      setting.set(edit highest, setting.scale(from).high)
-    }
+test "a trip at either end of every scale is shown at that end in miles" {
+  var lowest = example, highest = example
+  for setting in Setting.all {
+    setting.set(edit lowest, setting.scale(:km).low)
+    setting.set(edit highest, setting.scale(:km).high)
+  }
 
-    for setting in Setting.all.filter(it => it != :limit) {
-      expect setting.of(in_units(lowest, to)) == setting.scale(to).low
-      expect setting.of(in_units(highest, to)) == setting.scale(to).high
-    }
+  for setting in Setting.all {
+    expect setting.of(in_units(lowest, :miles)) == setting.scale(:miles).low
+    expect setting.of(in_units(highest, :miles)) == setting.scale(:miles).high
+  }
+}
+
+test "the spacings at the ends of the scale in miles are shown as they are, just off it in km" {
+  for (entered, shown) in [(12, 19), (311, 501)] {
+    expect Setting.spacing.of(Trip { ..example, spacing: in_miles(entered) }) == shown
   }
 }
 

@@ -1,8 +1,8 @@
 import ./samples { simple_trip }
-import ./trip { Limit, Trip }
+import ./trip { Figure, Trip, in_km }
 
 // It needs no stop up to 109 km/h, and can't get to the charger from 176.
-const one_jump = Trip { ..simple_trip, distance: 200, limit: Limit.km_h(180) }
+const one_jump = Trip { ..simple_trip, distance: in_km(200), limit: in_km(180) }
 
 test "speeds are banded by their stops" {
   expect SpeedPlot(Sweep(one_jump), :whole).bands == [
@@ -28,7 +28,7 @@ test "the time ticks line up with the line" {
 }
 
 test "near the best, the slowest speeds are left out" {
-  expect SpeedPlot(Sweep(Trip { ..one_jump, limit: Limit.km_h(109) }), :near_best).slowest == 80
+  expect SpeedPlot(Sweep(Trip { ..one_jump, limit: in_km(109) }), :near_best).slowest == 80
 }
 
 test "with no possible speed there's one band, and no line" {
@@ -37,11 +37,15 @@ test "with no possible speed there's one band, and no line" {
   expect plot.lines.is_empty() and plot.time_ticks.is_empty()
 }
 
+fn cut_to(given: Trip, gaps: Int) -> Trip {
+  amount = min(given.distance.amount, gaps * given.spacing.amount)
+  Trip { ..given, distance: Figure { ..given.distance, amount } }
+}
+
 test "any trip's line stays inside the chart" (given: Trip, span: Span) {
   short = Trip {
-    ..given,
-    distance: min(given.distance, 5 * given.spacing),
-    limit: Limit { ..given.limit, speed: min(given.limit.speed, 70) },
+    ..cut_to(given, 5),
+    limit: Figure { ..given.limit, amount: min(given.limit.amount, 70) },
   }
 
   for line in SpeedPlot(Sweep(short), span).lines {
@@ -50,7 +54,7 @@ test "any trip's line stays inside the chart" (given: Trip, span: Span) {
 }
 
 test "any trip's chart has each speed's own time and stops" (given: Trip) {
-  sweep = Sweep(Trip { ..given, distance: min(given.distance, 12 * given.spacing) })
+  sweep = Sweep(cut_to(given, 12))
   plot = SpeedPlot(sweep, :whole)
   points = plot.lines.flat_map(line => line)
   expect points.size == sweep.plans().size

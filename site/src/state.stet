@@ -1,7 +1,6 @@
 // What the page knows: the trip as it's been entered, and what follows from it.
 import router
 import widgets/toasts
-import ./cars
 import ./link
 import ./settings { Setting }
 import ./sweep { Sweep, Trial }
@@ -42,14 +41,9 @@ pub fn pick(speed: Int) { @picked = speed }
 
 pub fn show_best() { @picked = none }
 
-// The trip as it was before its units were switched, until something else changes. Converting
-// rounds, so without this a trip of 500 km would come back from miles as 501.
-var unconverted: Trip? = none
-
 pub fn change_to(changed: Trip) {
   // A pick belongs to the trip that it was made for, and may be over the next one's limit.
   @picked = none
-  @unconverted = none
   @trip = changed
 
   // If the browser won't save it, the page still works, and only forgets the trip when it's closed.
@@ -66,18 +60,12 @@ pub fn set(setting: Setting, value: Int) {
 }
 
 pub fn set_units(units: Units) {
-  if units == @trip.units { return }
-  before = @trip
-  change_to(@unconverted else settings.in_units(before, units))
-  @unconverted = before
+  if units != @trip.units { change_to(Trip { ..@trip, units }) }
 }
 
-// The car's consumption is for each of `units`, which needn't be the trip's.
-pub fn set_car(car: Car, units: Units) {
-  change_to(Trip { ..@trip, car: cars.in_units(car, units, @trip.units) })
-}
+pub fn set_car(car: Car) { change_to(Trip { ..@trip, car }) }
 
-fn set_curve(curve: Curve) { change_to(Trip { ..@trip, car: Car { ..@trip.car, curve } }) }
+fn set_curve(curve: Curve) { set_car(Car { ..@trip.car, curve }) }
 
 // A drag can outlast its point, if the curve is replaced while the point is held.
 pub fn set_point(index: Int, point: Point) {

@@ -1,7 +1,7 @@
 import test_tabs { css, open_tab, wait }
 import ./link
 import ./page_steps { enter }
-import ./trip { Limit }
+import ./trip { in_km }
 
 with test_tabs
 
@@ -28,7 +28,7 @@ test "whatever is done to the page, it advises the limit that was entered, or ju
   steps: Steps,
 ) {
   // The trip is too short for a stop, so the faster the better.
-  tab = open_tab("/?{link.write(Trip { ..example, distance: 20, limit: Limit.km_h(120) })}")
+  tab = open_tab("/?{link.write(Trip { ..example, distance: in_km(20), limit: in_km(120) })}")
   var units = "km", mm_an_hour = 120_000_000
   for step in [Step.switch_units] + steps + [Step.switch_units] {
     match step {

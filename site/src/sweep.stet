@@ -106,15 +106,15 @@ pub fn Sweep.plans(self) -> List<Plan> {
 }
 
 // What the driver relies on, in the terms that they entered: no speeding, and no leg that ends
-// below the reserve. A tenth of a kWh of battery is 1,000 mWh for each percent.
+// below the reserve. A tenth of a kWh of battery is 1 Wh for each percent.
 spec fn is_fit_to_recommend(trip: Trip, plan: Plan) -> Bool {
-  trip.limit.allows(plan.speed, trip.units)
+  trip.allows(plan.speed)
     and route.is_safe(Route(trip, plan.speed), plan.legs)
     and plan.legs[0].percent == trip.start_charge
-    and plan.legs[plan.legs.size - 1].to == trip.distance
+    and plan.legs[plan.legs.size - 1].to == trip.distance.mm()
     and (every leg in plan.legs {
       (leg.to - leg.from) * energy.drain(trip, plan.speed)
-        <= (leg.percent - trip.reserve) * trip.car.battery * 1000
+        <= (leg.percent - trip.reserve) * trip.car.battery * 1_000_000_000
     })
 }
 
@@ -123,7 +123,7 @@ spec fn is_fit_to_recommend(trip: Trip, plan: Plan) -> Bool {
 pub proof fn nothing_beats_the_best(sweep: Sweep, speed: Speed, legs: List<Leg>) {
   spec (trip, timetable) = (sweep.trip, sweep.timetable)
 
-  require speed >= slowest_tried(trip) and trip.limit.allows(speed, trip.units)
+  require speed >= slowest_tried(trip) and trip.allows(speed)
   require route.is_safe(Route(trip, speed), legs)
 
   claim sweep.best() is some(best)

@@ -1,5 +1,5 @@
 import ./samples { simple_trip }
-import ./trip { Car, Limit, Point }
+import ./trip { Car, Point, in_km }
 
 fn best_speed(given: Trip) -> Int? { Sweep(given).best()?.speed }
 
@@ -7,8 +7,8 @@ fn best_speed(given: Trip) -> Int? { Sweep(given).best()?.speed }
 const slow_charger = Trip {
   ..simple_trip,
   car: Car { ..simple_trip.car, curve: [Point { percent: 100, power: 30 }] },
-  distance: 1000,
-  limit: Limit.km_h(160),
+  distance: in_km(1000),
+  limit: in_km(160),
   stop_minutes: 0,
 }
 
@@ -19,7 +19,7 @@ test "the best speed is where calculus puts it" {
 }
 
 test "the limit is recommended when going faster would still pay" {
-  expect best_speed(Trip { ..slow_charger, limit: Limit.km_h(90) }) == 90
+  expect best_speed(Trip { ..slow_charger, limit: in_km(90) }) == 90
 }
 
 test "of two speeds that take exactly as long, the slower is recommended" {
@@ -28,8 +28,8 @@ test "of two speeds that take exactly as long, the slower is recommended" {
   tied = Trip {
     ..simple_trip,
     car: Car { ..simple_trip.car, curve: [Point { percent: 100, power: 100 }] },
-    distance: 200,
-    limit: Limit.km_h(150),
+    distance: in_km(200),
+    limit: in_km(150),
     reserve: 20,
     stop_minutes: 22,
   }
@@ -43,31 +43,31 @@ test "of two speeds that take exactly as long, the slower is recommended" {
 
 test "speeds that arrive in the same minute aren't a tie" {
   // 10 km takes six minutes, to the nearest, at any speed from 93 km/h to 109.
-  expect best_speed(Trip { ..simple_trip, distance: 10 }) == 100
+  expect best_speed(Trip { ..simple_trip, distance: in_km(10) }) == 100
 }
 
 test "the speeds that can't bridge the gap are impossible, and no others" {
-  trials = Sweep(Trip { ..simple_trip, limit: Limit.km_h(178) }).trials
+  trials = Sweep(Trip { ..simple_trip, limit: in_km(178) }).trials
   expect trials.filter(it => it.plan is none).map(it => Int(it.speed)) == [176, 177, 178]
 }
 
 test "with the heater on full, a speed can be too slow to be possible" {
   // The gap may take 225 Wh/km. It takes 270 at 50 km/h, and least, 253, at 69.
-  cold = Trip { ..simple_trip, heating: 80, spacing: 200 }
+  cold = Trip { ..simple_trip, heating: 80, spacing: in_km(200) }
   expect best_speed(cold) is none
 
   // Now it may take 264.71. It takes 264.65 at 53 km/h, and 264.94 at 89.
-  speeds = Sweep(Trip { ..cold, spacing: 170 }).plans().map(plan => plan.speed)
+  speeds = Sweep(Trip { ..cold, spacing: in_km(170) }).plans().map(plan => plan.speed)
   expect speeds.first() == 53 and speeds.last() == 88 and speeds.size == 36
 }
 
 test "a battery that starts below the reserve makes every speed impossible" {
-  expect best_speed(Trip { ..simple_trip, start_charge: 9, distance: 6 }) is none
+  expect best_speed(Trip { ..simple_trip, start_charge: 9, distance: in_km(6) }) is none
 }
 
 test "the slowest speed within a time is found" {
   // 100 km takes 70.6 minutes at 85 km/h, and 69.8 at 86.
-  sweep = Sweep(Trip { ..simple_trip, distance: 100 })
+  sweep = Sweep(Trip { ..simple_trip, distance: in_km(100) })
   expect sweep.slowest_within(70)?.speed == 86
   expect sweep.slowest_within(59) is none
 }

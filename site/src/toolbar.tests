@@ -10,8 +10,8 @@ test "switching to miles converts the trip, and switching straight back loses no
   tab.click("miles")
   expect tab.value("Trip length") == "124" and tab.value("Speed limit") == "74"
 
-  // 109.9 km/h, the fastest that gets there, is 68.3 mph.
-  expect headline(tab) == "Cruise at 68 mph. Don't stop to charge, and arrive in 1 h 49 min."
+  // 109.9 km/h, the fastest that gets there, is 68.3 mph. At 68, 200 km takes 109.7 minutes.
+  expect headline(tab) == "Cruise at 68 mph. Don't stop to charge, and arrive in 1 h 50 min."
   tab.click("km")
   expect tab.value("Trip length") == "200" and tab.value("Speed limit") == "120"
 
@@ -41,6 +41,17 @@ test "a change to something else, in miles, leaves the length and the wind as th
   enter(tab, "Reserve", "15")
   tab.click("km")
   expect tab.value("Trip length") == "500" and tab.value("Headwind") == "15"
+}
+
+test "a figure that's shown in other units says what it's rounded from, until it's typed" {
+  tab = open_tab("/")
+  expect tab.count(css(".entered")) == 0
+  enter(tab, "Headwind", "0")
+  tab.click("miles")
+  expect tab.texts(css(".entered"))
+    == ["Rounded from 500 km", "Rounded from 40 km", "Rounded from 160 km/h"]
+  enter(tab, "Charger spacing", "25")
+  expect tab.texts(css(".entered")) == ["Rounded from 500 km", "Rounded from 160 km/h"]
 }
 
 test "switching units doesn't raise the limit, and nor does a reload after it" {

@@ -1,7 +1,8 @@
 // Everything that the owner tells the page about a trip.
 //
-// Distances and speeds are whole numbers in the trip's own units. The limit alone stays in the
-// units that it was entered in, since rounding it to others could raise it.
+// Each figure stays in the units that it was entered in, since rounding it to others would make it
+// a different trip. The trip's own units are those that it's shown in, and that speeds are tried
+// in.
 
 // A car's consumption is given at the `rated_speed`, and the search starts at the `slowest_speed`.
 pub table Units | distance: Str | speed: Str | in_mm: Int | rated_speed: Speed
@@ -10,25 +11,39 @@ pub table Units | distance: Str | speed: Str | in_mm: Int | rated_speed: Speed
   miles | "mi" | "mph"  | 1_609_344 | 62  | 30
 }
 
+// A length in mm, to the nearest whole km or mile.
+pub fn Units.nearest(self, mm: Int) -> Int { (mm + @in_mm / 2) / @in_mm }
+
+// A length, a speed or a consumption, as it was entered.
+pub data Figure { amount: Int, units: Units }
+
+pub fn in_km(amount: Int) -> Figure { Figure { amount, units: :km } }
+
+pub fn in_miles(amount: Int) -> Figure { Figure { amount, units: :miles } }
+
+// A length in mm, or a speed in mm an hour, both of which are exact for km and for miles.
+pub fn Figure.mm(self) -> Int {
+  claim result == exact_mm(@amount, @units)
+
+  @amount * @units.in_mm
+}
+
+// A mile is exactly 1,609,344 mm. The claims spell that out, so as not to trust the table above.
+pub spec fn exact_mm(amount: Int, units: Units) -> Int {
+  if units == :miles { amount * 1_609_344 } else { amount * 1_000_000 }
+}
+
 pub type Speed = Int where 30 <= it <= 200
-pub type Distance = Int where 6 <= it <= 3000
-pub type Spacing = Int where 12 <= it <= 800
 pub type Percent = Int where 0 <= it <= 100
 pub type Kilowatts = Int where 5 <= it <= 500
 
-pub data Limit { speed: Int, units: Units }
-  where if units == :km { 50 <= speed <= 200 } else { 31 <= speed <= 124 }
+pub type Distance = Figure where 6 <= it.amount <= 3000
+pub type Spacing = Figure where 12 <= it.amount <= 800
+pub type Headwind = Figure where -60 <= it.amount <= 60
+pub type Consumption = Figure where 100 <= it.amount <= 800
 
-pub fn Limit.km_h(speed: Int) -> Limit { Limit { speed, units: :km } }
-
-// A mile is exactly 1,609,344 mm. The claims spell that out, so as not to trust the table above.
-spec fn mm_an_hour(speed: Int, units: Units) -> Int {
-  speed * if units == :miles { 1_609_344 } else { 1_000_000 }
-}
-
-pub spec fn Limit.allows(self, speed: Int, units: Units) -> Bool {
-  mm_an_hour(speed, units) <= mm_an_hour(@speed, @units)
-}
+pub type Limit = Figure
+  where if it.units == :km { 50 <= it.amount <= 200 } else { 31 <= it.amount <= 124 }
 
 pub const max_points = 8
 
@@ -42,7 +57,7 @@ pub data Car {
   // The usable capacity, in tenths of a kWh.
   battery: Int where 100 <= it <= 2000,
   // In Wh for each km or mile, at the rated speed in still air with the heating off.
-  consumption: Int where 100 <= it <= 800,
+  consumption: Consumption,
   curve: Curve,
 }
 
@@ -54,7 +69,7 @@ pub data Trip {
   spacing: Spacing,
   limit: Limit,
   // A tailwind is negative.
-  headwind: Int where -60 <= it <= 60,
+  headwind: Headwind,
   // In tenths of a kW.
   heating: Int where 0 <= it <= 80,
   start_charge: Percent,
@@ -64,11 +79,16 @@ pub data Trip {
   stop_minutes: Int where 0 <= it <= 30,
 }
 
+// Whether a speed, in the trip's units, is within the limit.
+pub spec fn Trip.allows(self, speed: Int) -> Bool {
+  exact_mm(speed, @units) <= exact_mm(@limit.amount, @limit.units)
+}
+
 // The fastest whole speed, in the trip's units, that isn't over the limit.
 pub fn Trip.top_speed(self) -> Speed {
-  claim @limit.allows(result, @units) and not @limit.allows(result + 1, @units)
+  claim @allows(result) and not @allows(result + 1)
 
-  @limit.speed * @limit.units.in_mm / @units.in_mm
+  @limit.mm() / @units.in_mm
 }
 
 // The trip that a first visit shows.
@@ -76,7 +96,7 @@ pub const example = Trip {
   units: :km,
   car: Car {
     battery: 500,
-    consumption: 170,
+    consumption: in_km(170),
     curve: [
       Point { percent: 10, power: 85 },
       Point { percent: 30, power: 75 },
@@ -84,10 +104,10 @@ pub const example = Trip {
       Point { percent: 80, power: 28 },
     ],
   },
-  distance: 500,
-  spacing: 40,
-  limit: Limit.km_h(160),
-  headwind: 15,
+  distance: in_km(500),
+  spacing: in_km(40),
+  limit: in_km(160),
+  headwind: in_km(15),
   heating: 20,
   start_charge: 100,
   reserve: 10,

@@ -85,10 +85,12 @@ pub fn easier_pace(sweep: Sweep, best: Plan) -> Text? {
 }
 
 fn first_task(trip: Trip) -> Text {
-  if trip.distance <= trip.spacing {
-    "cover the {trip.distance} {trip.units.distance} to the end"
+  (distance, spacing) = (trip.distance.mm(), trip.spacing.mm())
+  length = "{trip.units.nearest(min(distance, spacing))} {trip.units.distance}"
+  if distance <= spacing {
+    "cover the {length} to the end"
   } else {
-    "bridge the {trip.spacing} {trip.units.distance} to a charger"
+    "bridge the {length} to a charger"
   }
 }
 

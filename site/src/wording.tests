@@ -1,5 +1,5 @@
 import ./samples { simple_trip }
-import ./trip { Limit }
+import ./trip { in_km }
 
 fn about(given: Trip, say: fn(Sweep, Plan) -> Text?) -> Text? {
   swept = Sweep(given)
@@ -22,7 +22,7 @@ test "how full to charge is said stop by stop, or as a range if that would be lo
 
 // With no stop, 200 km can be driven at up to 109 km/h, in 110 minutes. At 120 it takes 100 minutes
 // and 50.56 kWh, so it has to charge from 49.44% to 61%, which takes 13 minutes and a stop.
-const one_jump = Trip { ..simple_trip, distance: 200, limit: Limit.km_h(120) }
+const one_jump = Trip { ..simple_trip, distance: in_km(200), limit: in_km(120) }
 
 test "flat out is compared with the best speed" {
   expect about(Trip { ..one_jump, stop_minutes: 15 }, (sweep, best) => why_not_faster(sweep, best))
@@ -30,25 +30,25 @@ test "flat out is compared with the best speed" {
 }
 
 test "a limit that's impossible, or that's the best, is called so" {
-  expect about(Trip { ..one_jump, spacing: 200 }, (sweep, best) => why_not_faster(sweep, best))
-    == "At your limit of 120 km/h, the car can't cover the 200 km to the end and keep its reserve."
+  expect about(
+    Trip { ..one_jump, spacing: in_km(200) },
+    (sweep, best) => why_not_faster(sweep, best),
+  ) == "At your limit of 120 km/h, the car can't cover the 200 km to the end and keep its reserve."
   expect about(simple_trip, (sweep, best) => why_not_faster(sweep, best))
     == "That's your limit. No slower speed arrives sooner."
 }
 
 test "an easier pace is suggested only if it saves energy" {
   // 100 km/h takes 120 minutes and 40 kWh, and 109 takes 110 minutes and 44.5 kWh.
-  expect about(
-    Trip { ..one_jump, limit: Limit.km_h(109) },
-    (sweep, best) => easier_pace(sweep, best),
-  ) == "In no hurry? At 100 km/h you'd arrive 10 min later and save 4 kWh."
-  cold_crawl = Trip { ..simple_trip, distance: 100, limit: Limit.km_h(60), heating: 80 }
+  expect about(Trip { ..one_jump, limit: in_km(109) }, (sweep, best) => easier_pace(sweep, best))
+    == "In no hurry? At 100 km/h you'd arrive 10 min later and save 4 kWh."
+  cold_crawl = Trip { ..simple_trip, distance: in_km(100), limit: in_km(60), heating: 80 }
   expect about(cold_crawl, (sweep, best) => easier_pace(sweep, best)) is none
 }
 
 test "an impossible trip is explained by its thriftiest speed" {
   // The car uses least at 69 km/h, where 200 km takes 50.6 kWh.
-  expect why_impossible(Sweep(Trip { ..simple_trip, heating: 80, spacing: 200 }))
+  expect why_impossible(Sweep(Trip { ..simple_trip, heating: 80, spacing: in_km(200) }))
     == "At 69 km/h it takes 102% of the battery to bridge the 200 km to a charger, and you start "
       + "with 90% above your reserve."
   expect why_impossible(Sweep(Trip { ..simple_trip, start_charge: 10 }))

@@ -1,5 +1,5 @@
 // Steps that the page's tests share.
-import test_tabs { BrowserTab, css, open_tab }
+import test_tabs { BrowserTab, css, open_blank_tab, open_tab }
 
 pub fn enter(tab: BrowserTab, label: Str, text: Str) {
   tab.type(label, text)
@@ -41,4 +41,20 @@ pub fn open_curve() -> BrowserTab {
   tab = open_steady_trip()
   tab.click("Car and curve")
   tab
+}
+
+pub fn open_with_touch(browser: Str = "tab") -> BrowserTab {
+  tab = open_blank_tab(browser: browser)
+  tab.add_touch_screen()
+  tab.visit("/")
+  tab
+}
+
+// Slides a finger along the target, between two fractions of its width. Unlike a mouse, that leaves
+// the focus where it was.
+pub fn swipe(tab: BrowserTab, target: Str, from: F64, to: F64) {
+  box = tab.bounding_box(target)
+  tab.finger_down(target, from * box.width, box.height / 2.0)
+  tab.finger_move(target, to * box.width, box.height / 2.0)
+  tab.finger_up()
 }

@@ -19,6 +19,14 @@ pub view NumberField(label: Str, current: Int, scale: Scale, on.change: Int) {
     }
   }
 
+  // A finger that slides or scrolls leaves the focus in the box, but has moved on all the same.
+  task finish_at_a_press_elsewhere {
+    run while @draft is not none
+
+    await Window.wait_for_press_outside(":focus")
+    finish_entry()
+  }
+
   // A phone's number pad has no minus sign.
   keyboard = if scale.low < 0 { "text" } else { "decimal" }
 

@@ -18,6 +18,15 @@ test "a typed limit doesn't come back over a lower one that's slid to afterward"
   expect tab.value("Speed limit") == "75" and tab.texts(css(".verdict h2")) == ["Cruise at 75 km/h"]
 }
 
+test "a tap in the box itself leaves a number half typed" {
+  tab = open_with_touch()
+  tab.type("Speed limit", "9")
+  tab.tap("Speed limit")
+  expect tab.value("Speed limit") == "9" and tab.count(css(".toast")) == 0
+  tab.tap(css(".verdict"))
+  expect tab.value("Speed limit") == "160" and tab.count(css(".toast")) == 1
+}
+
 type Box = limit | reserve | curve_point
 type Gesture = slide_a_setting | slide_the_speed | cross_the_chart | scroll | tap_miles
 
@@ -46,10 +55,8 @@ fn make(tab: BrowserTab, gesture: Gesture) {
   }
 }
 
-test "whatever a finger does next, a typed number counts as if Enter had been pressed" (
-  box: Box,
-  gesture: Gesture,
-) {
+test "whatever a finger does next, a typed number counts as if Enter had been pressed" {
+  (box, gesture) = (each(Box.all), each(Gesture.all))
   (hasty, careful) = (open_with_touch(browser: "hasty"), open_with_touch(browser: "careful"))
   type_in(hasty, box)
   make(hasty, gesture)

@@ -1,5 +1,5 @@
 import test_tabs { css }
-import ./page_steps { enter, open_short_trip }
+import ./page_steps { enter, open_short_trip, open_with_touch }
 
 with test_tabs
 
@@ -76,9 +76,7 @@ test "a resting pointer reads the new chart when the trip changes under it" {
 }
 
 test "a touch that turns into a scroll picks nothing" {
-  tab = test_tabs.open_blank_tab()
-  tab.add_touch_screen()
-  tab.visit("/")
+  tab = open_with_touch()
   tab.finger_down(css("#speed-chart"), 20.0, 100.0)
   tab.cancel_touch()
   expect tab.count(css(".cursor")) == 0

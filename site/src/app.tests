@@ -67,6 +67,14 @@ test "two tabs keep their own trips, and the last change is remembered" {
   expect open_tab("/").value("Trip length") == "400"
 }
 
+test "a tab keeps its own trip through a reload, though another was changed since" {
+  (first, second) = (open_tab("/"), open_tab("/"))
+  enter(first, "Speed limit", "90")
+  enter(second, "Reserve", "5")
+  first.reload()
+  expect first.value("Speed limit") == "90" and first.value("Reserve") == "10"
+}
+
 test "the page fits a phone, and keeps the answer beside the settings" {
   tab = open_steady_trip()
   tab.resize(360, 740)

@@ -1,5 +1,5 @@
 import test_tabs { css, open_tab }
-import ./page_steps { enter, headline, open_short_trip, open_steady_trip }
+import ./page_steps { enter, headline, open_curve, open_short_trip, open_steady_trip }
 
 with test_tabs
 
@@ -111,6 +111,20 @@ test "a friend who follows the link sees the same trip, and keeps their changes 
   enter(friend, "Reserve", "15")
   friend.reload()
   expect friend.value("Reserve") == "15" and friend.value("Trip length") == "320"
+}
+
+test "changing a friend's trip doesn't cost you your own car" {
+  friend = open_tab("/", browser: "friend")
+  friend.click("Copy link")
+  own = open_curve()
+  enter(own, "Usable battery", "64.3")
+  own.close()
+
+  tab = open_tab("/?{(friend.copied() else "").cut('?').1 else ""}")
+  tab.click("miles")
+  tab.click("Bring it back")
+  tab.click("Car and curve")
+  expect tab.value("Usable battery") == "64.3"
 }
 
 test "a damaged link is reported, but another site's parameter isn't" {

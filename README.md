@@ -2,7 +2,7 @@
 
 A road trip calculator for an electric car. It finds the speed at which driving faster starts to lose more time at chargers than it gains.
 
-Enter the trip's length, the charger spacing, the limit, the wind, the heating and your reserve. Under **Car and curve**, pick a typical car, or give your own battery, consumption and a few points on its charging curve. The page tries every whole speed from 50 km/h (30 mph) to your limit, and shows the best one, where to stop and how full to charge. Click the chart to see the journey at any other speed. It works in km or miles, remembers your last trip, and copies a link to it.
+Enter the trip's length, the charger spacing, the limit, the wind, the heating and your reserve. Under **Car and curve**, pick a typical car, or give your own battery, consumption and a few points on its charging curve. The page tries every whole speed from 50 km/h (30 mph) to your limit, and shows the best one, where to stop and how full to charge. Click the chart to see the journey at any other speed. It works in km or miles, and copies a link to your trip. Each tab keeps a trip of its own, and the last to be changed is remembered for your next visit. If that displaces one that the tab wasn't showing, as after following a link, the page offers to bring it back.
 
 It's written in Stet, whose pages are experimental. It needs no server, and has been tried only in Chromium.
 
@@ -33,9 +33,11 @@ These are **proved** for every trip, on its figures as they were entered, in any
 - Reading the charging times off the curve, against answers worked out by hand and a plain version on generated curves.
 - That the page keeps the limit that was typed, through generated runs of switching units, other changes, reloads, links and Undo.
 - That switching units changes nothing that was entered. Generated trips are typed in a mix of units, and the itinerary is driven along the road that was entered.
+- That a typed number counts once you've gone on to anything else, by touch too.
+- That each tab keeps its trip, and that a displaced one is offered back, through generated runs in two tabs.
 - That the page shows the proved figures. The answer, the sum, the itinerary and the table of speeds are read back on generated trips, in both units.
 - The charts. Their layout is checked on generated trips, and what's drawn on a few fixed ones.
-- Rounding a figure to show it in other units, and the rest of what the page does: its fields, curve editor, saving and links.
+- Rounding a figure to show it in other units, and the rest of what the page does: its fields, curve editor and links.
 
 The search is also compared with a plain one that tries every stop and every percent, on routes up to the longest.
 

@@ -48,6 +48,8 @@ test "the trip is remembered, and a saved one that can't be read is passed over"
   tab.reload()
   expect headline(tab) == "Cruise at 100 km/h. Charge to 58% at 1 stop, and arrive in 3 h 57 min."
   tab.store(:local, "trip", "distance=far")
+  expect open_tab("/").is_disabled("Reset")
+  tab.store(:session, "trip", "distance=far")
   tab.reload()
   expect tab.is_disabled("Reset")
 }

@@ -1,4 +1,5 @@
 // What the page knows: the trip as it's been entered, and what follows from it.
+import page
 import router
 import widgets/toasts
 import ./link
@@ -8,12 +9,22 @@ import ./trip { Car, Curve, Point, Trip, Units, example }
 
 const storage_key = "trip"
 
-// Each tab has a trip of its own, so two can be compared. The last to be changed is remembered.
-pub var trip = link.read(address_query()) else saved_trip() else example
+// Each tab has a trip of its own, so two can be compared. A new tab starts with the one that's
+// remembered, which is the last to be changed.
+pub var trip =
+  link.read(address_query()) else saved_trip(:session) else saved_trip(:local) else example
 
 fn address_query() -> Text { router.url.cut('#').0.cut('?').1 else "" }
 
-fn saved_trip() -> Trip? { link.read(try Storage.get(:local, storage_key)) }
+fn saved_trip(area: page.StorageArea) -> Trip? { link.read(try Storage.get(area, storage_key)) }
+
+// If the browser won't save it, the page still works, and only forgets the trip when it's left.
+fn save_trip(area: page.StorageArea) -> Bool { Storage.set(area, storage_key, link.write(@trip)) }
+
+// A tab's first trip is its own too. If that came from a link, the address keeps it.
+task keep_first_trip {
+  if link.read(address_query()) is none { _ = save_trip(:session) }
+}
 
 task report_damaged_link {
   query = address_query()
@@ -41,16 +52,39 @@ pub fn pick(speed: Int) { @picked = speed }
 
 pub fn show_best() { @picked = none }
 
-pub fn change_to(changed: Trip) {
+fn change_to(changed: Trip) {
+  displaced = saved_trip(:local) else example
+  is_lost = displaced != @trip and displaced != changed and displaced != example
+
   // A pick belongs to the trip that it was made for, and may be over the next one's limit.
   @picked = none
   @trip = changed
 
-  // If the browser won't save it, the page still works, and only forgets the trip when it's closed.
-  _ = Storage.set(:local, storage_key, link.write(changed))
+  _ = save_trip(:session)
+  if save_trip(:local) and is_lost { offer_back(displaced) }
 
   // A link that was followed no longer describes the trip, and would undo this change on a reload.
   if not address_query().is_empty() { router.replace("/") }
+}
+
+// The first change to a link's trip, or to one in an older tab, saves over a trip that isn't on the
+// screen. Nobody asked for that, so the offer stays until it's answered.
+action offer_back(displaced: Trip) {
+  restart if running
+
+  notice = "This trip is now saved in place of your last one."
+  if await toasts.show_with_button(notice, "Bring it back", duration: 0s) {
+    replace_trip(displaced, "Back to your last trip.")
+  }
+}
+
+// A whole trip would be tiresome to enter again, so replacing it can be undone.
+pub action replace_trip(other: Trip, notice: Text) {
+  overlap if running
+
+  before = @trip
+  change_to(other)
+  if await toasts.show_with_button(notice, "Undo") { change_to(before) }
 }
 
 pub fn set(setting: Setting, value: Int) {

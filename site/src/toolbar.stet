@@ -19,14 +19,6 @@ action copy_link() {
   }
 }
 
-action start_over() {
-  overlap if running
-
-  before = state.trip
-  state.change_to(example)
-  if await toasts.show_with_button("Back to the example trip.", "Undo") { state.change_to(before) }
-}
-
 pub view Toolbar() {
   <div class="row">
     <div class="segmented" role="group" aria-label="Units">
@@ -36,7 +28,10 @@ pub view Toolbar() {
         </button>
       }
     </div>
-    <button disabled={state.trip == example} on.click={start_over()}>
+    <button
+      disabled={state.trip == example}
+      on.click={state.replace_trip(example, "Back to the example trip.")}
+    >
       <Icon name={icons.rotate_ccw}/>
       "Reset"
     </button>

@@ -125,6 +125,8 @@ test "changing a friend's trip doesn't cost you your own car" {
   tab.click("Bring it back")
   tab.click("Car and curve")
   expect tab.value("Usable battery") == "64.3"
+  tab.click("Undo")
+  expect tab.value("Usable battery") == "50.0" and tab.value("Consumption") == "274"
 }
 
 test "a damaged link is reported, but another site's parameter isn't" {

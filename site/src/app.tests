@@ -43,6 +43,21 @@ test "a trip that no speed can make says why" {
       + "end, and you start with 30% above your reserve."
 }
 
+test "the answer says nothing of speeds that weren't tried" {
+  // At 47 km/h, the 200 km would take 42.6% of the battery, and there's 43% to spare.
+  tab = open_short_trip()
+  enter(tab, "Starting charge", "53")
+  expect tab.texts(css(".verdict h2")) == ["Impossible from 50 to 160 km/h"]
+
+  // It would take 4 h 15 min, too, which is less than 52 km/h does with a stop.
+  enter(tab, "Charger spacing", "100")
+  enter(tab, "Speed limit", "52")
+  tab.click("Stops")
+  enter(tab, "Time lost per stop", "30")
+  expect tab.texts(css(".verdict .time, .verdict li"))[..2]
+    == ["4 h 22 min", "That's your limit. Nothing from 50 to 52 km/h arrives sooner."]
+}
+
 test "the trip is remembered, and a saved one that can't be read is passed over" {
   tab = open_steady_trip()
   tab.reload()

@@ -61,9 +61,16 @@ fn charging_figures(plan: Plan) -> List<Int> {
   [levels.min() else 0, levels.max() else 0, levels.size]
 }
 
+// What's said of all speeds is known only of those that were tried.
+fn range_of(sweep: Sweep) -> Text {
+  (slowest, fastest) = (sweep.trials[0].speed, sweep.trials[sweep.trials.size - 1].speed)
+  speeds = if slowest == fastest { "at {slowest}" } else { "from {slowest} to {fastest}" }
+  "{speeds} {speed_unit(sweep.trip)}"
+}
+
 fn expect_answer(tab: BrowserTab, sweep: Sweep) {
   best = sweep.best() else {
-    expect headline(tab).starts_with("Impossible at any speed. ")
+    expect headline(tab).starts_with("Impossible {range_of(sweep)}. ")
     return
   }
 
@@ -79,7 +86,10 @@ fn expect_answer(tab: BrowserTab, sweep: Sweep) {
 
 fn limit_remark(sweep: Sweep, best: Plan) -> Text {
   fastest = sweep.trials[sweep.trials.size - 1]
-  if fastest.speed == best.speed { return "That's your limit." }
+  if fastest.speed == best.speed {
+    return "That's your limit. Nothing {range_of(sweep)} arrives sooner."
+  }
+
   start = "At your limit of {fastest.speed} {speed_unit(sweep.trip)}, "
   plan = fastest.plan else return "{start}the car can't "
   lost =

@@ -42,8 +42,9 @@ view Assumptions() {
         "the last point, it tapers to a fifth of that point's power when full."
       </li>
       <li>
-        "At each speed, every choice of chargers and of whole percents to charge to is weighed. The "
-        "line jumps where a charger goes out of reach, and ripples where a stop needs one more percent."
+        "At each speed from 50 km/h (30 mph) to your limit, every choice of chargers and of whole "
+        "percents to charge to is weighed. The line jumps where a charger goes out of reach, and "
+        "ripples where a stop needs one more percent."
       </li>
     </ul>
   </section>

@@ -30,7 +30,7 @@ test "the answer says what a faster or a slower speed would do" {
   // At 87 km/h it's 221 minutes of driving and 19 of charging, and takes 54.7 kWh in place of 64.
   tab = open_steady_trip()
   expect tab.texts(css(".verdict li")) == [
-    "That's your limit. No slower speed arrives sooner.",
+    "That's your limit. Nothing from 50 to 100 km/h arrives sooner.",
     "In no hurry? At 87 km/h you'd arrive 10 min later and save 9 kWh.",
   ]
 }
@@ -39,8 +39,10 @@ test "a trip that no speed can make says why" {
   tab = open_short_trip()
   enter(tab, "Starting charge", "40")
   expect headline(tab)
-    == "Impossible at any speed. At 50 km/h it takes 44% of the battery to cover the 200 km to the "
-      + "end, and you start with 30% above your reserve."
+    == "Impossible from 50 to 160 km/h. At 50 km/h it takes 44% of the battery to cover the 200 km "
+      + "to the end, and you start with 30% above your reserve."
+  tab.resize(360, 740)
+  expect tab.texts(css(".reminder")) == ["Impossible from 50 to 160 km/h"]
 }
 
 test "the answer says nothing of speeds that weren't tried" {

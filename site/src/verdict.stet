@@ -37,7 +37,7 @@ view Recommendation(best: Plan) {
 view NoWay() {
   <div class="sign no-entry" aria-hidden="true"></div>
   <div class="words">
-    <h2>"Impossible at any speed"</h2>
+    <h2>{wording.no_way(state.trip)}</h2>
     <p class="advice">{wording.why_impossible(state.sweep)}</p>
     <p class="muted">"Try a fuller start, a smaller reserve, less heating or closer chargers."</p>
   </div>
@@ -51,7 +51,7 @@ pub view Reminder() {
         <b>"{best.speed} {state.trip.units.speed}"</b>
         " · {wording.stops(best.stops())} · {wording.duration(best.minutes.total())}"
       }
-      none => "Impossible at any speed"
+      none => "{wording.no_way(state.trip)}"
     }
   </p>
 }

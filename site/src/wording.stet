@@ -2,7 +2,7 @@
 import ./energy
 import ./plan { Plan }
 import ./route { Route }
-import ./sweep { Sweep, Trial }
+import ./sweep { Sweep, Trial, slowest_tried }
 import ./trip { Speed, Trip }
 
 // A slower speed is worth suggesting if it costs no more minutes than this.
@@ -59,11 +59,20 @@ pub fn delay(plan: Plan, best: Plan) -> Text {
   if minutes == 0 { "in the same minute" } else { "{duration(minutes)} later" }
 }
 
+// Nothing is known of a speed that wasn't tried, so what's said of them all has to name these.
+fn speeds_tried(trip: Trip) -> Text {
+  (slowest, fastest) = (slowest_tried(trip), trip.top_speed())
+  speeds = if slowest == fastest { "at {slowest}" } else { "from {slowest} to {fastest}" }
+  "{speeds} {trip.units.speed}"
+}
+
+pub fn no_way(trip: Trip) -> Text { "Impossible {speeds_tried(trip)}" }
+
 // What would come of driving flat out.
 pub fn why_not_faster(sweep: Sweep, best: Plan) -> Text {
   limit = "{sweep.trip.top_speed()} {sweep.trip.units.speed}"
   if best.speed == sweep.trip.top_speed() {
-    return "That's your limit. No slower speed arrives sooner."
+    return "That's your limit. Nothing {speeds_tried(sweep.trip)} arrives sooner."
   }
 
   flat_out = sweep.at(sweep.trip.top_speed())?.plan

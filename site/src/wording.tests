@@ -35,7 +35,7 @@ test "a limit that's impossible, or that's the best, is called so" {
     (sweep, best) => why_not_faster(sweep, best),
   ) == "At your limit of 120 km/h, the car can't cover the 200 km to the end and keep its reserve."
   expect about(simple_trip, (sweep, best) => why_not_faster(sweep, best))
-    == "That's your limit. No slower speed arrives sooner."
+    == "That's your limit. Nothing from 50 to 100 km/h arrives sooner."
 }
 
 test "an easier pace is suggested only if it saves energy" {

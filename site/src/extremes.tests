@@ -1,0 +1,51 @@
+// Panics aren't proved absent, and a route's sums are largest where its figures are at their ends.
+import ./battery_plot { BatteryPlot }
+import ./curve_plot { power_scale }
+import ./settings { Setting }
+import ./speed_plot { Span, SpeedPlot }
+import ./sweep { Sweep }
+import ./trip { Point, Trip, Units, example }
+import ./wording
+
+test "a trip with its figures at the ends of their scales is planned, drawn and put into words" (
+  units: Units,
+  is_mixed: Bool,
+  high_ends: u16,
+  is_curve_high: Bool,
+) {
+  var given = Trip { ..example, units }
+  for i, setting in Setting.all {
+    scale = setting.scale(units)
+
+    // An empty battery goes nowhere, so the starting charge is full unless its bit is set.
+    is_high = ((high_ends >> i) & 1 == 1) != (setting == :start_charge)
+    setting.set(edit given, if is_high { scale.high } else { scale.low })
+  }
+
+  power = if is_curve_high { power_scale.high } else { power_scale.low }
+  given.car.curve = [Point { percent: 0, power }]
+  if is_mixed {
+    given.units = if units == :km { :miles } else { :km }
+  }
+
+  sweep = Sweep(given)
+  for span in Span.all {
+    for line in SpeedPlot(sweep, span).lines {
+      expect line.all(((x, y)) => 0.0 <= x <= 100.0 and 0.0 <= y <= 100.0)
+    }
+  }
+
+  for plan in sweep.plans() {
+    expect plan.stages().sum(stage => stage.minutes.total()) == plan.minutes.total()
+    plot = BatteryPlot(plan)
+    expect plot.line.all(point => point.1 <= plot.reserve_y)
+  }
+
+  sentences = match sweep.best() {
+    some(best) => wording.why_not_faster(sweep, best) + (wording.easier_pace(sweep, best) else "")
+    none => wording.why_impossible(sweep)
+  }
+
+  // No time or amount comes out negative.
+  expect not sentences.has('-')
+}

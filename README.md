@@ -11,6 +11,13 @@ It's written in Stet, whose pages are experimental. It needs no server, and has 
     stet test --thorough --scripts
     stet release                      # writes the site to site/dist
 
+## Open questions for the owner
+
+- **Should speeds under 50 km/h (30 mph) be tried?** The spec says each speed up to the limit. A slower one can make a trip that's otherwise impossible, or save a stop, but is seldom safe on a main road. The page names the speeds that it tried.
+- **Should a limit under 50 km/h (31 mph) be taken?** It's turned down with a message, and the earlier limit stays in force. So 30 mph can't be entered, and nor can the 49 km/h that 31 mph shows as.
+- **Should more than one trip be remembered?** A trip that's reset or displaced can be brought back only until its notice goes, or the page is left.
+- **Should Undo keep later changes?** Undoing a reset brings back the whole earlier trip, its limit included, over anything that was entered since.
+
 ## The rules
 
 These are **proved** for every trip, on its figures as they were entered, in any mix of km and miles:
@@ -25,8 +32,9 @@ These are **proved** for every trip, on its figures as they were entered, in any
 ### Where the proofs stop
 
 - They're about the figures that are worked out, and not about how a trip gets from the page to the rules, or the figures back to the page.
+- They say nothing of a speed under 50 km/h (30 mph), or of a journey whose speed varies.
 - They take the time to charge each percent as given. Of that, it's only proved that more charge takes longer, and that it's never quicker than the charger allows.
-- They say what an answer is, and not that working it out can't panic. The indexes, ranges and sums that aren't proved safe are **checked at run time**.
+- They say what an answer is, and not that working it out can't panic. The indexes, ranges and sums that aren't proved safe are **checked at run time**, and tested with the figures at the ends of their scales.
 
 ### Only tested
 

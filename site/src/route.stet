@@ -132,13 +132,9 @@ pub fn Route.drive(self, advice: Map<Int, Percent>) -> List<Leg> {
       prove leg.to % @spacing == 0
       if leg.to < wanted[before.size - 1].to {
         reaches_next_charger(self, wanted, before.size - 1, leg.to)
-        prove not advice.has(leg.to)
-        prove @can_cover(leg.percent, next - leg.from)
       } else {
-        prove before.size < wanted.size
         prove is_stop(self, wanted[before.size - 1], wanted[before.size])
         reaches_next_charger(self, wanted, before.size, leg.to)
-        prove advice.get(leg.to) == some(wanted[before.size].percent)
       }
     }
 

@@ -11,12 +11,25 @@ It's written in Stet, whose pages are experimental. It needs no server, and has 
     stet test --thorough --scripts
     stet release                      # writes the site to site/dist
 
-## Open questions for the owner
+## How it behaves
 
-- **Should speeds under 50 km/h (30 mph) be tried?** The spec says each speed up to the limit. A slower one can make a trip that's otherwise impossible, or save a stop, but is seldom safe on a main road. The page names the speeds that it tried.
-- **Should a limit under 50 km/h (31 mph) be taken?** It's turned down with a message, and the earlier limit stays in force. So 30 mph can't be entered, and nor can the 49 km/h that 31 mph shows as.
-- **Should more than one trip be remembered?** A trip that's reset or displaced can be brought back only until its notice goes, or the page is left.
-- **Should Undo keep later changes?** Undoing a reset brings back the whole earlier trip, its limit included, over anything that was entered since.
+- **No speed under 50 km/h (30 mph) is tried,** though one might make a trip that's otherwise impossible. The page names the speeds that it tried.
+- **The lowest limit is 50 km/h (31 mph).** A lower one is turned down with a message, and the earlier limit stays in force.
+- **One trip is remembered.** A trip that's reset or displaced can be brought back only until its notice goes, or the page is left.
+- **Undo brings back the whole earlier trip,** its limit and its chargers included, over anything that was entered since.
+
+### A list of chargers
+
+- **A trip has evenly spaced chargers, or a list of up to 60.** Switching loses neither, and hides the settings and sentences that don't apply. An empty list is a road with no chargers.
+- **Each has** a name of up to 40 characters (Unicode code points), which may be empty; a whole distance from the start, from 1 to 3,000 km (1,864 miles), which keeps the units it was entered in; a power from 10 to 400 kW; 0 to 120 extra minutes; and an "Out of service" switch. The list stays in the order that it was entered. A bad entry is turned down, as in any box.
+- **One at or past the destination** stays listed, is marked as unused, and is ignored.
+- **Pasted lines** have a name, a distance and a power, in the units shown, between commas or tabs. The last two fields are the numbers, and all before them is the name, so a number can't have a comma in it. Blank lines are skipped, but count when lines are numbered. If a line is bad, or the list would pass 60, nothing is added, the text is kept, and the page says which line and why.
+- **A stop** charges along the car's curve, capped by that charger's power. Its extra minutes count as stopping, on top of the time lost per stop, and only if the car stops there. Of chargers that share a place, a plan uses at most one.
+- **The recommendation** stops only at listed chargers that are in service, keeps to the limit and the reserve, and is beaten by no safe plan at any speed tried. Its minutes add up exactly.
+- **A better list never hurts.** Adding a charger, putting one back in service, raising its power or cutting its extra minutes never makes the best journey longer, or a possible speed impossible.
+- **A speed is impossible just when some gap can't be bridged:** the first on the starting charge, or a later one on a full battery. The page names the first that fails by its two ends, with the percent it takes and the percent there is above the reserve. If no speed works, it does that for the thriftiest.
+- **The itinerary** gives each stop's name and power. The battery chart marks the chargers before the destination, and those out of service look different.
+- **The list and the kind of road belong to the trip,** in links, reloads, Reset and Undo. A link that's damaged or cut short is refused. Older links and saved trips open evenly spaced.
 
 ## The rules
 

@@ -40,8 +40,9 @@ pub view CurveEditor() {
   </div>
 }
 
-// The scale is held still during a drag, or the point would run away from the pointer.
-data Drag { index: Int, plot: CurvePlot }
+// The scale is held still during a drag, or the point would run away from the pointer. The point
+// moves from `start` by as much as the pointer has since it was `grabbed`, in the window's pixels.
+data Drag { index: Int, plot: CurvePlot, start: Point, grabbed: (F64, F64) }
 
 view Drawing() {
   var drag: Drag? = none
@@ -55,10 +56,9 @@ view Drawing() {
     id="curve-chart"
     on.pointermove={
       if @drag is some(drag) {
-        state.set_point(
-          drag.index,
-          drag.plot.point_at(event.x / event.width, event.y / event.height),
-        )
+        across = (event.client_x - drag.grabbed.0) / event.width
+        down = (event.client_y - drag.grabbed.1) / event.height
+        state.set_point(drag.index, drag.plot.moved(drag.start, across, down))
       }
     }
     on.pointerup={@drag = none}
@@ -78,7 +78,10 @@ view Drawing() {
         cx="{point.percent}%"
         cy="{@plot.powers.down(F64(point.power))}%"
         r="7"
-        on.pointerdown={if event.button == 0 { @drag = Drag { index, plot: @plot } }}
+        on.pointerdown={
+          grabbed = (event.client_x, event.client_y)
+          if event.button == 0 { @drag = Drag { index, plot: @plot, start: point, grabbed } }
+        }
         on.pointermove={}
       />
     }

@@ -63,3 +63,22 @@ test "a point follows a drag, past its neighbor, and stays where it's let go" {
   tab.point_at(chart, 0.9 * box.width, 0.9 * box.height)
   expect tab.value("Point 1's charge") == "40" and tab.value("Point 1's power") == "100"
 }
+
+test "a point that's grabbed off centre moves only as far as the pointer does" {
+  tab = open_curve()
+  chart = css("#curve-chart")
+  box = tab.bounding_box(chart)
+  (x, y) = (0.1 * box.width + 9.0, 0.32 * box.height + 9.0)
+
+  tab.point_at(chart, x, y)
+  tab.pointer_down()
+  tab.point_at(chart, x + 0.1 * box.width, y - 0.08 * box.height)
+  expect tab.value("Point 1's charge") == "20" and tab.value("Point 1's power") == "95"
+
+  // Going off the chart and back doesn't shift the grip.
+  tab.point_at(chart, -30.0, y)
+  expect tab.value("Point 1's charge") == "0"
+  tab.point_at(chart, x, y)
+  tab.pointer_up()
+  expect tab.value("Point 1's charge") == "10" and tab.value("Point 1's power") == "85"
+}

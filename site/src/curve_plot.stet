@@ -33,11 +33,19 @@ pub fn CurvePlot.line(self, curve: Curve) -> List<(F64, F64)> {
 }
 
 // The point at a place in the chart, given as fractions from its left and its top.
-pub fn CurvePlot.point_at(self, across: F64, down: F64) -> Point {
+fn CurvePlot.point_at(self, across: F64, down: F64) -> Point {
   Point {
     percent: @percents.value_at(across),
     power: @powers.value_at(1.0 - down).clamp(power_scale.low, power_scale.high),
   }
+}
+
+// Where a point ends up if it's moved by these fractions of the chart's width and height.
+pub fn CurvePlot.moved(self, point: Point, across: F64, down: F64) -> Point {
+  @point_at(
+    @percents.across(F64(point.percent)) / 100.0 + across,
+    @powers.down(F64(point.power)) / 100.0 + down,
+  )
 }
 
 // A point to add, which is on the curve already, halfway along its longest side.

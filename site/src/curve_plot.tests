@@ -11,6 +11,10 @@ test "a point can't be dragged off the chart, or down to no power" {
   expect plot.point_at(2.0, 2.0) == Point { percent: 100, power: 5 }
 }
 
+test "a point that's moved by nothing stays as it is" (given: Curve) {
+  expect given.all(point => CurvePlot(given).moved(point, 0.0, 0.0) == point)
+}
+
 test "a new point splits the longest side" {
   expect new_point(curve) == Point { percent: 40, power: 60 }
 }

@@ -34,13 +34,12 @@ pub fn BatteryPlot.new(plan: Plan) -> BatteryPlot {
   // The places are in mm, and the ticks in km or miles.
   milestones = Axis { low: 0.0, high: F64(road.distance) / F64(plan.units.in_mm) }
   step = axis.step_for(plan.units.nearest(road.distance), 6, [1, 2, 5, 10, 20, 50, 100, 200, 500])
-  chargers = places.multiples(road.spacing).filter(place => 0 < place < road.distance)
   BatteryPlot {
     place_ticks: milestones.ticks_across(step, place => "{place}"),
     percent_ticks: percents.ticks_down(25, percent => "{percent}%"),
     line,
     reserve_y: percents.down(F64(road.reserve)),
-    chargers_x: chargers.map(place => places.across(F64(place))),
+    chargers_x: road.sites.map(site => places.across(F64(site.place))),
     stops,
   }
 }

@@ -1,4 +1,4 @@
-import ./charging { Timetable }
+import ./charging { timetables_of }
 import ./energy
 import ./plan { plan_at }
 import ./samples { simple_trip }
@@ -13,7 +13,7 @@ test "any plan's line has the charge at both ends of each leg, and stays above t
   given: Trip,
   speed: Speed,
 ) {
-  planned = plan_at(given, speed, Timetable(given)) else return
+  planned = plan_at(given, speed, timetables_of(given)) else return
   plot = BatteryPlot(planned)
   expect plot.line.size == 2 * planned.legs.size and plot.reserve_y == F64(100 - given.reserve)
   for i, leg in planned.legs {
@@ -34,6 +34,6 @@ test "any plan's line has the charge at both ends of each leg, and stays above t
 test "the road's ticks are in the units that the trip is shown in" {
   // 450 km is 279.6 miles.
   given = Trip { ..simple_trip, units: :miles }
-  planned = plan_at(given, 62, Timetable(given)) else panic("impossible")
+  planned = plan_at(given, 62, timetables_of(given)) else panic("impossible")
   expect BatteryPlot(planned).place_ticks.last() == Tick { position: 89.41, label: "250" }
 }

@@ -1,7 +1,8 @@
 // How long charging takes, from a few points on the car's charging curve.
 import ./energy { OnePercent }
 import ./route { Leg, Route }
-import ./trip { Curve, Percent, Point, Trip }
+import ./sites { sites_of }
+import ./trip { Car, Curve, Kilowatts, Percent, Point, Trip }
 
 // Unless the owner says otherwise, a full battery takes a fifth of the last point's power.
 const taper = 5
@@ -40,36 +41,53 @@ fn watts_above(corners: [Corner], percent: Int) -> Int {
 
 // The time that it takes to charge from empty to each whole percent, in milliseconds.
 pub type Timetable { pub readonly one_percent: OnePercent, times: List<Size> }
-  claim @times.size == 101 and @times[0] == 0
+  claim @times.size == 101 and @times[0] == 0 and @one_percent % million == 0
   // More charge always takes longer.
   claim every later in 0..=100 {
     every earlier in 0..later { @times[earlier] < @times[later] }
   }
 
-pub fn Timetable.new(trip: Trip) -> Timetable {
-  claim result.one_percent == trip.car.battery * 1_000_000_000
+pub fn Timetable.new(car: Car, power: Kilowatts) -> Timetable {
+  claim result.one_percent == car.battery * 1_000_000_000
 
   // No plan counts on more power than the charger has. A percent of the battery takes 3,600 ms for
   // each tenth of a kWh, at 1 kW.
   claim every percent in 0..100 {
-    result.times[percent + 1] - result.times[percent]
-      >= trip.car.battery * 3600 / trip.charger_power
+    result.times[percent + 1] - result.times[percent] >= car.battery * 3600 / power
   }
 
-  one_percent = energy.one_percent(trip.car)
-  corners = outline(trip.car.curve)
+  one_percent = energy.one_percent(car)
+  corners = outline(car.curve)
   var times: List<Size> = [0]
-  spec least_ms = trip.car.battery * 3600 / trip.charger_power
+  spec least_ms = car.battery * 3600 / power
   for percent in 0..100 {
     invariant times.size == percent + 1 and times[0] == 0
 
-    watts = min(watts_above(corners, percent), trip.charger_power * 1000)
+    watts = min(watts_above(corners, percent), power * 1000)
     ms = one_percent / energy.per_wh * 3_600_000 / watts
     prove ms >= least_ms > 0
     times.push(times[percent] + ms)
   }
 
   Timetable { one_percent, times }
+}
+
+// The timetable at each of the trip's sites.
+pub fn timetables_of(trip: Trip) -> List<Timetable> {
+  claim result.size == sites_of(trip).size
+  claim every i, site in sites_of(trip) { result[i] == Timetable(trip.car, site.power) }
+
+  sites_of(trip).map(site => Timetable(trip.car, site.power))
+}
+
+// There's a timetable for each of the route's chargers, and they're for its battery. Chargers of
+// one power have the same.
+pub spec fn fit(timetables: [Timetable], route: Route) -> Bool {
+  timetables.size == route.sites.size
+    and (every timetable in timetables { timetable.one_percent == route.one_percent })
+    and (every i, one in route.sites {
+      every j, other in route.sites { one.power != other.power or timetables[i] == timetables[j] }
+    })
 }
 
 // Milliseconds from empty to `percent`.
@@ -81,8 +99,26 @@ pub fn Timetable.to_charge(self, charge: Int) -> Int {
   claim result == @ms_to(charge)
 
   (percent, part) = (charge / @one_percent, charge % @one_percent)
-  if part == 0 { return @times[percent] }
-  @times[percent] + Int(i128(@times[percent + 1] - @times[percent]) * part / @one_percent)
+  if part == 0 { @times[percent] } else { @to_part(percent, part) }
+}
+
+// Less than a percent of the battery, in nanowatt-hours.
+pub type Part = Int where 0 <= it < 2000 * energy.per_wh
+
+const million = 1_000_000
+
+// The same, for a charge that's `part` over a whole percent.
+//
+// The search calls this millions of times, and a browser is slow with numbers over 2^53. So the
+// part is multiplied in two halves, which gives just the same answer.
+pub fn Timetable.to_part(self, percent: Percent, part: Part) -> Int {
+  proved require percent < 100 and part < @one_percent
+  claim result == @ms_to(percent * @one_percent + part)
+
+  step = @times[percent + 1] - @times[percent]
+  high = part / million
+  @times[percent]
+    + (step * high + step * (part - high * million) / million) / (@one_percent / million)
 }
 
 // Within each percent, the charge goes in at a steady rate.
@@ -103,12 +139,25 @@ pub spec fn Timetable.ms_to(self, charge: Int) -> Int {
 }
 
 // How long the car charges for, between two legs.
-pub spec fn Timetable.ms_between(self, route: Route, before: Leg, after: Leg) -> Int {
-  @to_percent(after.percent) - @ms_to(route.charge_at_end(before))
+pub spec fn ms_between(route: Route, timetables: [Timetable], before: Leg, after: Leg) -> Int {
+  timetable = timetables.get(after.charger) else return 0
+  timetable.to_percent(after.percent) - timetable.ms_to(route.charge_at_end(before))
 }
 
-// All the time that a journey loses at chargers, if each stop costs `stop_time` besides charging.
-pub spec fn Timetable.ms_lost(self, route: Route, legs: [Leg], stop_time: Int) -> Int {
+// All that a stop takes: `stop_time`, the charger's own extra minutes, and the charging.
+pub spec fn ms_of_stop(
+  route: Route,
+  timetables: [Timetable],
+  before: Leg,
+  after: Leg,
+  stop_time: Int,
+) -> Int {
+  stop_time + route.extra_minutes(after) * 60_000 + ms_between(route, timetables, before, after)
+}
+
+// All the time that a journey loses at chargers.
+pub spec fn ms_lost(route: Route, timetables: [Timetable], legs: [Leg], stop_time: Int) -> Int {
   if legs.size <= 1 { return 0 }
-  stop_time + @ms_between(route, legs[0], legs[1]) + @ms_lost(route, legs[1..], stop_time)
+  ms_of_stop(route, timetables, legs[0], legs[1], stop_time)
+    + ms_lost(route, timetables, legs[1..], stop_time)
 }

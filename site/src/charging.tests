@@ -6,14 +6,14 @@ fn trip_with(points: [(Int, Int)], charger_power: Int = 500) -> Trip {
 }
 
 fn seconds(given: Trip, from: Percent, to: Percent) -> Int {
-  timetable = Timetable(given)
+  timetable = Timetable(given.car, given.charger_power)
   (timetable.to_percent(to) - timetable.to_percent(from) + 500) / 1000
 }
 
 test "60 kWh at a steady 60 kW takes an hour" {
   steady = trip_with([(100, 60)])
   expect seconds(steady, 0, 100) == 3600
-  expect Timetable(steady).to_charge(1_500_000_000_000) == 90_000
+  expect Timetable(steady.car, 500).to_charge(1_500_000_000_000) == 90_000
 }
 
 test "a weaker charger holds the car back" {
@@ -39,7 +39,7 @@ test "two points at one percent are a step down, in whichever order they come" {
 }
 
 test "on any curve, each percent takes time, and no less than the charger allows" (given: Trip) {
-  timetable = Timetable(given)
+  timetable = Timetable(given.car, given.charger_power)
   least = given.car.battery * 3600 / given.charger_power
   for percent in 0..100 {
     expect timetable.to_percent(percent + 1) - timetable.to_percent(percent) >= least > 0
@@ -58,7 +58,7 @@ fn plain_power(curve: Curve, charge: F64) -> F64 {
 }
 
 test "on any curve, each percent takes as long as its power says" (given: Trip) {
-  timetable = Timetable(given)
+  timetable = Timetable(given.car, given.charger_power)
   kwh = F64(given.car.battery) / 1000.0
   for percent in 0..100 {
     kw = min(plain_power(given.car.curve, F64(percent) + 0.5), F64(given.charger_power))
@@ -66,5 +66,19 @@ test "on any curve, each percent takes as long as its power says" (given: Trip) 
 
     // The code counts in whole watts and whole milliseconds.
     expect kwh / (kw + 0.001) * 3_600_000.0 - 1.0 <= ms <= kwh / (kw - 0.001) * 3_600_000.0
+  }
+}
+
+test "a part of a percent takes its share of the time, rounded down" (
+  given: Trip,
+  percent: Percent,
+  share: u32,
+) {
+  timetable = Timetable(given.car, given.charger_power)
+  whole = timetable.one_percent
+  (below, above) = (timetable.to_percent(percent % 100), timetable.to_percent(percent % 100 + 1))
+  for part in [Int(share) * 499 % whole, whole - 1] {
+    expect timetable.to_charge(percent % 100 * whole + part)
+      == below + Int(i128(above - below) * part / whole)
   }
 }

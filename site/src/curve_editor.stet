@@ -14,7 +14,7 @@ live curve = state.trip.car.curve
 
 pub view CurveEditor() {
   // This is the figure in a car's brochure, so it's a check on the points.
-  live timetable = Timetable(state.trip)
+  live timetable = Timetable(state.trip.car, state.trip.charger_power)
   live usual_charge = minutes.nearest_minute(@timetable.to_percent(80) - @timetable.to_percent(10))
 
   <div class="curve">

@@ -1,5 +1,5 @@
 // The quickest way to make the trip at one cruising speed.
-import ./charging { Timetable }
+import ./charging { Timetable, fit, ms_between, ms_lost }
 import ./minutes { Minutes, ms_per_minute }
 import ./route { Leg, Route }
 import ./search
@@ -14,51 +14,53 @@ pub type Plan {
   pub readonly legs: List<Leg>,
   // The time spent charging at the end of each leg, which is 0 for the last.
   pub readonly charging_ms: List<Size>,
-  // What each stop costs apart from charging.
-  pub readonly stop_minutes: Size,
+  // The minutes that each of those stops costs apart from charging.
+  pub readonly stop_minutes: List<Size>,
   // Plans are compared by this, since several speeds may round to the same minute.
   pub readonly total_ms: Size,
   pub readonly minutes: Minutes,
 }
   claim route.is_safe(@route, @legs)
   claim @charging_ms.size == @legs.size and @charging_ms[@legs.size - 1] == 0
+  claim @stop_minutes.size == @legs.size and @stop_minutes[@legs.size - 1] == 0
   // The three kinds of minutes add up to the journey's true length, to the nearest minute.
   claim -30_000 < @minutes.total() * 60_000 - @total_ms <= 30_000
   // Each of them is its own true length, but for rounding.
   claim (@minutes.driving * 60_000 - @route.distance * 3_600_000 / @mm_an_hour()).abs() <= 30_000
   claim (@minutes.charging * 60_000 - @charging_ms.sum()).abs() < 60_000
-  claim @minutes.stopping == (@legs.size - 1) * @stop_minutes
+  claim @minutes.stopping == @stop_minutes.sum()
 
 spec fn Plan.mm_an_hour(self) -> Int { exact_mm(@speed, @units) }
 
 // How long `legs` take at `speed`: the driving, each stop's charging, and each stop's own minutes.
-pub spec fn journey_ms(trip: Trip, speed: Speed, timetable: Timetable, legs: [Leg]) -> Int {
+pub spec fn journey_ms(trip: Trip, speed: Speed, timetables: [Timetable], legs: [Leg]) -> Int {
   trip.distance.mm() * 3_600_000 / exact_mm(speed, trip.units)
-    + timetable.ms_lost(Route(trip, speed), legs, trip.stop_minutes * 60_000)
+    + ms_lost(Route(trip, speed), timetables, legs, trip.stop_minutes * 60_000)
 }
 
 // The plan's times are those of its own legs and stops.
-pub spec fn Plan.is_timed_by(self, trip: Trip, timetable: Timetable) -> Bool {
-  @total_ms == journey_ms(trip, @speed, timetable, @legs)
+pub spec fn Plan.is_timed_by(self, trip: Trip, timetables: [Timetable]) -> Bool {
+  @total_ms == journey_ms(trip, @speed, timetables, @legs)
     and @units == trip.units
-    and @stop_minutes == trip.stop_minutes
     and (every i in 1..@legs.size {
-      @charging_ms[i - 1] == timetable.ms_between(@route, @legs[i - 1], @legs[i])
+      @charging_ms[i - 1] == ms_between(@route, timetables, @legs[i - 1], @legs[i])
+        and @stop_minutes[i - 1] == trip.stop_minutes + @route.extra_minutes(@legs[i])
     })
 }
 
 // Returns none if the speed is impossible.
-pub fn plan_at(trip: Trip, speed: Speed, timetable: Timetable) -> Plan? {
-  proved require timetable.one_percent == trip.car.battery * 1_000_000_000
-  claim if result is some(plan) { plan.is_timed_by(trip, timetable) }
+pub fn plan_at(trip: Trip, speed: Speed, timetables: [Timetable]) -> Plan? {
+  proved require fit(timetables, Route(trip, speed))
+  claim if result is some(plan) { plan.is_timed_by(trip, timetables) }
   claim if result is some(plan) {
-    search.is_quickest(plan.route, timetable, trip.stop_minutes * 60_000, plan.legs)
+    search.is_quickest(plan.route, timetables, trip.stop_minutes * 60_000, plan.legs)
   }
 
   claim (result is none) == not Route(trip, speed).is_possible()
   claim if result is some(plan) { plan.speed == speed and plan.route == Route(trip, speed) }
   claim if result is some(plan) {
-    plan.minutes.stopping == plan.stops() * trip.stop_minutes
+    plan.minutes.stopping
+        == plan.stops() * trip.stop_minutes + plan.legs.sum(leg => plan.route.extra_minutes(leg))
       and (
         plan.minutes.driving * 60_000 - trip.distance.mm() * 3_600_000 / exact_mm(speed, trip.units)
       ).abs() <= 30_000
@@ -67,11 +69,12 @@ pub fn plan_at(trip: Trip, speed: Speed, timetable: Timetable) -> Plan? {
   road = Route(trip, speed)
   if not road.is_possible() { return none }
 
-  legs = road.drive(search.advise(road, timetable, trip.stop_minutes * ms_per_minute))
+  legs = road.drive(search.advise(road, timetables, trip.stop_minutes * ms_per_minute))
   driving_ms = road.distance * ms_per_hour / (speed * trip.units.in_mm)
-  charging_ms = List.filled_by(legs.size, i => charging_after(road, legs, i, timetable))
-  stopping = (legs.size - 1) * trip.stop_minutes
-  proof charging_adds_up(timetable, road, legs, trip.stop_minutes * 60_000, charging_ms)
+  charging_ms = List.filled_by(legs.size, i => charging_after(road, legs, i, timetables))
+  stop_minutes = List.filled_by(legs.size, i => stopping_after(road, legs, i, trip.stop_minutes))
+  stopping = stop_minutes.sum()
+  proof stops_add_up(timetables, road, legs, trip.stop_minutes, charging_ms, stop_minutes)
   Plan {
     speed,
     units: trip.units,
@@ -80,32 +83,44 @@ pub fn plan_at(trip: Trip, speed: Speed, timetable: Timetable) -> Plan? {
     total_ms: driving_ms + charging_ms.sum() + stopping * ms_per_minute,
     minutes: minutes.rounded(driving_ms, charging_ms.sum(), stopping),
     charging_ms,
-    stop_minutes: trip.stop_minutes,
+    stop_minutes,
   }
 }
 
-proof fn charging_adds_up(
-  timetable: Timetable,
+proof fn stops_add_up(
+  timetables: [Timetable],
   road: Route,
   legs: [Leg],
-  stop_time: Int,
+  usual_minutes: Int,
   charging_ms: [Size],
+  stop_minutes: [Size],
 ) {
-  require charging_ms.size == legs.size > 0 and charging_ms[legs.size - 1] == 0
+  require charging_ms.size == legs.size > 0 and stop_minutes.size == legs.size
+  require charging_ms[legs.size - 1] == 0 and stop_minutes[legs.size - 1] == 0
   require every i in 1..legs.size {
-    charging_ms[i - 1] == timetable.ms_between(road, legs[i - 1], legs[i])
+    charging_ms[i - 1] == ms_between(road, timetables, legs[i - 1], legs[i])
+      and stop_minutes[i - 1] == usual_minutes + road.extra_minutes(legs[i])
   }
 
-  claim timetable.ms_lost(road, legs, stop_time) == charging_ms.sum() + (legs.size - 1) * stop_time
+  claim ms_lost(road, timetables, legs, usual_minutes * 60_000)
+    == charging_ms.sum() + stop_minutes.sum() * 60_000
+  claim stop_minutes.sum() + road.extra_minutes(legs[0])
+    == (legs.size - 1) * usual_minutes + legs.sum(leg => road.extra_minutes(leg))
 
   if legs.size > 1 {
-    charging_adds_up(timetable, road, legs[1..], stop_time, charging_ms[1..])
+    stops_add_up(timetables, road, legs[1..], usual_minutes, charging_ms[1..], stop_minutes[1..])
   }
 }
 
-fn charging_after(road: Route, legs: [Leg], index: Int, timetable: Timetable) -> Size {
+fn charging_after(road: Route, legs: [Leg], index: Int, timetables: [Timetable]) -> Size {
   next = legs.get(index + 1) else return 0
+  timetable = timetables[next.charger]
   timetable.to_percent(next.percent) - timetable.to_charge(road.charge_at_end(legs[index]))
+}
+
+fn stopping_after(road: Route, legs: [Leg], index: Int, usual_minutes: Size) -> Size {
+  next = legs.get(index + 1) else return 0
+  usual_minutes + road.sites[next.charger].extra_minutes
 }
 
 pub fn Plan.stops(self) -> Int { @legs.size - 1 }
@@ -197,13 +212,12 @@ fn Plan.minutes_by_leg(self) -> List<Minutes> {
     invariant spent.size == i
     invariant spent.sum(it => it.driving) == driving[..i].sum()
     invariant spent.sum(it => it.charging) == charging[..i].sum()
-    invariant spent.sum(it => it.stopping) == min(i, @stops()) * @stop_minutes
+    invariant spent.sum(it => it.stopping) == @stop_minutes[..i].sum()
     invariant spent.sum(it => it.total())
-      == driving[..i].sum() + charging[..i].sum() + min(i, @stops()) * @stop_minutes
+      == driving[..i].sum() + charging[..i].sum() + @stop_minutes[..i].sum()
     invariant every j in 0..i { @has_true_minutes(j, spent[j]) }
 
-    stopping = if i < @stops() { @stop_minutes } else { 0 }
-    spent.push(Minutes { driving: driving[i], charging: charging[i], stopping })
+    spent.push(Minutes { driving: driving[i], charging: charging[i], stopping: @stop_minutes[i] })
     proof minutes.share_is_close(
       driving[i],
       @minutes.driving,
@@ -255,7 +269,7 @@ spec fn Plan.has_true_minutes(self, index: Int, spent: Minutes) -> Bool {
       < 90_001 * @mm_an_hour()
     and (spent.charging * 60_000 - @charging_ms[index]).abs() < 120_000
     and if index < @legs.size - 1 {
-      spent.stopping == @stop_minutes
+      spent.stopping == @stop_minutes[index]
     } else {
       spent.charging == 0 and spent.stopping == 0
     }

@@ -1,8 +1,9 @@
+import ./charging { timetables_of }
 import ./energy
 import ./samples { km, simple_trip }
 import ./trip { Car, in_km }
 
-fn planned(given: Trip, speed: Speed) -> Plan? { plan_at(given, speed, Timetable(given)) }
+fn planned(given: Trip, speed: Speed) -> Plan? { plan_at(given, speed, timetables_of(given)) }
 
 // Each stage's place, its percents on arriving and leaving, and its three kinds of minutes.
 fn itinerary(plan: Plan) -> List<Text> {
@@ -58,7 +59,7 @@ test "any trip's stages add up, and only its last has no stop" (given: Trip, spe
 
 test "any plan takes as long as its own driving, charging and stops" (given: Trip, speed: Speed) {
   plan = planned(given, speed) else return
-  timetable = Timetable(given)
+  timetable = Timetable(given.car, given.charger_power)
   var total_ms = given.distance.mm() * 3_600_000 / (speed * given.units.in_mm)
   for i in 1..plan.legs.size {
     leg = plan.legs[i - 1]
@@ -74,7 +75,7 @@ test "any plan takes as long as its own driving, charging and stops" (given: Tri
 
 test "any trip's rows are true to their own legs and stops" (given: Trip, speed: Speed) {
   plan = planned(given, speed) else return
-  timetable = Timetable(given)
+  timetable = Timetable(given.car, given.charger_power)
   var place = 0, percent = given.start_charge
   for stage in plan.stages() {
     length = stage.leg.to - place

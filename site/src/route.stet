@@ -1,22 +1,22 @@
 // The road at one cruising speed, and what makes a way of driving it safe.
 import ./energy { Drain, OnePercent }
+import ./sites { Place, Site, are_in_order, sites_of }
 import ./trip { Percent, Speed, Trip }
 
-// A distance from the start, in mm.
-pub type Place = Int where 0 <= it <= 5_000_000_000
 pub type Length = Int where 6_000_000 <= it <= 5_000_000_000
 
-pub data Route {
-  distance: Length,
-  spacing: Length,
-  start_charge: Percent,
-  reserve: Percent,
-  one_percent: OnePercent,
-  drain: Drain,
+pub type Route {
+  pub readonly distance: Length,
+  pub readonly sites: List<Site>,
+  pub readonly start_charge: Percent,
+  pub readonly reserve: Percent,
+  pub readonly one_percent: OnePercent,
+  pub readonly drain: Drain,
 }
+  claim are_in_order(@sites, @distance)
 
 pub fn Route.new(trip: Trip, speed: Speed) -> Route {
-  claim result.distance == trip.distance.mm() and result.spacing == trip.spacing.mm()
+  claim result.distance == trip.distance.mm() and result.sites == sites_of(trip)
 
   // In the owner's terms, a speed is possible just when the first gap takes no more than what the
   // battery starts with above the reserve.
@@ -24,18 +24,47 @@ pub fn Route.new(trip: Trip, speed: Speed) -> Route {
     == (min(trip.spacing.mm(), trip.distance.mm()) * energy.drain(trip, speed)
       <= (trip.start_charge - trip.reserve) * trip.car.battery * 1_000_000_000)
 
-  Route {
+  route = Route {
     distance: trip.distance.mm(),
-    spacing: trip.spacing.mm(),
+    sites: sites_of(trip),
     start_charge: trip.start_charge,
     reserve: trip.reserve,
     one_percent: energy.one_percent(trip.car),
     drain: energy.drain(trip, speed),
   }
+
+  proof first_gap_is_hardest(route, trip.spacing.mm())
+  route
 }
 
-// A stretch that's driven without stopping, which begins with the battery `percent` full.
-pub data Leg { from: Place, to: Place, percent: Percent }
+// A charger is known by its index among the route's sites, and the start comes before them all.
+pub const start = -1
+
+pub fn Route.place_of(self, charger: Int) -> Place {
+  if charger == start { 0 } else { @sites[charger].place }
+}
+
+pub spec fn Route.is_at(self, charger: Int, place: Int) -> Bool {
+  0 <= charger < @sites.size and @sites[charger].place == place
+}
+
+// The first place beyond this one that has a charger, or else the destination.
+pub fn Route.place_after(self, place: Place) -> Place {
+  claim result == @distance or any site in @sites { site.place == result }
+  claim result <= @distance and if place < @distance { place < result }
+  claim every site in @sites { site.place <= place or result <= site.place }
+
+  @sites.first_where(site => site.place > place)?.place else @distance
+}
+
+// A stretch that's driven without stopping. It begins at `charger`, with the battery `percent`
+// full.
+pub data Leg { charger: Int, from: Place, to: Place, percent: Percent }
+
+// The extra minutes of the charger that a leg begins at.
+pub spec fn Route.extra_minutes(self, leg: Leg) -> Int {
+  if 0 <= leg.charger < @sites.size { @sites[leg.charger].extra_minutes } else { 0 }
+}
 
 // What's left after setting off `percent` full and driving `distance`. It may be less than nothing.
 pub fn Route.charge_after(self, percent: Percent, distance: Int) -> Int {
@@ -48,18 +77,53 @@ pub fn Route.can_cover(self, percent: Percent, distance: Int) -> Bool {
   @charge_after(percent, distance) >= @reserve * @one_percent
 }
 
-// No gap is longer than the first, and no charger sends the car off with less than it could have
-// started with. So a car that gets across the first gap can get across them all.
-pub fn Route.first_gap(self) -> Int { min(@spacing, @distance) }
+// The gap that follows the start or a charger, with the most charge that the car can take into it.
+pub fn Route.gap_after(self, charger: Int) -> Leg {
+  from = @place_of(charger)
+  percent = if charger == start { @start_charge } else { 100 }
+  Leg { charger, from, to: @place_after(from), percent }
+}
 
-pub fn Route.is_possible(self) -> Bool { @can_cover(@start_charge, @first_gap()) }
+pub spec fn Route.can_bridge(self, charger: Int) -> Bool {
+  require start <= charger < @sites.size
+
+  if charger == start { return @can_cover(@start_charge, @place_after(0)) }
+  @can_cover(100, @place_after(@sites[charger].place) - @sites[charger].place)
+}
+
+// The first gap that the car can't get across and keep its reserve.
+pub fn Route.failing_gap(self) -> Leg? {
+  claim match result {
+    some(gap) => start <= gap.charger < @sites.size
+      and gap == @gap_after(gap.charger)
+      and not @can_bridge(gap.charger)
+      and (every earlier in start..gap.charger { @can_bridge(earlier) })
+    none => every charger in start..@sites.size { @can_bridge(charger) }
+  }
+
+  for charger in start..@sites.size {
+    invariant every earlier in start..charger { @can_bridge(earlier) }
+
+    gap = @gap_after(charger)
+    if not @can_cover(gap.percent, gap.to - gap.from) { return gap }
+  }
+
+  none
+}
+
+pub fn Route.is_possible(self) -> Bool {
+  claim result == every charger in start..@sites.size { @can_bridge(charger) }
+
+  @failing_gap() is none
+}
 
 // The legs run from the start to the end, and meet at chargers, where some charge is added. None of
-// them ends below the reserve.
+// them ends below the reserve. Each goes some way, so no two stops share a place.
 pub spec fn is_safe(route: Route, legs: [Leg]) -> Bool { leads_to(route, legs, route.distance) }
 
 pub spec fn leads_to(route: Route, legs: [Leg], place: Int) -> Bool {
   legs.size > 0
+    and legs[0].charger == start
     and legs[0].from == 0
     and legs[0].percent == route.start_charge
     and legs[legs.size - 1].to == place
@@ -77,23 +141,28 @@ spec fn is_safe_leg(route: Route, leg: Leg) -> Bool {
 
 spec fn is_stop(route: Route, before: Leg, after: Leg) -> Bool {
   before.to == after.from
-    and after.from % route.spacing == 0
+    and route.is_at(after.charger, after.from)
     and after.percent * route.one_percent > route.charge_at_end(before)
 }
 
+// Which charger to use, since several may share a place, and how full to charge.
+pub data TopUp { charger: Int, percent: Percent }
+
 // The advice is to make the stops between these legs, and no others.
-pub spec fn describes(advice: Map<Int, Percent>, legs: [Leg]) -> Bool {
-  (every i in 1..legs.size { advice.get(legs[i].from) == some(legs[i].percent) })
+pub spec fn describes(advice: Map<Int, TopUp>, legs: [Leg]) -> Bool {
+  (every i in 1..legs.size {
+    advice.get(legs[i].from) == some(TopUp { charger: legs[i].charger, percent: legs[i].percent })
+  })
     and (every leg in legs {
       every place in leg.from + 1..leg.to { not advice.has(place) }
     })
 }
 
-// Drives the route, and at each place in `advice` charges to the percent that's given there.
+// Drives the route, and at each place in `advice` charges as it says there.
 //
 // The advice needn't be any good. Where following it would leave the car short of the next charger,
 // the car fills up instead, so the search that gives the advice needs no proof to be safe.
-pub fn Route.drive(self, advice: Map<Int, Percent>) -> List<Leg> {
+pub fn Route.drive(self, advice: Map<Int, TopUp>) -> List<Leg> {
   proved require @is_possible()
   claim is_safe(self, result)
 
@@ -102,8 +171,7 @@ pub fn Route.drive(self, advice: Map<Int, Percent>) -> List<Leg> {
     if is_safe(self, wanted) and describes(advice, wanted) { result == wanted }
   }
 
-  var legs: List<Leg> = [Leg { from: 0, to: @first_gap(), percent: @start_charge }]
-  var chargers_seen = 1
+  var legs: List<Leg> = [@gap_after(start)]
   prove every wanted: List<Leg> {
     if is_safe(self, wanted) { is_start_of(legs, wanted) }
   } by {
@@ -111,16 +179,18 @@ pub fn Route.drive(self, advice: Map<Int, Percent>) -> List<Leg> {
   }
 
   while legs[legs.size - 1].to < @distance {
-    invariant legs.size > 0 and leads_to(self, legs, min(chargers_seen * @spacing, @distance))
+    invariant legs.size > 0 and leads_to(self, legs, legs[legs.size - 1].to)
+    invariant legs[legs.size - 1].to == @distance
+      or any site in @sites { site.place == legs[legs.size - 1].to }
     invariant every wanted: List<Leg> {
       if is_safe(self, wanted) and describes(advice, wanted) { is_start_of(legs, wanted) }
     }
 
     spec before = legs
     leg = legs[legs.size - 1]
-    next = min(leg.to + @spacing, @distance)
-    if @top_up(leg, next, advice.get(leg.to)) is some(percent) {
-      legs.push(Leg { from: leg.to, to: next, percent })
+    next = @place_after(leg.to)
+    if @top_up(leg, next, advice.get(leg.to)) is some(stop) {
+      legs.push(Leg { charger: stop.charger, from: leg.to, to: next, percent: stop.percent })
     } else {
       legs[legs.size - 1].to = next
     }
@@ -129,7 +199,6 @@ pub fn Route.drive(self, advice: Map<Int, Percent>) -> List<Leg> {
       if is_safe(self, wanted) and describes(advice, wanted) { is_start_of(legs, wanted) }
     } by {
       prove is_start_of(before, wanted)
-      prove leg.to % @spacing == 0
       if leg.to < wanted[before.size - 1].to {
         reaches_next_charger(self, wanted, before.size - 1, leg.to)
       } else {
@@ -137,8 +206,6 @@ pub fn Route.drive(self, advice: Map<Int, Percent>) -> List<Leg> {
         reaches_next_charger(self, wanted, before.size, leg.to)
       }
     }
-
-    chargers_seen += 1
   }
 
   prove every wanted: List<Leg> {
@@ -150,14 +217,16 @@ pub fn Route.drive(self, advice: Map<Int, Percent>) -> List<Leg> {
   legs
 }
 
-// How full to charge at the end of `leg` so as to get to `next`, or none to drive on.
-fn Route.top_up(self, leg: Leg, next: Place, advised: Percent?) -> Percent? {
-  if advised is some(percent) {
-    adds_charge = percent * @one_percent > @charge_at_end(leg)
-    if adds_charge and @can_cover(percent, next - leg.to) { return percent }
+// How to charge at the end of `leg` so as to get to `next`, or none to drive on.
+fn Route.top_up(self, leg: Leg, next: Place, advised: TopUp?) -> TopUp? {
+  if advised is some(stop) and @sites.get(stop.charger)?.place == leg.to {
+    adds_charge = stop.percent * @one_percent > @charge_at_end(leg)
+    if adds_charge and @can_cover(stop.percent, next - leg.to) { return stop }
   }
 
-  if @can_cover(leg.percent, next - leg.from) { none } else { 100 }
+  if @can_cover(leg.percent, next - leg.from) { return none }
+  charger = @sites.find_where(site => site.place == leg.to) else panic("not at a charger")
+  TopUp { charger, percent: 100 }
 }
 
 // Nobody is stranded: all along a safe journey, the battery holds at least the reserve.
@@ -172,6 +241,49 @@ pub proof fn never_below_reserve(route: Route, legs: [Leg], leg: Leg, place: Pla
 pub proof fn possible_if_any_way_is_safe(route: Route, legs: [Leg]) {
   require is_safe(route, legs)
   claim route.is_possible()
+
+  reaches_next_charger(route, legs, 0, 0)
+  prove every charger in 0..route.sites.size { route.can_bridge(charger) } by {
+    crosses_gap(route, legs, 0, route.sites[charger].place)
+  }
+}
+
+// One of the legs from `index` on crosses the gap after `place`, so a full battery would too.
+proof fn crosses_gap(route: Route, legs: [Leg], index: Int, place: Place) {
+  require is_safe(route, legs) and 0 <= index < legs.size
+  require legs[index].from <= place < route.distance
+  claim route.can_cover(100, route.place_after(place) - place)
+  decreases legs.size - index
+
+  if place < legs[index].to {
+    reaches_next_charger(route, legs, index, place)
+  } else {
+    crosses_gap(route, legs, index + 1, place)
+  }
+}
+
+// Where chargers are evenly spaced, no gap is longer than the first, and no charger sends the car
+// off with less than it could have started with.
+proof fn first_gap_is_hardest(route: Route, spacing: Int) {
+  require spacing > 0 and route.distance <= (route.sites.size + 1) * spacing
+  require every i, site in route.sites { site.place == (i + 1) * spacing }
+  claim route.is_possible() == route.can_cover(route.start_charge, min(spacing, route.distance))
+
+  prove route.place_after(0) == min(spacing, route.distance) by {
+    if route.sites.size > 0 { prove route.sites[0].place == spacing }
+  }
+
+  prove route.can_bridge(start) == route.can_cover(route.start_charge, min(spacing, route.distance))
+  prove every i in 0..route.sites.size {
+    if route.can_bridge(start) { route.can_bridge(i) }
+  } by {
+    if i + 1 < route.sites.size {
+      prove route.sites[i + 1].place == route.sites[i].place + spacing
+    }
+
+    prove route.place_after(route.sites[i].place) - route.sites[i].place
+      <= min(spacing, route.distance)
+  }
 }
 
 // The legs are the first of those that are `wanted`, though the last may have further to go.
@@ -179,6 +291,7 @@ spec fn is_start_of(legs: [Leg], wanted: [Leg]) -> Bool {
   last = legs.size - 1
   0 <= last < wanted.size
     and (every i in 0..last { legs[i] == wanted[i] })
+    and legs[last].charger == wanted[last].charger
     and legs[last].from == wanted[last].from
     and legs[last].percent == wanted[last].percent
     and legs[last].to <= wanted[last].to
@@ -193,12 +306,13 @@ proof fn ends_in_order(route: Route, legs: [Leg], index: Int) {
   if index < legs.size - 1 { ends_in_order(route, legs, index + 1) }
 }
 
-// A safe leg that goes on from a charger gets at least as far as the next, or to the destination.
-proof fn reaches_next_charger(route: Route, legs: [Leg], index: Int, place: Int) {
+// A safe leg that goes on from a place gets at least as far as the next charger, or to the
+// destination.
+proof fn reaches_next_charger(route: Route, legs: [Leg], index: Int, place: Place) {
   require is_safe(route, legs) and 0 <= index < legs.size
-  require legs[index].from <= place < legs[index].to and place % route.spacing == 0
+  require legs[index].from <= place < legs[index].to
 
-  spec next = min(place + route.spacing, route.distance)
+  spec next = route.place_after(place)
   claim next <= legs[index].to and route.can_cover(legs[index].percent, next - legs[index].from)
 
   prove next <= legs[index].to

@@ -1,17 +1,21 @@
-import ./samples { km }
+import ./samples { km, sites_every }
 
-// Each km takes half a percent, so a gap takes 40%.
-const road = Route {
-  distance: 300 * km,
-  spacing: 80 * km,
-  start_charge: 90,
-  reserve: 10,
-  one_percent: 500_000_000_000,
-  drain: 250_000,
+// The battery holds 50 kWh, and at the usual drain each km takes half a percent.
+pub fn sample_route(
+  distance: Length,
+  sites: List<Site>,
+  start_charge: Percent = 90,
+  reserve: Percent = 10,
+  drain: Drain = 250_000,
+) -> Route {
+  Route { distance, sites, start_charge, reserve, one_percent: 500_000_000_000, drain }
 }
 
+// A gap takes 40%.
+const road = sample_route(300 * km, sites_every(80, 300))
+
 fn driven(advice: [(Int, Percent)]) -> List<(Int, Int, Int)> {
-  road.drive(Map.of(advice, it => (it.0 * km, it.1)))
+  road.drive(Map.of(advice, it => (it.0 * km, TopUp { charger: it.0 / 80 - 1, percent: it.1 })))
     .map(leg => (leg.from / km, leg.to / km, leg.percent))
 }
 
@@ -21,8 +25,8 @@ test "arriving with exactly the reserve is possible, and with any less isn't" {
 }
 
 test "a trip that ends before the first charger only has to cover its own length" {
-  expect Route { ..road, distance: 20 * km, start_charge: 20 }.is_possible()
-  expect not Route { ..road, distance: 21 * km, start_charge: 20 }.is_possible()
+  expect Route { ..road, distance: 20 * km, sites: [], start_charge: 20 }.is_possible()
+  expect not Route { ..road, distance: 21 * km, sites: [], start_charge: 20 }.is_possible()
 }
 
 test "good advice is followed" {
@@ -35,4 +39,26 @@ test "advice that would strand the car, or take charge out of it, isn't followed
   expect driven([(160, 49)]) == filling_up
   expect driven([(80, 50)]) == filling_up
   expect driven([(100, 95)]) == filling_up
+}
+
+test "advice to use a charger that's somewhere else isn't followed" {
+  for charger in [-1, 0, 2, 3] {
+    legs = road.drive(Map.of([160 * km], place => (place, TopUp { charger, percent: 90 })))
+    expect legs.map(leg => (leg.charger, Int(leg.percent))) == [(start, 90), (1, 100)]
+  }
+}
+
+fn failing(places: [Int]) -> (Int, Int, Int)? {
+  sites = places.map(place => Site { place: place * km, power: 50 })
+  gap = try Route { ..road, distance: 600 * km, sites }.failing_gap()
+  (gap.from / km, gap.to / km, gap.percent)
+}
+
+test "the first gap is driven on the starting charge, and the later ones on a full battery" {
+  expect failing([160, 340, 340, 420]) is none
+  expect failing([161, 340, 420]) == (0, 161, 90)
+  expect failing([160, 160, 341, 420]) == (160, 341, 100)
+  expect failing([160, 340, 419]) == (419, 600, 100)
+  expect failing([10, 200]) == (10, 200, 100)
+  expect failing([]) == (0, 600, 90)
 }

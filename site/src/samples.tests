@@ -1,8 +1,14 @@
 import ./settings { Setting }
+import ./sites { Site }
 import ./trip { Car, Point, Trip, in_km }
 
 // A km, in the mm that a route is measured in.
 pub const km = 1_000_000
+
+// Chargers of 500 kW along a road. Both lengths are in km.
+pub fn sites_every(spacing: Int, distance: Int) -> List<Site> {
+  List.filled_by((distance - 1) / spacing, i => Site { place: (i + 1) * spacing * km, power: 500 })
+}
 
 // A trip with round numbers, for answers that can be worked out by hand.
 //

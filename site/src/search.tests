@@ -1,26 +1,28 @@
-import ./route { Leg }
-import ./samples { km }
+import ./route { Leg, sample_route }
+import ./samples { km, sites_every }
+import ./sites { Site }
 import ./trip { Car, Curve, Point, Speed, Trip, example, in_km }
 
 const minute = 60_000
 
-fn timetable_for(curve: Curve) -> Timetable {
-  Timetable(Trip { ..example, car: Car { ..example.car, battery: 500, curve }, charger_power: 500 })
+fn car_with(curve: Curve) -> Car { Car { ..example.car, battery: 500, curve } }
+
+fn timetables_along(route: Route, car: Car) -> List<Timetable> {
+  route.sites.map(site => Timetable(car, site.power))
+}
+
+// Each stop's place in km, and its percent.
+fn advised(route: Route, car: Car, stop_time: Int) -> List<(Int, Int)> {
+  advise(route, timetables_along(route, car), stop_time)
+    .map((place, stop) => (place / km, Int(stop.percent)))
 }
 
 // Each km takes half a percent, so a gap takes 20%.
-const road = Route {
-  distance: 360 * km,
-  spacing: 40 * km,
-  start_charge: 90,
-  reserve: 10,
-  one_percent: 500_000_000_000,
-  drain: 250_000,
-}
+const road = sample_route(360 * km, sites_every(40, 360))
 
 fn stops(curve: [(Int, Int)], stop_minutes: Int) -> List<(Int, Int)> {
-  timetable = timetable_for(curve.map(((percent, power)) => Point { percent, power }))
-  advise(road, timetable, stop_minutes * minute).map((place, percent) => (place / km, Int(percent)))
+  car = car_with(curve.map(((percent, power)) => Point { percent, power }))
+  advised(road, car, stop_minutes * minute)
 }
 
 test "quick stops favor the bottom of the battery, and slow ones favor filling up" {
@@ -35,15 +37,17 @@ test "a battery that's slow when nearly empty is kept out of that range" {
 }
 
 // The model goes forward, and tries every stop and every percent from every way of setting off.
-fn least_time_lost(route: Route, timetable: Timetable, stop_time: Int) -> Int? {
+fn least_time_lost(route: Route, timetables: [Timetable], stop_time: Int) -> Int? {
   var departures: List<(Int, Int, Int)> = [(0, route.start_charge, 0)]
   reserve = route.reserve * route.one_percent
-  for place in route.spacing..route.distance by route.spacing {
+  for i, site in route.sites {
+    (place, timetable) = (site.place, timetables[i])
+    own_time = stop_time + site.extra_minutes * minute
     var arrivals = List<(Int, Int)>()
     for (from, percent, lost) in departures {
       charge = percent * route.one_percent - (place - from) * route.drain
-      if charge >= reserve {
-        arrivals.push((charge, lost + stop_time - timetable.to_charge(charge)))
+      if from < place and charge >= reserve {
+        arrivals.push((charge, lost + own_time - timetable.to_charge(charge)))
       }
     }
 
@@ -60,11 +64,15 @@ fn least_time_lost(route: Route, timetable: Timetable, stop_time: Int) -> Int? {
     .min()
 }
 
-fn time_lost(route: Route, legs: [Leg], timetable: Timetable, stop_time: Int) -> Int {
+fn time_lost(route: Route, legs: [Leg], timetables: [Timetable], stop_time: Int) -> Int {
   var lost = 0
   for i in 1..legs.size {
+    (site, timetable) = (route.sites[legs[i].charger], timetables[legs[i].charger])
     arrived = timetable.to_charge(route.charge_at_end(legs[i - 1]))
-    lost += stop_time + timetable.to_percent(legs[i].percent) - arrived
+    lost += stop_time
+      + site.extra_minutes * minute
+      + timetable.to_percent(legs[i].percent)
+      - arrived
   }
 
   lost
@@ -81,15 +89,15 @@ data Sample {
 }
 
 test "no way of stopping loses less time than the one advised" (sample: Sample) {
-  route = Route {
-    ..road,
-    distance: (320 - sample.shortened_by) * km,
-    drain: 150_000 + sample.extra_drain * 1001,
+  route = sample_route(
+    (320 - sample.shortened_by) * km,
+    sites_every(40, 320 - sample.shortened_by),
     start_charge: 100 - sample.missing_at_start,
     reserve: sample.reserve,
-  }
+    drain: 150_000 + sample.extra_drain * 1001,
+  )
 
-  expect_quickest(route, timetable_for(sample.curve), sample.stop_minutes * minute)
+  expect_quickest(route, car_with(sample.curve), sample.stop_minutes * minute)
 }
 
 // A route of 12 to 60 gaps, each of which takes from 3% to 9%, so a leg can pass many chargers.
@@ -103,20 +111,47 @@ data LongSample {
 }
 
 test "nor does any where the chargers are close together" (sample: LongSample) {
-  route = Route {
-    ..road,
-    distance: (1200 - sample.shortened_by) * km,
-    spacing: 20 * km,
-    drain: 225_000 - sample.extra_drain * 999,
+  route = sample_route(
+    (1200 - sample.shortened_by) * km,
+    sites_every(20, 1200 - sample.shortened_by),
     start_charge: 100 - sample.missing_at_start,
     reserve: sample.reserve,
-  }
+    drain: 225_000 - sample.extra_drain * 999,
+  )
 
-  expect_quickest(route, timetable_for(sample.curve), sample.stop_minutes * minute)
+  expect_quickest(route, car_with(sample.curve), sample.stop_minutes * minute)
+}
+
+// There are few enough places that chargers often share one.
+data Spot {
+  place: Int where 1 <= it <= 12,
+  power: Int where 10 <= it <= 120,
+  extra_minutes: Int where 0 <= it <= 20,
+}
+
+type Spots = List<Spot> where it.size <= 16
+
+test "nor does any where the chargers are uneven, unlike each other or at one place" (
+  sample: Sample,
+  spots: Spots,
+) {
+  sites = spots.map(spot => {
+    Site { place: spot.place * 23 * km, power: spot.power, extra_minutes: spot.extra_minutes }
+  })
+
+  route = sample_route(
+    300 * km,
+    sites.sorted_by(site => site.place),
+    start_charge: 100 - sample.missing_at_start,
+    reserve: sample.reserve,
+    drain: 170_000 + sample.extra_drain * 301,
+  )
+
+  expect_quickest(route, car_with(sample.curve), sample.stop_minutes * minute)
 }
 
 test "nor does any on whatever trip is entered" (given: Trip, speed: Speed) {
-  expect_quickest(Route(given, speed), Timetable(given), given.stop_minutes * minute)
+  expect_quickest(Route(given, speed), given.car, given.stop_minutes * minute)
 }
 
 test "nor does any on the longest trip, with the biggest battery and the closest chargers" {
@@ -127,35 +162,34 @@ test "nor does any on the longest trip, with the biggest battery and the closest
     spacing: in_km(20),
   }
 
-  expect_quickest(Route(longest, 120), Timetable(longest), 10 * minute)
+  expect_quickest(Route(longest, 120), longest.car, 10 * minute)
 }
 
 test "the car passes any number of chargers, if it's quickest to charge when empty" {
-  timetable = timetable_for([Point { percent: 0, power: 500 }, Point { percent: 14, power: 5 }])
+  car = car_with([Point { percent: 0, power: 500 }, Point { percent: 14, power: 5 }])
   for gaps in [9, 17, 33, 65, 129, 149] {
     // A full battery just covers all but the last gap.
-    route = Route {
-      ..road,
-      distance: (gaps + 1) * 20 * km,
-      spacing: 20 * km,
+    route = sample_route(
+      (gaps + 1) * 20 * km,
+      sites_every(20, (gaps + 1) * 20),
       start_charge: 100,
       reserve: 0,
       drain: 100 * road.one_percent / (gaps * 20 * km),
-    }
+    )
 
-    advice = advise(route, timetable, minute)
-    expect advice.map((place, percent) => (place, Int(percent)))
-      == [(gaps * 20 * km, 100.ceil_div(gaps))]
+    expect advised(route, car, minute) == [(gaps * 20, 100.ceil_div(gaps))]
   }
 }
 
-fn expect_quickest(route: Route, timetable: Timetable, stop_time: Int) {
-  least = least_time_lost(route, timetable, stop_time)
+fn expect_quickest(route: Route, car: Car, stop_time: Int) {
+  timetables = timetables_along(route, car)
+  least = least_time_lost(route, timetables, stop_time)
   expect route.is_possible() == (least is not none)
   if not route.is_possible() { return }
 
-  advice = advise(route, timetable, stop_time)
+  advice = advise(route, timetables, stop_time)
   legs = route.drive(advice)
-  expect legs[1..].map(leg => (Int(leg.from), leg.percent)) == advice.map((at, to) => (at, to))
-  expect time_lost(route, legs, timetable, stop_time) == least
+  expect legs[1..].map(leg => (Int(leg.from), leg.percent))
+    == advice.map((at, stop) => (at, stop.percent))
+  expect time_lost(route, legs, timetables, stop_time) == least
 }

@@ -1,5 +1,5 @@
 // Tries each cruising speed up to the limit, and picks the one to recommend.
-import ./charging { Timetable }
+import ./charging { Timetable, timetables_of }
 import ./energy
 import ./plan { Plan, journey_ms, plan_at }
 import ./route { Leg, Route }
@@ -17,37 +17,38 @@ pub fn slowest_tried(trip: Trip) -> Speed {
 
 pub type Sweep {
   pub readonly trip: Trip,
-  pub readonly timetable: Timetable,
+  pub readonly timetables: List<Timetable>,
   pub readonly trials: List<Trial>,
 }
   // Each whole speed is tried, in order, and the last is the limit.
   claim @trials.size == @trip.top_speed() - slowest_tried(@trip) + 1
   claim every i, trial in @trials { trial.speed == slowest_tried(@trip) + i }
-  claim every trial in @trials { is_fair(@trip, @timetable, trial) }
+  claim every trial in @trials { is_fair(@trip, @timetables, trial) }
 
-// A speed is impossible just when it can't bridge the gap, and otherwise its plan is for this trip.
-spec fn is_fair(trip: Trip, timetable: Timetable, trial: Trial) -> Bool {
+// A speed is impossible just when it can't bridge some gap, and otherwise its plan is for this
+// trip.
+spec fn is_fair(trip: Trip, timetables: [Timetable], trial: Trial) -> Bool {
   road = Route(trip, trial.speed)
   match trial.plan {
     some(plan) => road.is_possible()
       and plan.speed == trial.speed
       and plan.route == road
-      and plan.is_timed_by(trip, timetable)
-      and search.is_quickest(road, timetable, trip.stop_minutes * 60_000, plan.legs)
+      and plan.is_timed_by(trip, timetables)
+      and search.is_quickest(road, timetables, trip.stop_minutes * 60_000, plan.legs)
     none => not road.is_possible()
   }
 }
 
 pub fn Sweep.new(trip: Trip) -> Sweep {
-  claim result.trip == trip and result.timetable == Timetable(trip)
+  claim result.trip == trip and result.timetables == timetables_of(trip)
 
-  timetable = Timetable(trip)
+  timetables = timetables_of(trip)
   var trials = List<Trial>()
   for speed in slowest_tried(trip)..=trip.top_speed() {
-    trials.push(Trial { speed, plan: plan_at(trip, speed, timetable) })
+    trials.push(Trial { speed, plan: plan_at(trip, speed, timetables) })
   }
 
-  Sweep { trip, timetable, trials }
+  Sweep { trip, timetables, trials }
 }
 
 pub fn Sweep.at(self, speed: Int) -> read Trial? {
@@ -121,17 +122,17 @@ spec fn is_fit_to_recommend(trip: Trip, plan: Plan) -> Bool {
 // Nobody could do better: take any speed that's in range, and any safe way of stopping and charging
 // at it. Then there's a recommendation, and it arrives no later.
 pub proof fn nothing_beats_the_best(sweep: Sweep, speed: Speed, legs: List<Leg>) {
-  spec (trip, timetable) = (sweep.trip, sweep.timetable)
+  spec (trip, timetables) = (sweep.trip, sweep.timetables)
 
   require speed >= slowest_tried(trip) and trip.allows(speed)
   require route.is_safe(Route(trip, speed), legs)
 
   claim sweep.best() is some(best)
-    and best.total_ms == journey_ms(trip, best.speed, timetable, best.legs)
-    and best.total_ms <= journey_ms(trip, speed, timetable, legs)
+    and best.total_ms == journey_ms(trip, best.speed, timetables, best.legs)
+    and best.total_ms <= journey_ms(trip, speed, timetables, legs)
 
   route.possible_if_any_way_is_safe(Route(trip, speed), legs)
   spec trial = sweep.trials[speed - slowest_tried(trip)]
-  prove trial.speed == speed and is_fair(trip, timetable, trial)
-  prove trial.plan is some(plan) and plan.total_ms <= journey_ms(trip, speed, timetable, legs)
+  prove trial.speed == speed and is_fair(trip, timetables, trial)
+  prove trial.plan is some(plan) and plan.total_ms <= journey_ms(trip, speed, timetables, legs)
 }

@@ -112,7 +112,7 @@ pub fn shortfall(trip: Trip, speed: Speed) -> Text {
   }
 
   road = Route(trip, speed)
-  needed = (road.first_gap() * road.drain).ceil_div(road.one_percent)
+  needed = (road.place_after(0) * road.drain).ceil_div(road.one_percent)
   "At {speed} {trip.units.speed} it takes {needed}% of the battery to {first_task(trip)}, and you "
     + "start with {spare}% above your reserve."
 }

@@ -6,73 +6,105 @@ part of search
 // choice there can beat, given the costs at later chargers. Once they're all solved, no journey at
 // all can beat the first cost, and following the best stops meets it.
 
-// There's an arrival for each charger that the car can reach, however many that is.
-spec fn are_arrivals(
-  route: Route,
-  timetable: Timetable,
-  percent: Percent,
-  arrivals: [Arrival],
-) -> Bool {
-  beyond = arrivals.size + 1
-  (beyond * route.spacing >= route.distance
-      or charge_left(route, percent, beyond) < route.reserve * route.one_percent)
-    and (every i, arrival in arrivals { is_arrival(route, timetable, percent, i + 1, arrival) })
+spec fn Search.place_at(self, charger: Int) -> Int {
+  if 0 <= charger < @route.sites.size { @route.sites[charger].place } else { 0 }
 }
 
-spec fn charge_left(route: Route, percent: Percent, gaps: Int) -> Int {
-  percent * route.one_percent - gaps * route.spacing * route.drain
+// What the car gets to `next` with, after leaving `charger` with `percent`.
+spec fn Search.charge_left(self, charger: Int, percent: Percent, next: Int) -> Int {
+  percent * @route.one_percent - (@place_at(next) - @place_at(charger)) * @route.drain
 }
 
-spec fn is_arrival(
-  route: Route,
-  timetable: Timetable,
-  percent: Percent,
-  gaps: Int,
-  arrival: Arrival,
-) -> Bool {
-  charge = charge_left(route, percent, gaps)
-  charge >= route.reserve * route.one_percent
-    and (arrival.least_percent - 1) * route.one_percent
-      <= charge
-      < arrival.least_percent * route.one_percent
-    and arrival.credit == timetable.ms_to(charge)
+spec fn Search.can_reach(self, charger: Int, percent: Percent, next: Int) -> Bool {
+  charger < next < @route.sites.size
+    and @place_at(charger) < @place_at(next)
+    and @charge_left(charger, percent, next) >= @route.reserve * @route.one_percent
 }
 
-spec fn Search.cost_at(self, charger: Int, percent: Percent) -> Int {
-  if 0 <= charger < @best_stops.size and percent < @best_stops[charger].size {
+spec fn Search.reaches_end(self, charger: Int, percent: Percent) -> Bool {
+  percent * @route.one_percent - (@route.distance - @place_at(charger)) * @route.drain
+    >= @route.reserve * @route.one_percent
+}
+
+spec fn Search.can_get_somewhere(self, charger: Int, percent: Percent) -> Bool {
+  @reaches_end(charger, percent)
+    or any next in 0..@best_stops.size { @can_reach(charger, percent, next) }
+}
+
+// There's a hop to each charger that the car can reach, however many that is.
+spec fn Search.are_hops(self, charger: Int, hops: [Hop]) -> Bool {
+  beyond = charger + 1 + hops.size
+  beyond <= @route.sites.size
+    and (beyond == @route.sites.size
+      or @charge_left(charger, 100, beyond) < @route.reserve * @route.one_percent)
+    and (every i, hop in hops { @leads_to(charger, charger + 1 + i, hop) and @is_true(hop) })
+}
+
+spec fn Search.leads_to(self, charger: Int, next: Int, hop: Hop) -> Bool {
+  0 <= next < @route.sites.size
+    and hop.length == @place_at(next) - @place_at(charger)
+    and hop.power == @route.sites[next].power
+}
+
+// A hop's figures are right for its length, at any charger of its power.
+spec fn Search.is_true(self, hop: Hop) -> Bool {
+  part = hop.percents * @route.one_percent - hop.length * @route.drain
+  0 <= part < @route.one_percent
+    and hop.credits.size == (if hop.length == 0 { 0 } else { 101 - hop.percents })
+    and (every next, site in @route.sites {
+      if site.power == hop.power {
+        every left, credit in hop.credits {
+          credit == @credit(next, left * @route.one_percent + part)
+        }
+      }
+    })
+}
+
+spec fn Search.cost_at(self, charger: Int, percent: Int) -> Int {
+  if 0 <= charger < @best_stops.size and 0 <= percent < @best_stops[charger].size {
     @best_stops[charger][percent].cost
   } else {
     0
   }
 }
 
-// The time that's lost by crossing `gaps`, making the best stop there, and doing the best after it.
-spec fn Search.lost_by_hop(self, charger: Int, percent: Percent, gaps: Int) -> Int {
-  require 1 <= gaps <= @arrivals[percent].size
-
-  arrival = @arrivals[percent][gaps - 1]
-  @stop_time + @cost_at(charger + gaps, arrival.least_percent) - arrival.credit
+// The time that it would have taken at `charger` to put in the charge that the car brings there.
+spec fn Search.credit(self, charger: Int, charge: Int) -> Int {
+  if 0 <= charger < @timetables.size { @timetables[charger].ms_to(charge) } else { 0 }
 }
 
-spec fn Search.reaches_end(self, charger: Int, percent: Percent) -> Bool {
-  percent * @route.one_percent - (@route.distance - charger * @route.spacing) * @route.drain
-    >= @route.reserve * @route.one_percent
+// The time that a stop would take, if the car came to it empty.
+spec fn Search.ms_from_empty(self, charger: Int, percent: Percent) -> Int {
+  if not (0 <= charger < @timetables.size) { return 0 }
+  @stop_time
+    + @route.sites[charger].extra_minutes * 60_000
+    + @timetables[charger].to_percent(percent)
+}
+
+// The time that's lost by going to `next`, making the best stop there, and doing the best after it.
+spec fn Search.lost_by_hop(self, charger: Int, percent: Percent, next: Int) -> Int {
+  charge = @charge_left(charger, percent, next)
+  @cost_at(next, charge / @route.one_percent + 1) - @credit(next, charge)
 }
 
 // After leaving `charger` with `percent`, every choice loses `time` or more.
 spec fn Search.loses_at_least(self, charger: Int, percent: Percent, time: Int) -> Bool {
   if @reaches_end(charger, percent) { return time <= 0 }
-  every gaps in 1..=@arrivals[percent].size { time <= @lost_by_hop(charger, percent, gaps) }
+  every next in 0..@best_stops.size {
+    if @can_reach(charger, percent, next) { time <= @lost_by_hop(charger, percent, next) }
+  }
 }
 
 // After leaving `charger` with `percent`, some choice loses no more than `time`.
 spec fn Search.can_lose_only(self, charger: Int, percent: Percent, time: Int) -> Bool {
   if @reaches_end(charger, percent) { return time >= 0 }
-  any gaps in 1..=@arrivals[percent].size { time >= @lost_by_hop(charger, percent, gaps) }
+  any next in 0..@best_stops.size {
+    @can_reach(charger, percent, next) and time >= @lost_by_hop(charger, percent, next)
+  }
 }
 
 spec fn Search.can_be_met(self, stop: Stop) -> Bool {
-  @can_lose_only(stop.charger, stop.percent, stop.cost - @timetable.to_percent(stop.percent))
+  @can_lose_only(stop.charger, stop.percent, stop.cost - @ms_from_empty(stop.charger, stop.percent))
 }
 
 spec fn Search.is_best_stop(self, charger: Int, least: Int, stop: Stop) -> Bool {
@@ -82,7 +114,7 @@ spec fn Search.is_best_stop(self, charger: Int, least: Int, stop: Stop) -> Bool 
     and stop.percent >= least
     and @can_be_met(stop)
     and (every percent in least..=100 {
-      @loses_at_least(charger, percent, stop.cost - @timetable.to_percent(percent))
+      @loses_at_least(charger, percent, stop.cost - @ms_from_empty(charger, percent))
     })
 }
 
@@ -99,7 +131,7 @@ spec fn Search.is_solved_from(self, first: Int) -> Bool {
 // Where a leg ends, if `next` is the stop after it.
 spec fn Search.place_of(self, next: Stop?) -> Int {
   match next {
-    some(stop) => stop.charger * @route.spacing
+    some(stop) => @place_at(stop.charger)
     none => @route.distance
   }
 }
@@ -107,64 +139,79 @@ spec fn Search.place_of(self, next: Stop?) -> Int {
 // After leaving `charger` with `percent`, the car can get to `next`, or to the end if that's none.
 spec fn Search.can_go_on(self, charger: Int, percent: Percent, next: Stop?) -> Bool {
   stop = next else return @reaches_end(charger, percent)
-  charge = charge_left(@route, percent, stop.charger - charger)
-  charger < stop.charger < @best_stops.size
-    and @route.reserve * @route.one_percent <= charge < stop.percent * @route.one_percent
+  @can_reach(charger, percent, stop.charger)
+    and @charge_left(charger, percent, stop.charger) < stop.percent * @route.one_percent
     and @can_be_met(stop)
 }
 
 spec fn Search.lost_by(self, charger: Int, percent: Percent, next: Stop?) -> Int {
   stop = next else return 0
-  @stop_time + stop.cost - @timetable.ms_to(charge_left(@route, percent, stop.charger - charger))
+  stop.cost - @credit(stop.charger, @charge_left(charger, percent, stop.charger))
+}
+
+// A hop's whole percents say what the car arrives with, and so whether it keeps its reserve.
+proof fn hop_arrives(search: Search, charger: Int, percent: Percent, next: Int, hop: Hop) {
+  require search.leads_to(charger, next, hop) and search.is_true(hop)
+
+  spec (route, left) = (search.route, percent - hop.percents)
+  spec charge = search.charge_left(charger, percent, next)
+  claim (charge >= route.reserve * route.one_percent) == (left >= route.reserve)
+  claim if left >= 0 { charge / route.one_percent == left }
+  claim if 0 <= left < hop.credits.size { hop.credits[left] == search.credit(next, charge) }
+}
+
+proof fn further_is_out_of_reach(search: Search, charger: Int, percent: Percent, first: Int) {
+  require 0 <= first < search.route.sites.size
+  require search.charge_left(charger, percent, first)
+    < search.route.reserve * search.route.one_percent
+  claim every next in first..search.route.sites.size {
+    not search.can_reach(charger, percent, next)
+  }
 }
 
 proof fn adds_a_stop(search: Search, legs: [Leg], leg: Leg) {
   require legs.size > 0
 
-  spec (route, timetable, stop_time) = (search.route, search.timetable, search.stop_time)
-  claim timetable.ms_lost(route, legs + [leg], stop_time)
-    == timetable.ms_lost(route, legs, stop_time)
-      + stop_time
-      + timetable.ms_between(route, legs[legs.size - 1], leg)
+  spec (route, timetables, stop_time) = (search.route, search.timetables, search.stop_time)
+  claim ms_lost(route, timetables, legs + [leg], stop_time)
+    == ms_lost(route, timetables, legs, stop_time)
+      + ms_of_stop(route, timetables, legs[legs.size - 1], leg, stop_time)
 
   if legs.size > 1 { adds_a_stop(search, legs[1..], leg) }
 }
 
 // What holds for every first choice holds for every safe way of going on to the end.
 proof fn no_way_loses_less(search: Search, legs: [Leg], charger: Int, time: Int) {
-  spec (route, timetable, stop_time) = (search.route, search.timetable, search.stop_time)
+  spec (route, timetables, stop_time) = (search.route, search.timetables, search.stop_time)
 
-  require search.is_solved_from(1) and charger >= 0
+  require search.is_solved_from(0) and start <= charger < route.sites.size
   require legs.size > 0 and is_chain(route, legs)
-  require legs[0].from == charger * route.spacing and legs[legs.size - 1].to == route.distance
+  require legs[0].from == search.place_at(charger) and legs[legs.size - 1].to == route.distance
   require search.loses_at_least(charger, legs[0].percent, time)
 
-  claim timetable.ms_lost(route, legs, stop_time) >= time
+  claim ms_lost(route, timetables, legs, stop_time) >= time
 
   if search.reaches_end(charger, legs[0].percent) {
     stops_save_no_time(search, legs)
   } else {
-    spec next = legs[1].from / route.spacing
-    spec gaps = next - charger
-    prove legs[0].to == legs[1].from == next * route.spacing
-    prove route.charge_at_end(legs[0]) == charge_left(route, legs[0].percent, gaps)
-    prove 1 <= gaps <= search.arrivals[legs[0].percent].size
-    spec arrival = search.arrivals[legs[0].percent][gaps - 1]
-    prove is_arrival(route, timetable, legs[0].percent, gaps, arrival)
-    prove arrival.least_percent <= legs[1].percent
-    spec stop = search.best_stops[next][arrival.least_percent]
-    no_way_loses_less(search, legs[1..], next, stop.cost - timetable.to_percent(legs[1].percent))
+    spec next = legs[1].charger
+    spec charge = search.charge_left(charger, legs[0].percent, next)
+    prove route.charge_at_end(legs[0]) == charge
+    prove search.can_reach(charger, legs[0].percent, next)
+    prove charge / route.one_percent + 1 <= legs[1].percent
+    spec stop = search.best_stops[next][charge / route.one_percent + 1]
+    no_way_loses_less(
+      search,
+      legs[1..],
+      next,
+      stop.cost - search.ms_from_empty(next, legs[1].percent),
+    )
   }
 }
 
 proof fn stops_save_no_time(search: Search, legs: [Leg]) {
   require is_chain(search.route, legs)
-  claim search.timetable.ms_lost(search.route, legs, search.stop_time) >= 0
+  claim ms_lost(search.route, search.timetables, legs, search.stop_time) >= 0
 
   if legs.size > 1 { stops_save_no_time(search, legs[1..]) }
-}
-
-proof fn is_on_the_road(search: Search, charger: Int) {
-  require charger < search.best_stops.size
-  claim charger * search.route.spacing < search.route.distance
 }

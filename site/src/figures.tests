@@ -20,6 +20,7 @@ const kwh = 1_000_000_000_000
 fn road_trip(given: Trip) -> Trip {
   folded = Trip {
     ..given,
+    road: :even,
     distance: Figure { ..given.distance, amount: 1000 - given.distance.amount % 990 },
     spacing: Figure { ..given.spacing, amount: 20 + given.spacing.amount % 180 },
     start_charge: 100 - given.start_charge * 4 / 5,

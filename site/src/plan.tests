@@ -49,24 +49,31 @@ test "a speed that can't bridge the gap has no plan" {
   expect planned(simple_trip, 176) is none
 }
 
+// The timetable and the extra minutes at the charger that a leg sets off from.
+fn charger_at(given: Trip, plan: Plan, leg: Leg) -> (Timetable, Int) {
+  if given.road == :even { return (Timetable(given.car, given.charger_power), 0) }
+  site = plan.route.sites[leg.charger]
+  (Timetable(given.car, site.power), site.extra_minutes)
+}
+
 test "any trip's stages add up, and only its last has no stop" (given: Trip, speed: Speed) {
   plan = planned(given, speed) else return
   stages = plan.stages()
   expect stages.sum(stage => stage.minutes.total()) == plan.minutes.total()
   expect stages.map(stage => Int(stage.minutes.stopping))
-    == List.filled(plan.stops(), Int(given.stop_minutes)) + [0]
+    == plan.legs[1..].map(leg => given.stop_minutes + charger_at(given, plan, leg).1) + [0]
 }
 
 test "any plan takes as long as its own driving, charging and stops" (given: Trip, speed: Speed) {
   plan = planned(given, speed) else return
-  timetable = Timetable(given.car, given.charger_power)
   var total_ms = given.distance.mm() * 3_600_000 / (speed * given.units.in_mm)
   for i in 1..plan.legs.size {
     leg = plan.legs[i - 1]
     left = leg.percent * given.car.battery * 1_000_000_000
       - (leg.to - leg.from) * energy.drain(given, speed)
+    (timetable, extra_minutes) = charger_at(given, plan, plan.legs[i])
     total_ms += timetable.to_percent(plan.legs[i].percent) - timetable.to_charge(left)
-    total_ms += given.stop_minutes * 60_000
+    total_ms += (given.stop_minutes + extra_minutes) * 60_000
   }
 
   expect plan.total_ms == total_ms
@@ -75,16 +82,19 @@ test "any plan takes as long as its own driving, charging and stops" (given: Tri
 
 test "any trip's rows are true to their own legs and stops" (given: Trip, speed: Speed) {
   plan = planned(given, speed) else return
-  timetable = Timetable(given.car, given.charger_power)
   var place = 0, percent = given.start_charge
-  for stage in plan.stages() {
+  for i, stage in plan.stages() {
     length = stage.leg.to - place
     left = percent * given.car.battery * 1_000_000_000 - length * energy.drain(given, speed)
     expect stage.arrives_with == left / (given.car.battery * 1_000_000_000)
     expect (F64(stage.minutes.driving) - F64(length * 60) / F64(speed * given.units.in_mm)).abs()
       <= 1.5
 
-    charging_ms = stage.charges_to.map(to => timetable.to_percent(to) - timetable.to_charge(left))
+    charging_ms = stage.charges_to.map(to => {
+      (timetable, _) = charger_at(given, plan, plan.legs[i + 1])
+      timetable.to_percent(to) - timetable.to_charge(left)
+    })
+
     expect (stage.minutes.charging * 60_000 - (charging_ms else 0)).abs() < 120_000
     expect (stage.charges_to is none) == (stage.leg.to == given.distance.mm())
     (place, percent) = (stage.leg.to, stage.charges_to else 0)

@@ -1,7 +1,9 @@
 // The road at one cruising speed, and what makes a way of driving it safe.
 import ./energy { Drain, OnePercent }
-import ./sites { Place, Site, are_in_order, sites_of }
+import ./sites { Place, Site, are_in_order, is_usable, sites_of }
 import ./trip { Percent, Speed, Trip }
+
+part route/proof
 
 pub type Length = Int where 6_000_000 <= it <= 5_000_000_000
 
@@ -18,11 +20,12 @@ pub type Route {
 pub fn Route.new(trip: Trip, speed: Speed) -> Route {
   claim result.distance == trip.distance.mm() and result.sites == sites_of(trip)
 
-  // In the owner's terms, a speed is possible just when the first gap takes no more than what the
-  // battery starts with above the reserve.
-  claim result.is_possible()
-    == (min(trip.spacing.mm(), trip.distance.mm()) * energy.drain(trip, speed)
-      <= (trip.start_charge - trip.reserve) * trip.car.battery * 1_000_000_000)
+  // In the owner's terms, a speed is possible on an even road just when the first gap takes no more
+  // than what the battery starts with above the reserve. With a list, any gap can fail.
+  claim result.is_possible() == match trip.road {
+    :even => is_in_range(trip, speed, trip.start_charge, min(trip.spacing.mm(), trip.distance.mm()))
+    :listed => can_bridge_all(trip, speed)
+  }
 
   route = Route {
     distance: trip.distance.mm(),
@@ -33,8 +36,34 @@ pub fn Route.new(trip: Trip, speed: Speed) -> Route {
     drain: energy.drain(trip, speed),
   }
 
-  proof first_gap_is_hardest(route, trip.spacing.mm())
+  proof if trip.road == :even {
+    first_gap_is_hardest(route, trip.spacing.mm())
+  } else {
+    listed_gaps_are_the_routes(trip, speed, route)
+  }
+
   route
+}
+
+spec fn is_in_range(trip: Trip, speed: Speed, percent: Int, length: Int) -> Bool {
+  length * energy.drain(trip, speed) <= (percent - trip.reserve) * trip.car.battery * 1_000_000_000
+}
+
+// With a list, the car can go on from the start on its starting charge, and from each charger on a
+// full battery.
+spec fn can_bridge_all(trip: Trip, speed: Speed) -> Bool {
+  can_go_on(trip, speed, trip.start_charge, 0) and every charger in trip.chargers {
+    if is_usable(trip, charger) { can_go_on(trip, speed, 100, charger.distance.mm()) }
+  }
+}
+
+// From this place, the destination is in range, or else a listed charger further on.
+spec fn can_go_on(trip: Trip, speed: Speed, percent: Int, from: Int) -> Bool {
+  is_in_range(trip, speed, percent, trip.distance.mm() - from) or any charger in trip.chargers {
+    is_usable(trip, charger)
+      and from < charger.distance.mm()
+      and is_in_range(trip, speed, percent, charger.distance.mm() - from)
+  }
 }
 
 // A charger is known by its index among the route's sites, and the start comes before them all.
@@ -246,74 +275,4 @@ pub proof fn possible_if_any_way_is_safe(route: Route, legs: [Leg]) {
   prove every charger in 0..route.sites.size { route.can_bridge(charger) } by {
     crosses_gap(route, legs, 0, route.sites[charger].place)
   }
-}
-
-// One of the legs from `index` on crosses the gap after `place`, so a full battery would too.
-proof fn crosses_gap(route: Route, legs: [Leg], index: Int, place: Place) {
-  require is_safe(route, legs) and 0 <= index < legs.size
-  require legs[index].from <= place < route.distance
-  claim route.can_cover(100, route.place_after(place) - place)
-  decreases legs.size - index
-
-  if place < legs[index].to {
-    reaches_next_charger(route, legs, index, place)
-  } else {
-    crosses_gap(route, legs, index + 1, place)
-  }
-}
-
-// Where chargers are evenly spaced, no gap is longer than the first, and no charger sends the car
-// off with less than it could have started with.
-proof fn first_gap_is_hardest(route: Route, spacing: Int) {
-  require spacing > 0 and route.distance <= (route.sites.size + 1) * spacing
-  require every i, site in route.sites { site.place == (i + 1) * spacing }
-  claim route.is_possible() == route.can_cover(route.start_charge, min(spacing, route.distance))
-
-  prove route.place_after(0) == min(spacing, route.distance) by {
-    if route.sites.size > 0 { prove route.sites[0].place == spacing }
-  }
-
-  prove route.can_bridge(start) == route.can_cover(route.start_charge, min(spacing, route.distance))
-  prove every i in 0..route.sites.size {
-    if route.can_bridge(start) { route.can_bridge(i) }
-  } by {
-    if i + 1 < route.sites.size {
-      prove route.sites[i + 1].place == route.sites[i].place + spacing
-    }
-
-    prove route.place_after(route.sites[i].place) - route.sites[i].place
-      <= min(spacing, route.distance)
-  }
-}
-
-// The legs are the first of those that are `wanted`, though the last may have further to go.
-spec fn is_start_of(legs: [Leg], wanted: [Leg]) -> Bool {
-  last = legs.size - 1
-  0 <= last < wanted.size
-    and (every i in 0..last { legs[i] == wanted[i] })
-    and legs[last].charger == wanted[last].charger
-    and legs[last].from == wanted[last].from
-    and legs[last].percent == wanted[last].percent
-    and legs[last].to <= wanted[last].to
-}
-
-// Each leg but the last ends before the last does.
-proof fn ends_in_order(route: Route, legs: [Leg], index: Int) {
-  require is_chain(route, legs) and 0 <= index < legs.size
-  claim index == legs.size - 1 or legs[index].to < legs[legs.size - 1].to
-  decreases legs.size - index
-
-  if index < legs.size - 1 { ends_in_order(route, legs, index + 1) }
-}
-
-// A safe leg that goes on from a place gets at least as far as the next charger, or to the
-// destination.
-proof fn reaches_next_charger(route: Route, legs: [Leg], index: Int, place: Place) {
-  require is_safe(route, legs) and 0 <= index < legs.size
-  require legs[index].from <= place < legs[index].to
-
-  spec next = route.place_after(place)
-  claim next <= legs[index].to and route.can_cover(legs[index].percent, next - legs[index].from)
-
-  prove next <= legs[index].to
 }

@@ -1,6 +1,6 @@
 import ./settings { Setting }
 import ./sites { Site }
-import ./trip { Car, Point, Trip, in_km }
+import ./trip { Car, Charger, Point, Trip, in_km }
 
 // A km, in the mm that a route is measured in.
 pub const km = 1_000_000
@@ -34,6 +34,19 @@ pub const simple_trip = Trip {
   reserve: 10,
   charger_power: 150,
   stop_minutes: 5,
+}
+
+pub fn charger(name: Str, at_km: Int, power: Int, extra_minutes: Int = 0) -> Charger {
+  Charger { name, distance: in_km(at_km), power, extra_minutes }
+}
+
+// The car would take 150 kW at any charge, and at 100 km/h uses 40% for each 100 km.
+pub const three_chargers = Trip {
+  ..simple_trip,
+  car: Car { ..simple_trip.car, curve: [Point { percent: 100, power: 150 }] },
+  distance: in_km(400),
+  road: :listed,
+  chargers: [charger("Heath", 300, 60), charger("Mill", 100, 150), charger("Ford", 200, 30)],
 }
 
 // Moves each number onto its box's scale, to make a trip that could have been entered.

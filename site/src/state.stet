@@ -14,7 +14,8 @@ const storage_key = "trip"
 pub var trip =
   link.read(address_query()) else saved_trip(:session) else saved_trip(:local) else example
 
-fn address_query() -> Text { router.url.cut('#').0.cut('?').1 else "" }
+// This includes any fragment, where a link has its chargers.
+fn address_query() -> Text { router.url.cut('?').1 else "" }
 
 fn saved_trip(area: page.StorageArea) -> Trip? { link.read(try Storage.get(area, storage_key)) }
 
@@ -26,9 +27,14 @@ task keep_first_trip {
   if link.read(address_query()) is none { _ = save_trip(:session) }
 }
 
-task report_damaged_link {
+// A browser doesn't load the page again for a link that differs only in its fragment.
+task follow_link {
+  restart on router.url
+
   query = address_query()
-  if link.mentions_trip(query) and link.read(query) is none {
+  if link.read(query) is some(linked) {
+    if linked != @trip { (@trip, @picked) = (linked, none) }
+  } else if link.mentions_trip(query) {
     toasts.show(
       "That link is incomplete or damaged, so this isn't its trip.",
       kind: :error,

@@ -4,6 +4,7 @@ import ./energy
 import ./plan { Plan, journey_ms, plan_at }
 import ./route { Leg, Route }
 import ./search
+import ./sites { was_entered }
 import ./trip { Speed, Trip }
 
 // A speed with no plan is impossible.
@@ -106,13 +107,19 @@ pub fn Sweep.plans(self) -> List<Plan> {
   @trials.filter_map(trial => trial.plan)
 }
 
-// What the driver relies on, in the terms that they entered: no speeding, and no leg that ends
-// below the reserve. A tenth of a kWh of battery is 1 Wh for each percent.
+// What the driver relies on, in the terms that they entered: no speeding, no stop where there's no
+// working charger, and no leg that ends below the reserve. A tenth of a kWh of battery is 1 Wh for
+// each percent.
 spec fn is_fit_to_recommend(trip: Trip, plan: Plan) -> Bool {
   trip.allows(plan.speed)
     and route.is_safe(Route(trip, plan.speed), plan.legs)
     and plan.legs[0].percent == trip.start_charge
     and plan.legs[plan.legs.size - 1].to == trip.distance.mm()
+    and (every i in 1..plan.legs.size {
+      plan.route.sites.get(plan.legs[i].charger) is some(site)
+        and site.place == plan.legs[i].from
+        and was_entered(trip, site)
+    })
     and (every leg in plan.legs {
       (leg.to - leg.from) * energy.drain(trip, plan.speed)
         <= (leg.percent - trip.reserve) * trip.car.battery * 1_000_000_000

@@ -1,5 +1,7 @@
 import test_tabs { css, open_tab }
 import ./page_steps { enter, headline, open_curve, open_short_trip, open_steady_trip }
+import ./samples { three_chargers }
+import ./trip { Trip }
 
 with test_tabs
 
@@ -153,4 +155,15 @@ test "the sliders keep up when a change of units moves their ends" {
   expect tab.value("Speed limit slider") == "100"
   tab.click("km")
   expect tab.value("Speed limit slider") == "160" and tab.value("Speed to look at") == "124"
+}
+
+test "a link opens its list, though only its fragment differs from the tab's address" {
+  whole = "/?{link.write(three_chargers)}"
+  tab = open_tab(whole.first_bytes(whole.size - 30))
+  expect tab.is_visible("That link is incomplete or damaged, so this isn't its trip.")
+  expect tab.is_disabled("Reset")
+  tab.visit(whole)
+  expect headline(tab).ends_with("arrive in 4 h 33 min.")
+  tab.visit("/?{link.write(Trip { ..three_chargers, chargers: [] })}")
+  expect headline(tab) == "Cruise at 52 km/h. Don't stop to charge, and arrive in 7 h 42 min."
 }

@@ -61,11 +61,40 @@ pub data Car {
   curve: Curve,
 }
 
+pub const max_chargers = 60
+pub const max_name_length = 40
+
+pub type Name = Text where it.char_count() <= max_name_length
+
+// A distance from the start.
+pub type Milestone = Figure
+  where if it.units == :km { 1 <= it.amount <= 3000 } else { 1 <= it.amount <= 1864 }
+
+pub data Charger {
+  name: Name = "",
+  distance: Milestone,
+  power: Int where 10 <= it <= 400,
+  // For a queue or a slow exit, on top of what any stop costs.
+  extra_minutes: Int where 0 <= it <= 120 = 0,
+  is_out_of_service: Bool = false,
+}
+
+// The chargers stay in the order that they were entered, like the curve's points.
+pub type Chargers = List<Charger> where it.size <= max_chargers
+
+// Which chargers the road has. A trip keeps the figures for both, so switching loses neither.
+pub table Road | label: Str {
+  even         | "Evenly spaced"
+  listed       | "Listed"
+}
+
 pub data Trip {
   units: Units,
   car: Car,
   distance: Distance,
-  // There's a charger at every multiple of this distance, but none at the start.
+  road: Road = :even,
+  chargers: Chargers = [],
+  // An even road has a charger of `charger_power` at every multiple of this, but none at the start.
   spacing: Spacing,
   limit: Limit,
   // A tailwind is negative.
@@ -78,6 +107,9 @@ pub data Trip {
   // What a stop costs apart from charging: leaving the road, plugging in and paying.
   stop_minutes: Int where 0 <= it <= 30,
 }
+
+// A charger at or past the destination is unused.
+pub fn Trip.passes(self, charger: Charger) -> Bool { charger.distance.mm() < @distance.mm() }
 
 // Whether a speed, in the trip's units, is within the limit.
 pub spec fn Trip.allows(self, speed: Int) -> Bool {

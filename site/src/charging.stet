@@ -56,12 +56,22 @@ pub fn Timetable.new(car: Car, power: Kilowatts) -> Timetable {
     result.times[percent + 1] - result.times[percent] >= car.battery * 3600 / power
   }
 
+  // Each percent goes in at the curve's power, or the charger's if that's less.
+  claim every percent in 0..100 {
+    result.times[percent + 1] - result.times[percent]
+      == car.battery * 3_600_000 / min(watts_above(outline(car.curve), percent), power * 1000)
+  }
+
   one_percent = energy.one_percent(car)
   corners = outline(car.curve)
   var times: List<Size> = [0]
   spec least_ms = car.battery * 3600 / power
   for percent in 0..100 {
     invariant times.size == percent + 1 and times[0] == 0
+    invariant every done in 0..percent {
+      times[done + 1] - times[done]
+        == car.battery * 3_600_000 / min(watts_above(corners, done), power * 1000)
+    }
 
     watts = min(watts_above(corners, percent), power * 1000)
     ms = one_percent / energy.per_wh * 3_600_000 / watts
@@ -160,4 +170,61 @@ pub spec fn ms_lost(route: Route, timetables: [Timetable], legs: [Leg], stop_tim
   if legs.size <= 1 { return 0 }
   ms_of_stop(route, timetables, legs[0], legs[1], stop_time)
     + ms_lost(route, timetables, legs[1..], stop_time)
+}
+
+// That holds to the millisecond, however the times were rounded.
+pub proof fn more_power_is_no_slower(
+  car: Car,
+  less: Kilowatts,
+  more: Kilowatts,
+  charge: Int,
+  percent: Percent,
+) {
+  spec (slow, fast) = (Timetable(car, less), Timetable(car, more))
+
+  require less <= more and 0 <= charge < percent * slow.one_percent
+
+  claim fast.to_percent(percent) - fast.ms_to(charge)
+    <= slow.to_percent(percent) - slow.ms_to(charge)
+
+  prove every at in 0..100 {
+    fast.times[at + 1] - fast.times[at] <= slow.times[at + 1] - slow.times[at]
+  } by {
+    spec watts = watts_above(outline(car.curve), at)
+    quotient_shrinks(car.battery * 3_600_000, min(watts, less * 1000), min(watts, more * 1000))
+  }
+
+  spec first = charge / slow.one_percent
+  quicker_steps_add_up(slow, fast, first + 1, percent)
+  rest_grows(
+    fast.times[first + 1] - fast.times[first],
+    slow.times[first + 1] - slow.times[first],
+    charge - first * slow.one_percent,
+    slow.one_percent,
+  )
+}
+
+proof fn quotient_shrinks(top: Int, less: Int, more: Int) {
+  require top >= 0 and 0 < less <= more
+  claim top / more <= top / less
+}
+
+proof fn quicker_steps_add_up(slow: Timetable, fast: Timetable, from: Int, to: Int) {
+  require 0 <= from <= to <= 100
+  require every at in 0..100 {
+    fast.times[at + 1] - fast.times[at] <= slow.times[at + 1] - slow.times[at]
+  }
+
+  claim fast.times[to] - fast.times[from] <= slow.times[to] - slow.times[from]
+  decreases to - from
+
+  if from < to { quicker_steps_add_up(slow, fast, from, to - 1) }
+}
+
+// What's left of a step, after `part` of it, is no less for a longer step.
+proof fn rest_grows(short: Int, long: Int, part: Int, whole: Int) {
+  require 0 <= short <= long and 0 <= part < whole
+  claim short - short * part / whole <= long - long * part / whole
+
+  prove long * part <= short * part + (long - short) * whole
 }

@@ -21,6 +21,7 @@ pub type Sweep {
   pub readonly timetables: List<Timetable>,
   pub readonly trials: List<Trial>,
 }
+  claim @timetables == timetables_of(@trip)
   // Each whole speed is tried, in order, and the last is the limit.
   claim @trials.size == @trip.top_speed() - slowest_tried(@trip) + 1
   claim every i, trial in @trials { trial.speed == slowest_tried(@trip) + i }
@@ -138,8 +139,20 @@ pub proof fn nothing_beats_the_best(sweep: Sweep, speed: Speed, legs: List<Leg>)
     and best.total_ms == journey_ms(trip, best.speed, timetables, best.legs)
     and best.total_ms <= journey_ms(trip, speed, timetables, legs)
 
-  route.possible_if_any_way_is_safe(Route(trip, speed), legs)
-  spec trial = sweep.trials[speed - slowest_tried(trip)]
-  prove trial.speed == speed and is_fair(trip, timetables, trial)
-  prove trial.plan is some(plan) and plan.total_ms <= journey_ms(trip, speed, timetables, legs)
+  nothing_beats_a_trial(sweep, speed - slowest_tried(trip), legs)
+}
+
+// The same goes for each speed by itself.
+pub proof fn nothing_beats_a_trial(sweep: Sweep, index: Int, legs: List<Leg>) {
+  require 0 <= index < sweep.trials.size
+
+  spec (trip, timetables, trial) = (sweep.trip, sweep.timetables, sweep.trials[index])
+
+  require route.is_safe(Route(trip, trial.speed), legs)
+
+  claim trial.plan is some(plan)
+    and plan.total_ms <= journey_ms(trip, trial.speed, timetables, legs)
+
+  route.possible_if_any_way_is_safe(Route(trip, trial.speed), legs)
+  prove is_fair(trip, timetables, trial)
 }

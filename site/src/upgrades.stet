@@ -1,0 +1,171 @@
+// A better list of chargers never makes for a worse trip.
+//
+// Any safe journey can be made again with the better chargers, in no more time, and nothing beats
+// the recommendation.
+import ./charging { Timetable, ms_lost, ms_of_stop, timetables_of }
+import ./plan { journey_ms }
+import ./route { Leg, Route, is_safe }
+import ./sites { Site, sites_of }
+import ./sweep { Sweep }
+import ./trip { Speed, Trip }
+
+// The trips differ only in their lists, and each charger that was in service still is, at the same
+// place, with no less power and no more extra minutes. So `after` may have more chargers, more of
+// them in service, more power or fewer minutes, or any mix of those.
+pub spec fn is_upgrade(before: Trip, after: Trip) -> Bool {
+  before.road == :listed
+    and after == Trip { ..before, chargers: after.chargers }
+    and every was in before.chargers {
+      was.is_out_of_service or any now in after.chargers {
+        not now.is_out_of_service
+          and now.distance == was.distance
+          and now.power >= was.power
+          and now.extra_minutes <= was.extra_minutes
+      }
+    }
+}
+
+// Each speed that was possible still is, and takes no longer.
+pub proof fn no_speed_is_worse(before: Sweep, after: Sweep, index: Int) {
+  require is_upgrade(before.trip, after.trip) and 0 <= index < before.trials.size
+
+  spec trial = before.trials[index]
+  claim after.trials.size == before.trials.size and after.trials[index].speed == trial.speed
+  claim if trial.plan is some(was) {
+    after.trials[index].plan is some(now) and now.total_ms <= was.total_ms
+  }
+
+  prove after.trip.top_speed() == before.trip.top_speed()
+  prove after.trials.size == before.trials.size and after.trials[index].speed == trial.speed
+  if trial.plan is some(was) {
+    spec better = Route(after.trip, trial.speed)
+    spec again = with_chargers_of(was.route, better, was.legs)
+    prove was.route == Route(before.trip, trial.speed)
+    prove was.total_ms == journey_ms(before.trip, trial.speed, before.timetables, was.legs)
+    can_be_repeated(before.trip, after.trip, trial.speed, was.legs)
+    sweep.nothing_beats_a_trial(after, index, again)
+  }
+}
+
+pub proof fn the_best_journey_is_no_longer(before: Sweep, after: Sweep) {
+  require is_upgrade(before.trip, after.trip)
+  claim if before.best() is some(was) {
+    after.best() is some(now)
+      and now.total_ms <= was.total_ms
+      and now.minutes.total() <= was.minutes.total()
+  }
+
+  if before.best() is some(was)
+      and before.trials.find_where(trial => trial.plan == some(was)) is some(index) {
+    no_speed_is_worse(before, after, index)
+    prove after.trials[index].plan is some(plan)
+      and after.best() is some(now)
+      and now.total_ms <= plan.total_ms
+  }
+}
+
+spec fn is_as_good(now: Site, was: Site) -> Bool {
+  now.place == was.place and now.power >= was.power and now.extra_minutes <= was.extra_minutes
+}
+
+// The index in `after` of a charger that's as good as this one in `before`.
+spec fn counterpart(before: Route, after: Route, charger: Int) -> Int {
+  was = before.sites.get(charger) else return route.start
+  after.sites.find_where(now => is_as_good(now, was)) else route.start
+}
+
+spec fn with_chargers_of(before: Route, after: Route, legs: [Leg]) -> [Leg] {
+  legs.map(leg => Leg { ..leg, charger: counterpart(before, after, leg.charger) })
+}
+
+spec fn has_counterparts(road: Route, better: Route) -> Bool {
+  every i, was in road.sites {
+    better.sites.get(counterpart(road, better, i)) is some(now) and is_as_good(now, was)
+  }
+}
+
+proof fn can_be_repeated(before: Trip, after: Trip, speed: Speed, legs: List<Leg>) {
+  spec (road, better) = (Route(before, speed), Route(after, speed))
+
+  require is_upgrade(before, after) and is_safe(road, legs)
+
+  spec again = with_chargers_of(road, better, legs)
+  claim is_safe(better, again)
+  claim journey_ms(after, speed, timetables_of(after), again)
+    <= journey_ms(before, speed, timetables_of(before), legs)
+
+  prove better.drain == road.drain
+  prove every i, was in road.sites {
+    better.sites.get(counterpart(road, better, i)) is some(now) and is_as_good(now, was)
+  } by {
+    prove sites.was_entered(before, was)
+    prove any now in better.sites { is_as_good(now, was) }
+  }
+
+  stays_safe(road, better, legs, again)
+
+  spec (slow, fast) = (timetables_of(before), timetables_of(after))
+  spec stop_time = before.stop_minutes * 60_000
+  prove every i in 1..legs.size {
+    ms_of_stop(better, fast, again[i - 1], again[i], stop_time)
+      <= ms_of_stop(road, slow, legs[i - 1], legs[i], stop_time)
+  } by {
+    spec (was, now) = (legs[i].charger, again[i].charger)
+    spec charge = road.charge_at_end(legs[i - 1])
+    prove road.is_at(was, legs[i].from) and better.is_at(now, legs[i].from)
+    prove is_as_good(better.sites[now], road.sites[was])
+    prove 0 <= charge < legs[i].percent * road.one_percent
+    prove better.charge_at_end(again[i - 1]) == charge and again[i].percent == legs[i].percent
+    prove slow[was] == Timetable(before.car, road.sites[was].power)
+    prove fast[now] == Timetable(before.car, better.sites[now].power)
+    charging.more_power_is_no_slower(
+      before.car,
+      road.sites[was].power,
+      better.sites[now].power,
+      charge,
+      legs[i].percent,
+    )
+  }
+
+  quicker_stops_lose_less(road, slow, legs, better, fast, again, stop_time)
+}
+
+proof fn stays_safe(road: Route, better: Route, legs: [Leg], again: [Leg]) {
+  require is_safe(road, legs) and has_counterparts(road, better)
+  require again == with_chargers_of(road, better, legs)
+  require (better.distance, better.start_charge, better.reserve, better.one_percent, better.drain)
+    == (road.distance, road.start_charge, road.reserve, road.one_percent, road.drain)
+  claim is_safe(better, again)
+
+  prove again.size == legs.size
+  prove every i, leg in legs {
+    again[i] == Leg { ..leg, charger: counterpart(road, better, leg.charger) }
+  }
+
+  prove every i, leg in legs { better.charge_at_end(again[i]) == road.charge_at_end(leg) }
+  prove every i in 1..legs.size { better.is_at(again[i].charger, again[i].from) } by {
+    prove road.is_at(legs[i].charger, legs[i].from)
+  }
+}
+
+proof fn quicker_stops_lose_less(
+  road: Route,
+  timetables: [Timetable],
+  legs: [Leg],
+  better: Route,
+  quicker: [Timetable],
+  again: [Leg],
+  stop_time: Int,
+) {
+  require again.size == legs.size
+  require every i in 1..legs.size {
+    ms_of_stop(better, quicker, again[i - 1], again[i], stop_time)
+      <= ms_of_stop(road, timetables, legs[i - 1], legs[i], stop_time)
+  }
+
+  claim ms_lost(better, quicker, again, stop_time) <= ms_lost(road, timetables, legs, stop_time)
+
+  if legs.size > 1 {
+    quicker_stops_lose_less(road, timetables, legs[1..], better, quicker, again[1..], stop_time)
+  }
+}

@@ -1,9 +1,9 @@
 // The sentences and figures that explain a result.
 import ./energy
 import ./plan { Plan }
-import ./route { Route }
+import ./route { Leg, Route }
 import ./sweep { Sweep, Trial, slowest_tried }
-import ./trip { Speed, Trip }
+import ./trip { Speed, Trip, Units }
 
 // A slower speed is worth suggesting if it costs no more minutes than this.
 const spare_minutes = 10
@@ -75,8 +75,14 @@ pub fn why_not_faster(sweep: Sweep, best: Plan) -> Text {
     return "That's your limit. Nothing {speeds_tried(sweep.trip)} arrives sooner."
   }
 
-  flat_out = sweep.at(sweep.trip.top_speed())?.plan
-    else return "At your limit of {limit}, the car can't {first_task(sweep.trip)} and keep its reserve."
+  flat_out = sweep.at(sweep.trip.top_speed())?.plan else {
+    task = match sweep.trip.road {
+      :even => first_task(sweep.trip)
+      :listed => "bridge {failing_gap(sweep.trip, sweep.trip.top_speed()).1}"
+    }
+
+    return "At your limit of {limit}, the car can't {task} and keep its reserve."
+  }
 
   gained = best.minutes.driving - flat_out.minutes.driving
   lost = flat_out.minutes.total() - best.minutes.total() + gained
@@ -103,18 +109,43 @@ fn first_task(trip: Trip) -> Text {
   }
 }
 
+// A charger needn't have a name, or one of its own, so its place is given too.
+fn place_name(road: Route, place: Int, units: Units) -> Text {
+  if place == 0 { return "the start" }
+  site = road.sites.first_where(site => site.place == place) else return "the destination"
+  milestone = "{units.nearest(place)} {units.distance}"
+  if site.name.is_blank() { "the charger at {milestone}" } else { "{site.name} ({milestone})" }
+}
+
+// The first gap that an impossible speed can't bridge, and what to call it.
+fn failing_gap(trip: Trip, speed: Speed) -> (Leg, Text) {
+  road = Route(trip, speed)
+  gap = road.failing_gap() else panic("the speed is possible")
+  (from, to) = (place_name(road, gap.from, trip.units), place_name(road, gap.to, trip.units))
+  (gap, "the gap from {from} to {to}")
+}
+
 // Says what an impossible speed lacks. What's needed is rounded up, so it never looks like enough.
 pub fn shortfall(trip: Trip, speed: Speed) -> Text {
-  spare = trip.start_charge - trip.reserve
-  if spare <= 0 {
-    return "The battery starts at {trip.start_charge}%, which leaves nothing above your "
-      + "{trip.reserve}% reserve."
+  road = Route(trip, speed)
+  (gap, gap_name) = failing_gap(trip, speed)
+  needed = ((gap.to - gap.from) * road.drain).ceil_div(road.one_percent)
+  spare = gap.percent - trip.reserve
+  nothing_spare = "at {gap.percent}%, which leaves nothing above your {trip.reserve}% reserve"
+  in_hand = if gap.from > 0 {
+    "a full one has {spare}% above your reserve"
+  } else if spare > 0 {
+    "you start with {spare}% above your reserve"
+  } else {
+    "you start {nothing_spare}"
   }
 
-  road = Route(trip, speed)
-  needed = (road.place_after(0) * road.drain).ceil_div(road.one_percent)
-  "At {speed} {trip.units.speed} it takes {needed}% of the battery to {first_task(trip)}, and you "
-    + "start with {spare}% above your reserve."
+  pace = "At {speed} {trip.units.speed}"
+  match trip.road {
+    :listed => "{pace} {gap_name} takes {needed}% of the battery, and {in_hand}."
+    :even if spare <= 0 => "The battery starts {nothing_spare}."
+    :even => "{pace} it takes {needed}% of the battery to {first_task(trip)}, and {in_hand}."
+  }
 }
 
 // Explains a trip that no speed can make, by the speed that comes closest.

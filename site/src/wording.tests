@@ -1,4 +1,4 @@
-import ./samples { simple_trip }
+import ./samples { charger, simple_trip, three_chargers }
 import ./trip { in_km }
 
 fn about(given: Trip, say: fn(Sweep, Plan) -> Text?) -> Text? {
@@ -53,4 +53,41 @@ test "an impossible trip is explained by its thriftiest speed" {
       + "with 90% above your reserve."
   expect why_impossible(Sweep(Trip { ..simple_trip, start_charge: 10 }))
     == "The battery starts at 10%, which leaves nothing above your 10% reserve."
+}
+
+test "with a list, a later gap that fails is named by its ends" {
+  var given = three_chargers
+  given.chargers[0].is_out_of_service = true
+  given.chargers[2].is_out_of_service = true
+  expect shortfall(given, 100)
+    == "At 100 km/h the gap from Mill (100 km) to the destination takes 120% of the battery, and a "
+      + "full one has 90% above your reserve."
+  expect about(given, (sweep, best) => why_not_faster(sweep, best))
+    == "At your limit of 100 km/h, the car can't bridge the gap from Mill (100 km) to the "
+      + "destination and keep its reserve."
+
+  given.chargers[2].is_out_of_service = false
+  given.distance = in_km(700)
+  expect why_impossible(Sweep(given))
+    == "At 50 km/h the gap from Ford (200 km) to the destination takes 110% of the battery, and a "
+      + "full one has 90% above your reserve."
+}
+
+test "the gap that's named is the first to fail, though a later one is longer" {
+  given = Trip {
+    ..three_chargers,
+    distance: in_km(900),
+    start_charge: 49,
+    chargers: [charger("Far", 326, 50), charger("", 100, 50)],
+  }
+
+  expect shortfall(given, 100)
+    == "At 100 km/h the gap from the start to the charger at 100 km takes 40% of the battery, and "
+      + "you start with 39% above your reserve."
+  expect shortfall(Trip { ..given, start_charge: 50 }, 100)
+    == "At 100 km/h the gap from the charger at 100 km to Far (326 km) takes 91% of the battery, "
+      + "and a full one has 90% above your reserve."
+  expect shortfall(Trip { ..given, start_charge: 5, units: :miles }, 62)
+    == "At 62 mph the gap from the start to the charger at 62 mi takes 40% of the battery, and you "
+      + "start at 5%, which leaves nothing above your 10% reserve."
 }

@@ -4,6 +4,7 @@ import ./controls { Controls }
 import ./journey { Journey }
 import ./speed_chart { SpeedChart }
 import ./speed_table { SpeedTable }
+import ./state
 import ./toolbar { Toolbar }
 import ./verdict { Verdict }
 
@@ -30,8 +31,11 @@ view Assumptions() {
     <header><h2>"How it's worked out"</h2></header>
     <ul>
       <li>
-        "The road is flat and clear, and you hold one speed. Chargers are evenly spaced, and all are "
-        "free and working, so keep a reserve."
+        "The road is flat and clear, and you hold one speed. "
+        match state.trip.road {
+          :even => "Chargers are evenly spaced, and all are free and working, so keep a reserve."
+          :listed => "The chargers are just as you list them, which may change, so keep a reserve."
+        }
       </li>
       <li>
         "Three fifths of the consumption that you enter is taken to be air drag, which grows with "

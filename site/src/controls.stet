@@ -2,6 +2,7 @@
 import widgets/tabs
 import widgets/toasts
 import ./cars { Kind }
+import ./charger_list { ChargerList, RoadChooser }
 import ./curve_editor { CurveEditor }
 import ./number_field { NumberField }
 import ./settings { Setting }
@@ -32,15 +33,35 @@ pub view Controls() {
     <tabs.Panel id="settings">
       <div class="dials">
         match @section {
-          :road => <Dials
-            settings={[:distance, :spacing, :limit, :headwind, :heating, :start_charge, :reserve]}
-          />
+          :road => {
+            <Dial setting={:distance}/>
+            <RoadChooser/>
+            match state.trip.road {
+              :even => <Dial setting={:spacing}/>
+              :listed => <button
+                on.click={
+                  @section = :stops
+                  Window.focus("charger-list")
+                }
+              >
+                "Edit the list ({state.trip.chargers.size})"
+              </button>
+            }
+            <Dials settings={[:limit, :headwind, :heating, :start_charge, :reserve]}/>
+          }
           :car => {
             <CarChooser/>
             <Dials settings={[:battery, :consumption]}/>
             <CurveEditor/>
           }
-          :stops => <Dials settings={[:charger_power, :stop_minutes]}/>
+          :stops => {
+            <Dial setting={:stop_minutes}/>
+            <RoadChooser/>
+            match state.trip.road {
+              :even => <Dial setting={:charger_power}/>
+              :listed => <ChargerList/>
+            }
+          }
         }
       </div>
     </tabs.Panel>

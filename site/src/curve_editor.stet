@@ -12,9 +12,12 @@ import ./wording
 
 live curve = state.trip.car.curve
 
+// Listed chargers have no one power to cap the curve with.
+live cap = if state.trip.road == :even { some(state.trip.charger_power) } else { none }
+
 pub view CurveEditor() {
   // This is the figure in a car's brochure, so it's a check on the points.
-  live timetable = Timetable(state.trip.car, state.trip.charger_power)
+  live timetable = Timetable(state.trip.car, @cap else power_scale.high)
   live usual_charge = minutes.nearest_minute(@timetable.to_percent(80) - @timetable.to_percent(10))
 
   <div class="curve">
@@ -24,7 +27,7 @@ pub view CurveEditor() {
     <Drawing/>
     <p class="usual-charge">
       "10% to 80% takes " <b>{wording.duration(@usual_charge)}</b>
-      " on a {state.trip.charger_power} kW charger."
+      if @cap is some(cap) { " on a {cap} kW charger." } else { " on a charger that can keep up." }
     </p>
     <ul tabindex="-1" aria-label="Points on the curve">
       for index, point in @curve key index { <PointRow index={index} point={point}/> }
@@ -47,7 +50,7 @@ data Drag { index: Int, plot: CurvePlot, start: Point, grabbed: (F64, F64) }
 view Drawing() {
   var drag: Drag? = none
   live plot = @drag?.plot else CurvePlot(@curve)
-  live charger_y = @plot.powers.down(F64(state.trip.charger_power))
+  live charger_y = @cap.map(cap => @plot.powers.down(F64(cap)))
 
   <Chart
     label="The charging curve, in kW. Its points are listed below."
@@ -68,9 +71,9 @@ view Drawing() {
       <polygon points={axis.points_text(@plot.line(@curve) + [(100.0, 100.0), (0.0, 100.0)])}/>
       <polyline points={axis.points_text(@plot.line(@curve))}/>
     </Stretched>
-    if @charger_y >= 0.0 {
-      <line class="cap" x1="0" x2="100%" y1="{@charger_y}%" y2="{@charger_y}%"/>
-      <text x="100%" y="{@charger_y}%" dy="-4">"Charger's limit"</text>
+    if @charger_y is some(y) and y >= 0.0 {
+      <line class="cap" x1="0" x2="100%" y1="{y}%" y2="{y}%"/>
+      <text x="100%" y="{y}%" dy="-4">"Charger's limit"</text>
     }
     for index, point in @curve key index {
       <circle

@@ -43,7 +43,10 @@ fn type_in(tab: BrowserTab, box: Box) {
 
 fn make(tab: BrowserTab, gesture: Gesture) {
   match gesture {
-    :slide_a_setting => swipe(tab, css(".dial:nth-child(3) > input"), 0.5, 0.2)
+    :slide_a_setting => {
+      is_on_trip = tab.is_visible("Speed limit slider")
+      swipe(tab, if is_on_trip { "Speed limit slider" } else { "Consumption slider" }, 0.5, 0.2)
+    }
     :slide_the_speed => swipe(tab, "Speed to look at", 0.5, 0.2)
     :cross_the_chart => swipe(tab, css("#speed-chart"), 0.5, 0.2)
     :scroll => {

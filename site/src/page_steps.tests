@@ -1,5 +1,7 @@
 // Steps that the page's tests share.
 import test_tabs { BrowserTab, css, open_blank_tab, open_tab }
+import ./link
+import ./trip { Trip }
 
 pub fn enter(tab: BrowserTab, label: Str, text: Str) {
   tab.type(label, text)
@@ -8,6 +10,22 @@ pub fn enter(tab: BrowserTab, label: Str, text: Str) {
 
 pub fn headline(tab: BrowserTab) -> Text {
   tab.texts(css(".verdict h2, .verdict .advice")).join(". ")
+}
+
+pub fn sum(tab: BrowserTab) -> Text { tab.texts(css(".sum dd")).join(" | ") }
+
+pub fn open_list(given: Trip) -> BrowserTab {
+  tab = open_tab("/?{link.write(given)}")
+  tab.click("Stops")
+  tab
+}
+
+// What each listed charger's boxes show.
+pub fn listed(tab: BrowserTab) -> List<Text> {
+  List.filled_by(tab.count(css(".chargers li")), i => {
+    boxes = ["name", "distance", "power", "extra time"].map(it => tab.value("Charger {i + 1}'s {it}"))
+    boxes.join("|") + if tab.is_checked("Charger {i + 1} out of service") { "|out" } else { "" }
+  })
 }
 
 // The car uses 200 Wh/km at 100 km/h, and has 45 kWh above its reserve.

@@ -5,7 +5,7 @@ import widgets/toasts
 import ./link
 import ./settings { Setting }
 import ./sweep { Sweep, Trial }
-import ./trip { Car, Curve, Point, Trip, Units, example }
+import ./trip { Car, Charger, Chargers, Curve, Point, Road, Trip, Units, example }
 
 const storage_key = "trip"
 
@@ -121,4 +121,24 @@ pub fn remove_point(index: Int) {
   var points: List<Point> = copy @trip.car.curve
   _ = points.remove(index)
   set_curve(points)
+}
+
+pub fn set_road(road: Road) {
+  if road != @trip.road { change_to(Trip { ..@trip, road }) }
+}
+
+fn set_chargers(chargers: Chargers) { change_to(Trip { ..@trip, chargers }) }
+
+pub fn set_charger(index: Int, charger: Charger) {
+  var chargers: List<Charger> = copy @trip.chargers
+  chargers[index] = charger
+  set_chargers(chargers)
+}
+
+pub fn add_chargers(added: List<Charger>) { set_chargers(@trip.chargers + added) }
+
+pub fn remove_charger(index: Int) {
+  var chargers: List<Charger> = copy @trip.chargers
+  _ = chargers.remove(index)
+  set_chargers(chargers)
 }

@@ -1,0 +1,124 @@
+// The road's real chargers, which can be added, edited and removed.
+import icons { Icon }
+import ./chargers { distance_scale, extra_scale, power_scale }
+import ./number_field { EntryBox, NumberField }
+import ./state
+import ./trip { Charger, Figure, Name, Road, max_chargers, max_name_length }
+
+live listed = state.trip.chargers
+
+pub view RoadChooser() {
+  <div class="road">
+    <div class="name">"Chargers"</div>
+    <div class="segmented" role="group" aria-label="Chargers">
+      for road in Road.all {
+        <button
+          class="small"
+          aria-pressed={road == state.trip.road}
+          on.click={state.set_road(road)}
+        >
+          {road.label}
+        </button>
+      }
+    </div>
+  </div>
+}
+
+fn add_charger() {
+  Window.focus("charger-{@listed.size}")
+  state.add_chargers([chargers.new_charger(state.trip)])
+}
+
+pub view ChargerList() {
+  <div class="chargers">
+    <p>
+      if @listed.is_empty() {
+        "None is listed, so the road has no chargers."
+      } else {
+        "{@listed.size} of up to {max_chargers}, in any order. Extra minutes are for a queue or a "
+        "slow exit. A charger at or past the destination is unused."
+      }
+    </p>
+    <ul id="charger-list" tabindex="-1" aria-label="Listed chargers">
+      for index, charger in @listed key index { <ChargerRow index={index} charger={charger}/> }
+    </ul>
+    <button class="small" disabled={@listed.size == max_chargers} on.click={add_charger()}>
+      <Icon name={icons.plus}/>
+      "Add a charger"
+    </button>
+  </div>
+}
+
+view ChargerRow(index: Int, charger: Charger) {
+  live units = state.trip.units
+  live title = "Charger {index + 1}"
+
+  fn set(changed: Charger) { state.set_charger(index, changed) }
+
+  fn rename(text: Str) {
+    match Name.of(text) {
+      some(name) => set(Charger { ..charger, name })
+      none => number_field.turn_down("{@title}'s name", "{max_name_length} characters or fewer")
+    }
+  }
+
+  <li class.out={charger.is_out_of_service}>
+    <div class="line">
+      <EntryBox
+        id="charger-{index}"
+        aria-label="{@title}'s name"
+        placeholder="{@title}'s name (optional)"
+        current={charger.name}
+        on.finish={rename(value)}
+      />
+      if not state.trip.passes(charger) { <span class="badge warning">"Unused"</span> }
+    </div>
+    <div class="figures">
+      <small>"From the start"</small>
+      <NumberField
+        label="{@title}'s distance"
+        current={@units.nearest(charger.distance.mm())}
+        scale={distance_scale(@units)}
+        on.change={set(Charger { ..charger, distance: Figure { amount: value, units: @units } })}
+      />
+      <small>"Power"</small>
+      <NumberField
+        label="{@title}'s power"
+        current={charger.power}
+        scale={power_scale}
+        on.change={set(Charger { ..charger, power: value })}
+      />
+      <small>"Extra time"</small>
+      <NumberField
+        label="{@title}'s extra time"
+        current={charger.extra_minutes}
+        scale={extra_scale}
+        on.change={set(Charger { ..charger, extra_minutes: value })}
+      />
+    </div>
+    <div class="line">
+      <label>
+        <input
+          type="checkbox"
+          role="switch"
+          aria-label="{@title} out of service"
+          checked={charger.is_out_of_service}
+          on.change={set(Charger { ..charger, is_out_of_service: checked })}
+        />
+        "Out of service"
+      </label>
+      if charger.distance.units != @units {
+        <small class="entered">
+          "Rounded from {charger.distance.amount} {charger.distance.units.distance}"
+        </small>
+      }
+      <button
+        class="ghost icon small"
+        aria-label="Remove charger {index + 1}"
+        on.click={state.remove_charger(index)}
+      >
+        <Icon name={icons.x}/>
+      </button>
+    </div>
+  </li>
+}

@@ -1,0 +1,160 @@
+import test_tabs { css, open_tab }
+import ./link
+import ./page_steps { enter, headline, listed, open_list, open_with_touch, sum }
+import ./samples { charger, three_chargers }
+import ./trip { Trip, example, in_km }
+
+with test_tabs
+
+const as_entered: List<Text> = ["Heath|300|60|0", "Mill|100|150|0", "Ford|200|30|0"]
+
+test "chargers are entered in any order, and keep the units that they were entered in" {
+  tab = open_tab("/?{link.write(Trip { ..three_chargers, road: :even, chargers: [] })}")
+  tab.click("Listed")
+  tab.click("Edit the list (0)")
+  expect tab.is_visible("None is listed, so the road has no chargers.")
+  for i, (name, distance, power) in [("Heath", 300, 60), ("Mill", 100, 150), ("Ford", 200, 30)] {
+    tab.click("Add a charger")
+    expect tab.is_focused("Charger {i + 1}'s name")
+    enter(tab, "Charger {i + 1}'s name", name)
+    enter(tab, "Charger {i + 1}'s distance", "{distance}")
+    enter(tab, "Charger {i + 1}'s power", "{power}")
+  }
+
+  expect headline(tab).starts_with("Cruise at 100 km/h.")
+  expect sum(tab) == "240 min | 23 min | 10 min | 273 min 4 h 33 min"
+
+  tab.click("miles")
+  expect headline(tab).starts_with("Cruise at 62 mph.")
+  expect tab.texts(css(".itinerary td:nth-child(2)")) == ["62 mi", "186 mi", "249 mi"]
+  expect listed(tab) == ["Heath|186|60|0", "Mill|62|150|0", "Ford|124|30|0"]
+
+  // 186 miles would be 299 km.
+  enter(tab, "Charger 1's power", "60")
+  expect tab.texts(css(".chargers .entered"))[0] == "Rounded from 300 km"
+  tab.click("km")
+  expect listed(tab) == as_entered and tab.count(css(".entered")) == 0
+
+  tab.click("miles")
+  enter(tab, "Charger 1's distance", "186")
+  tab.click("km")
+  expect tab.value("Charger 1's distance") == "299"
+  expect tab.texts(css(".entered")) == ["Rounded from 186 mi"]
+}
+
+test "extra minutes, the switch and removing a charger each change the plan" {
+  tab = open_list(three_chargers)
+  enter(tab, "Charger 1's extra time", "5")
+  expect sum(tab) == "240 min | 23 min | 15 min | 278 min 4 h 38 min"
+  enter(tab, "Charger 1's extra time", "0")
+
+  tab.click("Charger 2 out of service")
+  expect sum(tab) == "240 min | 50 min | 10 min | 300 min 5 h 00 min"
+  tab.click("Charger 2 out of service")
+  expect sum(tab) == "240 min | 23 min | 10 min | 273 min 4 h 33 min"
+
+  tab.click("Charger 3 out of service")
+  tab.click("Remove charger 1")
+  expect listed(tab) == ["Mill|100|150|0", "Ford|200|30|0|out"]
+  expect headline(tab) == "Cruise at 76 km/h. Charge to 100% at 1 stop, and arrive in 5 h 27 min."
+  tab.type("Speed to look at", "100")
+  expect tab.texts(css(".shortfall"))[0]
+    .contains("from Mill (100 km) to the destination takes 120%")
+}
+
+test "a bad entry is turned down, and the box shows what's in use" {
+  tab = open_list(three_chargers)
+  for (box, text, wanted) in [
+    ("name", "x".repeat(41), "40 characters or fewer"),
+    ("distance", "0", "a whole number from 1 to 3000"),
+    ("distance", "3001", "a whole number from 1 to 3000"),
+    ("distance", "12.5", "a whole number from 1 to 3000"),
+    ("power", "9", "a whole number from 10 to 400"),
+    ("power", "401", "a whole number from 10 to 400"),
+    ("extra time", "-1", "a whole number from 0 to 120"),
+    ("extra time", "121", "a whole number from 0 to 120"),
+  ] {
+    enter(tab, "Charger 2's {box}", text)
+    expect tab.is_visible("Charger 2's {box} has to be {wanted}.") and listed(tab) == as_entered
+    tab.click("Dismiss")
+  }
+
+  tab.click("miles")
+  enter(tab, "Charger 2's distance", "1865")
+  expect tab.is_visible("Charger 2's distance has to be a whole number from 1 to 1864.")
+  enter(tab, "Charger 2's distance", "1864")
+  enter(tab, "Charger 2's name", "é🔌".repeat(20))
+  expect listed(tab)[1] == "{"é🔌".repeat(20)}|1864|150|0"
+}
+
+test "what's typed counts, whichever of the list's controls is pressed next" {
+  tab = open_with_touch()
+  tab.visit("/?{link.write(three_chargers)}")
+  tab.tap("Stops")
+  tab.type("Charger 2's name", "Old Mill")
+  tab.tap("Charger 2 out of service")
+  tab.type("Charger 3's power", "75")
+  tab.tap("Remove charger 1")
+  expect listed(tab) == ["Old Mill|100|150|0|out", "Ford|200|75|0"]
+}
+
+test "a charger at or past the destination is marked as unused, until the trip goes further" {
+  tab = open_list(Trip { ..three_chargers, distance: in_km(200) })
+  unused = css(".chargers li:has(.badge) .figures input[aria-label$=distance]")
+  expect tab.texts(css(".chargers .badge")) == ["Unused", "Unused"] and listed(tab) == as_entered
+  tab.click("Trip")
+  enter(tab, "Trip length", "201")
+  tab.click("Stops")
+  expect tab.value(unused) == "300"
+}
+
+test "the list takes up to sixty chargers" {
+  tab = open_list(Trip { ..three_chargers, chargers: List.filled(59, charger("", 2990, 50)) })
+  tab.click("Add a charger")
+  expect tab.value("Charger 60's distance") == "3000" and tab.is_disabled("Add a charger")
+}
+
+test "the settings and sentences for an even road are hidden while the list is in use" {
+  tab = open_tab("/")
+  tab.click("Stops")
+  enter(tab, "Charger power", "50")
+  for road in ["Listed", "Evenly spaced"] {
+    is_even = road != "Listed"
+    tab.click(road)
+    expect tab.is_visible("Charger power") == is_even and tab.is_visible("Add a charger") != is_even
+    tab.click("Car and curve")
+    expect tab.is_visible("Charger's limit") == is_even
+    expect tab.texts(css(".usual-charge"))[0].contains("50 kW") == is_even
+    tab.click("Trip")
+    expect tab.is_visible("Charger spacing") == is_even
+    expect tab.screen().contains("Chargers are evenly spaced") == is_even
+    tab.click("Stops")
+  }
+
+  expect tab.value("Charger power") == "50"
+}
+
+test "switching, reloading, Reset and Undo all keep the list" {
+  twelve = List.filled_by(12, i => charger("", 40 * (i + 1), 150))
+  tab = open_list(Trip { ..example, road: :listed, chargers: twelve })
+  (before, answer) = (listed(tab), headline(tab))
+  expect answer.starts_with("Cruise at 124 km/h.") and answer.ends_with("6 h 09 min.")
+  expect tab.count(css(".itinerary tbody tr")) == 5
+
+  tab.click("Evenly spaced")
+  expect headline(tab) == answer
+  tab.reload()
+  tab.click("Stops")
+  expect listed(tab).is_empty()
+  tab.click("Listed")
+  expect listed(tab) == before
+
+  tab.click("Reset")
+  expect tab.attribute("Evenly spaced", "aria-pressed") == "true" and tab.is_disabled("Reset")
+  tab.click("Undo")
+  expect listed(tab) == before and before.size == 12
+
+  later = open_tab("/")
+  later.click("Stops")
+  expect listed(later) == before
+}

@@ -3,6 +3,7 @@
 .chargers { display: grid; grid-template-columns: minmax(0, 1fr); gap: 0.6rem; }
 .chargers > button { justify-self: start; }
 p { margin: 0; color: var(--muted-foreground); font-size: 0.85rem; }
+.problem { color: var(--impossible); overflow-wrap: anywhere; }
 ul { margin: 0; padding: 0; outline: 0; }
 li { display: grid; grid-template-columns: minmax(0, 1fr); gap: 0.3rem; margin: 0; padding-block: 0.7rem 0.4rem; border-top: 1px solid var(--border); }
 li small { color: var(--muted-foreground); font-size: 0.7rem; }

@@ -3,7 +3,7 @@ import icons { Icon }
 import ./chargers { distance_scale, extra_scale, power_scale }
 import ./number_field { EntryBox, NumberField }
 import ./state
-import ./trip { Charger, Figure, Name, Road, max_chargers, max_name_length }
+import ./trip { Charger, Figure, Name, Road, max_chargers }
 
 live listed = state.trip.chargers
 
@@ -46,7 +46,41 @@ pub view ChargerList() {
       <Icon name={icons.plus}/>
       "Add a charger"
     </button>
+    <Paste/>
   </div>
+}
+
+// The text outlasts a visit to another of the settings' tabs.
+var pasted = ""
+
+view Paste() {
+  var problem: Text? = none
+
+  fn add_lines() {
+    added = chargers.read_pasted(@pasted, state.trip) catch bad {
+      @problem = "Nothing was added. Line {bad.number}: {bad.why}."
+      return
+    }
+
+    if not added.is_empty() { state.add_chargers(added) }
+    (@pasted, @problem) = ("", none)
+  }
+
+  <label>
+    "Paste chargers"
+    <textarea
+      aria-label="Paste chargers"
+      aria-invalid={@problem is not none}
+      placeholder="Orchard, 70, 150"
+      value={edit @pasted}
+    ></textarea>
+    <small>
+      "A line for each: name, distance in {state.trip.units.name} and power in kW, with commas or "
+      "tabs between."
+    </small>
+  </label>
+  <button class="small" disabled={@pasted.is_blank()} on.click={add_lines()}>"Add these"</button>
+  if @problem is some(words) { <p class="problem" role="alert">{words}</p> }
 }
 
 view ChargerRow(index: Int, charger: Charger) {
@@ -58,7 +92,7 @@ view ChargerRow(index: Int, charger: Charger) {
   fn rename(text: Str) {
     match Name.of(text) {
       some(name) => set(Charger { ..charger, name })
-      none => number_field.turn_down("{@title}'s name", "{max_name_length} characters or fewer")
+      none => number_field.turn_down("{@title}'s name", chargers.name_rule)
     }
   }
 

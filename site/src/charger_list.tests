@@ -158,3 +158,50 @@ test "switching, reloading, Reset and Undo all keep the list" {
   later.click("Stops")
   expect listed(later) == before
 }
+
+const six_lines = """
+  Orchard, 70, 150
+  Fish & Chips, Dock Road, 145, 300
+  Ridge, 200, 50
+  Quarry, 265, 150
+  , 310, 22
+  Café #2, 380, 150
+  """
+
+test "pasted chargers are planned around, and a link takes them to another browser" {
+  tab = open_tab("/")
+  enter(tab, "Speed limit", "130")
+  tab.click("Stops")
+  tab.click("Listed")
+  tab.paste("Paste chargers", six_lines)
+  tab.click("Add these")
+  expect tab.value("Paste chargers") == "" and tab.is_disabled("Add these")
+  tab.click("Copy link")
+
+  friend = open_tab("/?{(tab.copied() else "").cut('?').1 else ""}", browser: "phone")
+  friend.click("Stops")
+  for it in [tab, friend] {
+    expect listed(it) == [
+      "Orchard|70|150|0", "Fish & Chips, Dock Road|145|300|0", "Ridge|200|50|0", "Quarry|265|150|0",
+      "|310|22|0", "Café #2|380|150|0",
+    ]
+    expect headline(it)
+      == "Cruise at 120 km/h. Charge to between 73% and 75% at 3 stops, and arrive in 6 h 17 min."
+  }
+}
+
+test "a paste with a bad line adds nothing, and keeps its text to be mended" {
+  tab = open_list(three_chargers)
+  bad = six_lines.replace("200, 50", "200, 900")
+  tab.paste("Paste chargers", bad)
+  tab.click("Add these")
+  expect tab.texts(css(".problem"))
+    == ["Nothing was added. Line 3: its power has to be a whole number from 10 to 400, not “900”."]
+  tab.click("Trip")
+  tab.click("Stops")
+  expect listed(tab) == as_entered and tab.value("Paste chargers") == bad
+
+  tab.type("Paste chargers", six_lines)
+  tab.click("Add these")
+  expect listed(tab).size == 9 and listed(tab)[..3] == as_entered
+}

@@ -3,12 +3,13 @@ import ./axis
 import ./battery_plot { BatteryPlot }
 import ./chart { Chart, Stretched }
 import ./plan { Plan }
+import ./trip { Trip }
 
 // With more stops than this, their labels would run together.
 const max_labeled_stops = 10
 
-pub view BatteryChart(plan: Plan) {
-  live plot = BatteryPlot(plan)
+pub view BatteryChart(plan: Plan, trip: Trip) {
+  live plot = BatteryPlot(plan, trip)
 
   <figure>
     <figcaption>
@@ -16,6 +17,7 @@ pub view BatteryChart(plan: Plan) {
       <div class="row">
         <span class="key reserve">"Reserve"</span>
         <span class="key charger">"Charger"</span>
+        if not @plot.out_of_service_x.is_empty() { <span class="key out">"Out of service"</span> }
       </div>
     </figcaption>
     <Chart
@@ -37,6 +39,7 @@ pub view BatteryChart(plan: Plan) {
         <polyline class="charge" points={axis.points_text(@plot.line)}/>
       </Stretched>
       for i, x in @plot.chargers_x key i { <circle class="charger" cx="{x}%" cy="100%" r="3"/> }
+      for i, x in @plot.out_of_service_x key i { <circle class="out" cx="{x}%" cy="100%" r="5"/> }
       for i, stop in @plot.stops key i {
         <g class="stop">
           <line x1="{stop.x}%" x2="{stop.x}%" y1="{stop.bottom}%" y2="{stop.top}%"/>

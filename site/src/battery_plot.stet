@@ -1,6 +1,7 @@
 // Lays out the chart of the battery's charge along the road.
 import ./axis { Axis, Tick }
 import ./plan { Plan }
+import ./trip { Trip }
 
 pub data BatteryPlot {
   place_ticks: List<Tick>,
@@ -9,13 +10,14 @@ pub data BatteryPlot {
   line: List<(F64, F64)>,
   reserve_y: F64,
   chargers_x: List<F64>,
+  out_of_service_x: List<F64>,
   stops: List<StopMark>,
 }
 
 // The climb from the charge on arriving to the charge on leaving.
 pub data StopMark { x: F64, bottom: F64, top: F64, percent: Int }
 
-pub fn BatteryPlot.new(plan: Plan) -> BatteryPlot {
+pub fn BatteryPlot.new(plan: Plan, trip: Trip) -> BatteryPlot {
   road = plan.route
   (places, percents) = (Axis(0, road.distance), Axis(0, 100))
 
@@ -34,12 +36,15 @@ pub fn BatteryPlot.new(plan: Plan) -> BatteryPlot {
   // The places are in mm, and the ticks in km or miles.
   milestones = Axis { low: 0.0, high: F64(road.distance) / F64(plan.units.in_mm) }
   step = axis.step_for(plan.units.nearest(road.distance), 6, [1, 2, 5, 10, 20, 50, 100, 200, 500])
+  out_of_service =
+    trip.chargers.filter(it => trip.road == :listed and it.is_out_of_service and trip.passes(it))
   BatteryPlot {
     place_ticks: milestones.ticks_across(step, place => "{place}"),
     percent_ticks: percents.ticks_down(25, percent => "{percent}%"),
     line,
     reserve_y: percents.down(F64(road.reserve)),
     chargers_x: road.sites.map(site => places.across(F64(site.place))),
+    out_of_service_x: out_of_service.map(charger => places.across(F64(charger.distance.mm()))),
     stops,
   }
 }

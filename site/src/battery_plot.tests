@@ -14,7 +14,7 @@ test "any plan's line has the charge at both ends of each leg, and stays above t
   speed: Speed,
 ) {
   planned = plan_at(given, speed, timetables_of(given)) else return
-  plot = BatteryPlot(planned)
+  plot = BatteryPlot(planned, given)
   expect plot.line.size == 2 * planned.legs.size and plot.reserve_y == F64(100 - given.reserve)
   for i, leg in planned.legs {
     used =
@@ -35,5 +35,5 @@ test "the road's ticks are in the units that the trip is shown in" {
   // 450 km is 279.6 miles.
   given = Trip { ..simple_trip, units: :miles }
   planned = plan_at(given, 62, timetables_of(given)) else panic("impossible")
-  expect BatteryPlot(planned).place_ticks.last() == Tick { position: 89.41, label: "250" }
+  expect BatteryPlot(planned, given).place_ticks.last() == Tick { position: 89.41, label: "250" }
 }

@@ -37,7 +37,7 @@ test "a trip with its figures at the ends of their scales is planned, drawn and 
 
   for plan in sweep.plans() {
     expect plan.stages().sum(stage => stage.minutes.total()) == plan.minutes.total()
-    plot = BatteryPlot(plan)
+    plot = BatteryPlot(plan, given)
     expect plot.line.all(point => point.1 <= plot.reserve_y)
   }
 

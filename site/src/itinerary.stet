@@ -2,11 +2,14 @@
 import fields
 import extra/data_table
 import ./plan { Plan }
+import ./trip { Road }
 import ./wording
 
 data Row {
+  id: Int,
   name: Text,
   place: Text,
+  power: Text,
   arrives_with: Text,
   charges_to: Text,
   driving: Text,
@@ -22,8 +25,13 @@ fn rows_of(plan: Plan) -> List<Row> {
   for index, stage in plan.stages() {
     is_stop = stage.charges_to is not none
     rows.push(Row {
-      name: if is_stop { "Stop {index + 1}" } else { "Destination" },
+      id: index,
+      name: match stage.site {
+        some(site) => if site.name.is_blank() { "Stop {index + 1}" } else { site.name }
+        none => "Destination"
+      },
       place: "{plan.units.nearest(stage.leg.to)} {plan.units.distance}",
+      power: stage.site.map(site => "{site.power} kW") else "–",
       arrives_with: "{stage.arrives_with}%",
       charges_to: stage.charges_to.map(percent => "{percent}%") else "–",
       driving: "{stage.minutes.driving} min",
@@ -41,12 +49,19 @@ fn figure(field: Str, label: Str) -> data_table.Column {
   data_table.column(field, label, sortable: false, numeric: true)
 }
 
-pub view Itinerary(plan: Plan) {
+pub view Itinerary(plan: Plan, road: Road) {
   live columns = [
-    data_table.column("name", "Where", sortable: false),
+    data_table.column("name", "Where", sortable: false, cell_class: "wrap"),
     figure("place", "At"),
+    data_table.column("power", "Power", sortable: false, hidden: road == :even, numeric: true),
     figure("arrives_with", "Arrive with"),
-    figure("charges_to", "Charge to"),
+    data_table.column(
+      "charges_to",
+      "Charge to",
+      sortable: false,
+      numeric: true,
+      cell_class: "level",
+    ),
     figure("driving", "Driving"),
     figure("charging", "Charging"),
     figure("stopping", "Stopping"),
@@ -54,7 +69,8 @@ pub view Itinerary(plan: Plan) {
   ]
   live rows = rows_of(plan)
   live one_page = data_table.Query { page_size: @rows.size }
-  live table = data_table.table(@rows, row => row.name, @columns, @one_page)
+  live table = data_table.table(@rows, row => "{row.id}", @columns, @one_page)
 
-  <data_table.Table table={@table} label="Itinerary" cards={false} class="itinerary"/>
+  // Names and powers need more room, so with a list the rows become cards in any narrow window.
+  <data_table.Table table={@table} label="Itinerary" class="itinerary" class.in-pane={road == :listed}/>
 }

@@ -1,5 +1,5 @@
 .badge { margin-inline-start: 0.35rem; vertical-align: 0.1em; }
-.shortfall { margin: 0; }
+.shortfall { margin: 0; overflow-wrap: anywhere; }
 
 .driving { --color: var(--driving); }
 .charging { --color: var(--charging); }

@@ -27,8 +27,8 @@ pub view Journey() {
     match state.shown.plan {
       some(plan) => {
         <Sum minutes={plan.minutes}/>
-        <BatteryChart plan={plan}/>
-        <Itinerary plan={plan}/>
+        <BatteryChart plan={plan} trip={trip}/>
+        <Itinerary plan={plan} road={trip.road}/>
       }
       none => <p class="shortfall">{wording.shortfall(trip, speed)}</p>
     }

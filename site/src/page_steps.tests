@@ -23,7 +23,8 @@ pub fn open_list(given: Trip) -> BrowserTab {
 // What each listed charger's boxes show.
 pub fn listed(tab: BrowserTab) -> List<Text> {
   List.filled_by(tab.count(css(".chargers li")), i => {
-    boxes = ["name", "distance", "power", "extra time"].map(it => tab.value("Charger {i + 1}'s {it}"))
+    boxes =
+      ["name", "distance", "power", "extra time"].map(it => tab.value("Charger {i + 1}'s {it}"))
     boxes.join("|") + if tab.is_checked("Charger {i + 1} out of service") { "|out" } else { "" }
   })
 }

@@ -3,6 +3,7 @@ import ./charging { Timetable, fit, ms_between, ms_lost }
 import ./minutes { Minutes, ms_per_minute }
 import ./route { Leg, Route }
 import ./search
+import ./sites { Site }
 import ./trip { Percent, Speed, Trip, Units, exact_mm }
 
 const ms_per_hour = 3_600_000
@@ -141,7 +142,8 @@ pub data Stage {
   leg: Leg,
   // This is rounded down, so it never promises more than there is.
   arrives_with: Int,
-  // This is none at the destination.
+  // These are none at the destination.
+  site: Site?,
   charges_to: Percent?,
   minutes: Minutes,
   // The minutes from the start of the trip to the end of this stage.
@@ -181,6 +183,7 @@ pub fn Plan.stages(self) -> List<Stage> {
     stages.push(Stage {
       leg,
       arrives_with: @route.charge_at_end(leg) / @route.one_percent,
+      site: @legs.get(i + 1).map(next => @route.sites[next.charger]),
       charges_to: @legs.get(i + 1)?.percent,
       minutes: spent[i],
       elapsed,
@@ -247,15 +250,17 @@ fn Plan.minutes_by_leg(self) -> List<Minutes> {
   spent
 }
 
-// A row never promises more charge than there is, and charges to what the next leg sets off with.
+// A row never promises more charge than there is, and has the charger and the percent that the next
+// leg sets off with.
 spec fn Plan.has_true_charges(self, index: Int, stage: Stage) -> Bool {
   left = @route.charge_at_end(stage.leg)
   stage.arrives_with * @route.one_percent <= left < (stage.arrives_with + 1) * @route.one_percent
     and if 0 <= index < @legs.size - 1 {
-      stage.charges_to == some(@legs[index + 1].percent)
+      stage.site == @route.sites.get(@legs[index + 1].charger)
+        and stage.charges_to == some(@legs[index + 1].percent)
         and stage.arrives_with < @legs[index + 1].percent
     } else {
-      stage.charges_to is none
+      stage.site is none and stage.charges_to is none
     }
 }
 

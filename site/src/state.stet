@@ -135,7 +135,7 @@ pub fn set_charger(index: Int, charger: Charger) {
   set_chargers(chargers)
 }
 
-pub fn add_chargers(added: List<Charger>) { set_chargers(@trip.chargers + added) }
+pub fn add_chargers(take added: List<Charger>) { set_chargers(@trip.chargers + added) }
 
 pub fn remove_charger(index: Int) {
   var chargers: List<Charger> = copy @trip.chargers

@@ -29,7 +29,7 @@
 .no-entry { border: 0; background: #dc3545; box-shadow: 0 0 0 0.2em white; }
 .no-entry::before { content: ""; width: 5.75em; height: 1.4em; background: white; }
 
-.words { display: grid; gap: 0.35rem; }
+.words { display: grid; gap: 0.35rem; overflow-wrap: anywhere; }
 h2, p, ul { margin: 0; }
 h2 { font-size: 1.9rem; line-height: 1.15; letter-spacing: -0.02em; }
 .advice { font-size: 1.15rem; }

@@ -1,5 +1,6 @@
 import test_tabs { css, open_tab }
-import ./page_steps { enter, headline, open_short_trip, open_steady_trip }
+import ./page_steps { enter, headline, open_list, open_short_trip, open_steady_trip }
+import ./samples { three_chargers }
 
 with test_tabs
 
@@ -107,4 +108,9 @@ test "the page fits a phone, and keeps the answer beside the settings" {
 test "no run of clicks and keys breaks the page" {
   set_time_limit(120s)
   open_tab("/").run_random_steps(80)
+}
+
+test "nor does any that starts on a list of chargers" {
+  set_time_limit(120s)
+  open_list(three_chargers).run_random_steps(80)
 }

@@ -1,19 +1,35 @@
 // Panics aren't proved absent, and a route's sums are largest where its figures are at their ends.
 import ./battery_plot { BatteryPlot }
+import ./chargers
 import ./curve_plot { power_scale }
 import ./settings { Setting }
 import ./speed_plot { Span, SpeedPlot }
 import ./sweep { Sweep }
-import ./trip { Point, Trip, Units, example }
+import ./trip { Charger, Figure, Point, Road, Trip, Units, example }
 import ./wording
+
+// Sixty chargers, which are crowded at the start or spread to the end of the longest trip.
+fn list_at_ends(units: Units, high_ends: u8) -> List<Charger> {
+  furthest = chargers.distance_scale(units).high
+  List.filled_by(60, i => Charger {
+    distance: Figure {
+      amount: if high_ends & 1 == 0 { furthest * (i + 1) / 60 } else { 1 + i / 2 },
+      units,
+    },
+    power: if high_ends & 2 == 0 { 10 } else { 400 },
+    extra_minutes: if high_ends & 4 == 0 { 120 } else { 0 },
+  })
+}
 
 test "a trip with its figures at the ends of their scales is planned, drawn and put into words" (
   units: Units,
   is_mixed: Bool,
   high_ends: u16,
   is_curve_high: Bool,
+  road: Road,
+  list_ends: u8,
 ) {
-  var given = Trip { ..example, units }
+  var given = Trip { ..example, units, road, chargers: list_at_ends(units, list_ends) }
   for i, setting in Setting.all {
     scale = setting.scale(units)
 

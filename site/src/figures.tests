@@ -8,7 +8,7 @@ import ./page_steps { headline }
 import ./plan { Plan }
 import ./samples { on_scales }
 import ./sweep { Sweep, Trial }
-import ./trip { Car, Figure, Speed, Trip, example, in_km }
+import ./trip { Car, Charger, Figure, Speed, Trip, Units, example, in_km }
 
 with test_tabs
 
@@ -20,7 +20,15 @@ const kwh = 1_000_000_000_000
 fn road_trip(given: Trip) -> Trip {
   folded = Trip {
     ..given,
-    road: :even,
+    chargers: given.chargers.map(it => Charger {
+      ..it,
+      // The page's text is read with its spaces run together, and numbers are picked out of it.
+      name: if it.name.is_empty() { "" } else { "Site{it.name.size}" },
+      distance: Figure {
+        ..it.distance,
+        amount: 1 + (it.distance.amount * 97 + it.power * 31) % 900,
+      },
+    }),
     distance: Figure { ..given.distance, amount: 1000 - given.distance.amount % 990 },
     spacing: Figure { ..given.spacing, amount: 20 + given.spacing.amount % 180 },
     start_charge: 100 - given.start_charge * 4 / 5,
@@ -47,7 +55,7 @@ fn clock(minutes: Int) -> Text {
 }
 
 fn numbers_in(text: Str) -> List<Int> {
-  text.replace("%", " ").words().list().filter_map(word => word.to_int())
+  text.replace("%", " ").replace("(", " ").words().list().filter_map(word => word.to_int())
 }
 
 // The numbers in the sentence about charging.
@@ -134,14 +142,41 @@ fn expect_journey(tab: BrowserTab, sweep: Sweep, speed: Speed) {
   total = "{parts.sum()} min" + if parts.sum() < 60 { "" } else { " {clock(parts.sum())}" }
   expect tab.texts(css(".sum dd")) == parts.map(part => "{part} min") + [total]
 
+  (power, columns) = if sweep.trip.road == :listed { (" | Power", 9) } else { ("", 8) }
   expect tab.texts(css(".itinerary th")).join(" | ")
-    == "Where | At | Arrive with | Charge to | Driving | Charging | Stopping | Time so far"
-  rows = tab.texts(css(".itinerary td")).chunks(8).map(row => row.join(" | "))
+    == "Where | At{power} | Arrive with | Charge to | Driving | Charging | Stopping | Time so far"
+  rows = tab.texts(css(".itinerary td")).chunks(columns).map(row => row.join(" | "))
   expect rows == itinerary_of(plan, sweep.trip)
-  expect_safe_to_follow(rows, sweep.trip, speed)
+  match sweep.trip.road {
+    :even => expect_safe_to_follow(rows, sweep.trip, speed)
+    :listed => expect_safe_with_list(rows, sweep.trip, speed)
+  }
+}
+
+fn working_chargers(given: Trip) -> List<Charger> {
+  given.chargers.filter(it => not it.is_out_of_service and it.distance.mm() < given.distance.mm())
+}
+
+// The first gap that fails has its ends, what it takes and what there is.
+fn gap_figures(given: Trip, speed: Speed) -> List<Int> {
+  places =
+    [0] + working_chargers(given).map(it => it.distance.mm()).sorted() + [given.distance.mm()]
+  for i in 1..places.size {
+    needed = ((places[i] - places[i - 1]) * energy.drain(given, speed)).ceil_div(
+      given.car.battery * kwh / 1000
+    )
+    spare = (if i == 1 { given.start_charge } else { 100 }) - given.reserve
+    if needed <= spare { continue }
+    ends = [places[i - 1], places[i]].filter(it => 0 < it < given.distance.mm())
+    in_hand: List<Int> = if spare > 0 { [spare] } else { [given.start_charge, given.reserve] }
+    return [Int(speed)] + ends.map(it => shown(it, given)) + [needed] + in_hand
+  }
+
+  panic("no gap fails")
 }
 
 fn shortfall_figures(given: Trip, speed: Speed) -> List<Int> {
+  if given.road == :listed { return gap_figures(given, speed) }
   spare = given.start_charge - given.reserve
   if spare <= 0 { return [given.start_charge, given.reserve] }
   gap = min(given.spacing.mm(), given.distance.mm())
@@ -156,9 +191,12 @@ fn itinerary_of(plan: Plan, given: Trip) -> List<Text> {
   for i, stage in plan.stages() {
     spent = stage.minutes
     so_far += spent.driving + spent.charging + spent.stopping
-    arrival = "{shown(stage.leg.to, given)} {unit} | {stage.arrives_with}%"
+    site = plan.legs.get(i + 1).map(next => plan.route.sites[next.charger])
+    name = if site is some(it) and not it.name.is_empty() { it.name } else { "Stop {i + 1}" }
+    power = if given.road == :even { "" } else { site.map(it => " | {it.power} kW") else " | –" }
+    arrival = "{shown(stage.leg.to, given)} {unit}{power} | {stage.arrives_with}%"
     rows.push(match plan.legs.get(i + 1) {
-      some(next) => "Stop {i + 1} | {arrival} | {next.percent}% | {spent.driving} min | "
+      some(next) => "{name} | {arrival} | {next.percent}% | {spent.driving} min | "
         + "{spent.charging} min | {spent.stopping} min | {clock(so_far)}"
       none => "Destination | {arrival} | – | {spent.driving} min | – | – | {clock(so_far)}"
     })
@@ -186,6 +224,71 @@ fn expect_safe_to_follow(rows: [Text], given: Trip, speed: Speed) {
   }
 
   expect place == distance
+}
+
+// The same with a list, where each row has to be a working charger's, with its power and minutes.
+// Several may be within the km or mile that's shown, so this follows every way of reading the rows.
+fn expect_safe_with_list(rows: [Text], given: Trip, speed: Speed) {
+  (one_percent, drain) = (given.car.battery * kwh / 1000, energy.drain(given, speed))
+  var could_be_at: List<Int> = [0], percent: Int = given.start_charge
+  for row in rows {
+    (name, rest) = row.cut_text(" | ")
+    figures = numbers_in(rest else "")
+    is_stop = name != "Destination"
+    chargers = working_chargers(given).filter(it => {
+      is_stop
+        and (it.name == name or (it.name.is_empty() and name.starts_with("Stop")))
+        and (it.power, given.stop_minutes + it.extra_minutes) == (figures[1], figures[6])
+    })
+
+    places: List<Int> = if is_stop {
+      chargers.map(it => it.distance.mm())
+    } else {
+      [given.distance.mm()]
+    }
+
+    arrives_with = figures[if is_stop { 2 } else { 1 }]
+    could_be_at = places.filter(to => {
+      shown(to, given) == figures[0] and could_be_at.any(from => {
+        from < to and (percent * one_percent - (to - from) * drain) / one_percent == arrives_with
+      })
+    })
+
+    expect not could_be_at.is_empty() and arrives_with >= given.reserve
+    if is_stop { percent = figures[3] }
+  }
+
+  expect could_be_at == [given.distance.mm()]
+}
+
+// Few generated lists have enough chargers to get a car far.
+test "a long list's answer and itinerary are shown, and so are the gaps that fail" {
+  listed = List.filled_by(60, i => Charger {
+    name: if i % 3 == 0 { "" } else { "Site{i % 7}" },
+    distance: Figure { amount: 1 + i * 379 % 1000, units: if i % 4 == 0 { :miles } else { :km } },
+    power: 10 + i * 83 % 391,
+    extra_minutes: i * 7 % 25,
+    is_out_of_service: i % 5 == 1,
+  })
+
+  given = Trip {
+    ..example,
+    units: each(Units.all),
+    car: Car { ..example.car, battery: 250 },
+    distance: in_km(950),
+    limit: in_km(200),
+    road: :listed,
+    chargers: listed,
+  }
+
+  (tab, sweep) = (open_on(given), Sweep(given))
+  expect sweep.best() is some(best) and best.stops() > 5 and sweep.trials.last()?.plan is none
+  expect_answer(tab, sweep)
+  tab.click("All speeds")
+  for trial in sweep.trials.filter(it => it.speed % 10 == 0) {
+    tab.type("Speed to look at", "{trial.speed}")
+    expect_journey(tab, sweep, trial.speed)
+  }
 }
 
 test "any trip's answer, sum and itinerary are shown, at the best speed or another" (

@@ -2,7 +2,7 @@
 
 A road trip calculator for an electric car. It finds the speed at which driving faster starts to lose more time at chargers than it gains.
 
-Enter the trip's length, the charger spacing, the limit, the wind, the heating and your reserve. Under **Car and curve**, pick a typical car, or give your own battery, consumption and a few points on its charging curve. The page tries every whole speed from 50 km/h (30 mph) to your limit, and shows the best one, where to stop and how full to charge. Click the chart to see the journey at any other speed. It works in km or miles, and copies a link to your trip. Each tab keeps a trip of its own, and the last to be changed is remembered for your next visit. If that displaces one that the tab wasn't showing, as after following a link, the page offers to bring it back.
+Enter the trip's length, the charger spacing, the limit, the wind, the heating and your reserve. Under **Car and curve**, pick a typical car, or give your own battery, consumption and a few points on its charging curve. Under **Stops**, you can list the road's real chargers in place of evenly spaced ones, by typing or pasting. The page tries every whole speed from 50 km/h (30 mph) to your limit, and shows the best one, where to stop and how full to charge. Click the chart to see the journey at any other speed. It works in km or miles, and copies a link to your trip. Each tab keeps a trip of its own, and the last to be changed is remembered for your next visit. If that displaces one that the tab wasn't showing, as after following a link, the page offers to bring it back.
 
 It's written in Stet, whose pages are experimental. It needs no server, and has been tried only in Chromium.
 
@@ -22,52 +22,56 @@ It's written in Stet, whose pages are experimental. It needs no server, and has 
 
 - **A trip has evenly spaced chargers, or a list of up to 60.** Switching loses neither, and hides the settings and sentences that don't apply. An empty list is a road with no chargers.
 - **Each has** a name of up to 40 characters (Unicode code points), which may be empty; a whole distance from the start, from 1 to 3,000 km (1,864 miles), which keeps the units it was entered in; a power from 10 to 400 kW; 0 to 120 extra minutes; and an "Out of service" switch. The list stays in the order that it was entered. A bad entry is turned down, as in any box.
+- **"Add a charger"** adds one of 150 kW, 50 km or miles beyond the last in the list, to be edited. It counts at once.
 - **One at or past the destination** stays listed, is marked as unused, and is ignored.
-- **Pasted lines** have a name, a distance and a power, in the units shown, between commas or tabs. The last two fields are the numbers, and all before them is the name, so a number can't have a comma in it. Blank lines are skipped, but count when lines are numbered. If a line is bad, or the list would pass 60, nothing is added, the text is kept, and the page says which line and why.
+- **Pasted lines** have a name, a distance and a power, in the units shown, between commas or tabs. The last two fields are the numbers, and all before them is the name, so a number can't have a comma in it: `Mill, 1,200, 150` is "Mill, 1" at 200. Blank lines are skipped, but count when lines are numbered. If a line is bad, or the list would pass 60, nothing is added, the text is kept, and the page says which line and why.
 - **A stop** charges along the car's curve, capped by that charger's power. Its extra minutes count as stopping, on top of the time lost per stop, and only if the car stops there. Of chargers that share a place, a plan uses at most one.
-- **The recommendation** stops only at listed chargers that are in service, keeps to the limit and the reserve, and is beaten by no safe plan at any speed tried. Its minutes add up exactly.
-- **A better list never hurts.** Adding a charger, putting one back in service, raising its power or cutting its extra minutes never makes the best journey longer, or a possible speed impossible.
-- **A speed is impossible just when some gap can't be bridged:** the first on the starting charge, or a later one on a full battery. The page names the first that fails by its two ends, with the percent it takes and the percent there is above the reserve. If no speed works, it does that for the thriftiest.
-- **The itinerary** gives each stop's name and power. The battery chart marks the chargers before the destination, and those out of service look different.
-- **The list and the kind of road belong to the trip,** in links, reloads, Reset and Undo. A link that's damaged or cut short is refused. Older links and saved trips open evenly spaced.
+- **For an impossible speed,** the page names the first gap that fails by its two ends, with the percent it takes and the percent there is above the reserve. If no speed works, it does that for the thriftiest.
+- **The itinerary** gives each stop's name and power, and calls one with no name "Stop 2". On a phone its rows are cards. The battery chart marks the chargers before the destination, and those out of service look different.
+- **The list and the kind of road belong to the trip,** in links, reloads, Reset and Undo. A link that's damaged or cut short is refused. The list follows a `#`, with a checksum, so any change to it counts as damage. The other figures have none, so one that's changed to another valid number still reads. Older links and saved trips open evenly spaced.
 
 ## The rules
 
 These are **proved** for every trip, on its figures as they were entered, in any mix of km and miles:
 
 - **The recommended speed is never over the limit that was entered,** whichever units the limit and the speed are in. Changing one setting leaves the others, the limit among them, as they were entered. (trip.stet, settings.stet, sweep.stet)
-- **Nothing beats the recommendation.** Take any whole speed from 50 km/h (30 mph) to the limit, and any safe way of stopping at chargers and charging to whole percents. Then there's a recommendation, and it arrives no later. Of two speeds that take exactly as long, to the millisecond, it's the slower. (search.stet, sweep.stet)
-- **No plan takes the battery below the reserve,** anywhere on the road. Each runs from the start to the destination, stops only at chargers, and never charges past 100%. The energy for each km is that of the formula below, rounded up. (energy.stet, route.stet, sweep.stet)
+- **Nothing beats the recommendation.** Take any whole speed from 50 km/h (30 mph) to the limit, and any safe way of stopping at the road's working chargers and charging to whole percents. Then there's a recommendation, and it arrives no later. Of two speeds that take exactly as long, to the millisecond, it's the slower. (search.stet, sweep.stet)
+- **No plan takes the battery below the reserve,** anywhere on the road. Each runs from the start to the destination, and never charges past 100%. The energy for each km is that of the formula below, rounded up. (energy.stet, route.stet, sweep.stet)
+- **A plan stops only at chargers,** and at no more than one in each place. With a list, they're listed ones that are in service and come before the destination. Each stop is timed by its own charger's power, and costs the time lost per stop plus that charger's extra minutes. (sites.stet, charging.stet, plan.stet, sweep.stet)
+- **A better list never hurts.** Adding a charger, putting one back in service, raising its power or cutting its extra minutes never makes the best journey longer, or a possible speed slower or impossible. (upgrades.stet)
 - **Driving, charging and stopping minutes add up exactly to the total.** To the nearest minute, that's the time that the plan's own driving, charging and stops take. (minutes.stet, plan.stet)
-- **Each row of the itinerary is true.** It charges to what the next leg sets off with, and its charge on arriving is rounded down. Its minutes are within a minute and a half of its own leg's driving, and two of its own stop's charging. The rows add up to the journey's four figures, and the last "Time so far" is the total. (plan.stet)
-- **A speed is impossible just when it can't bridge the gap** to the first charger, or to the destination if that's nearer, and keep the reserve. No later gap is harder, and no way of stopping could make such a speed safe. (route.stet, sweep.stet)
+- **Each row of the itinerary is true.** It has the charger that the next leg sets off from and charges to what that sets off with, and its charge on arriving is rounded down. Its minutes are within a minute and a half of its own leg's driving, and two of its own stop's charging. The rows add up to the journey's four figures, and the last "Time so far" is the total. (plan.stet)
+- **A speed is impossible just when it can't bridge some gap** and keep the reserve: the first on the starting charge, or a later one on a full battery. No way of stopping could make such a speed safe, and the gap that's found is the first to fail. On an even road, that's always the first gap. (route.stet, sweep.stet)
+- **A paste never takes the list past 60.** (chargers.stet)
 
 ### Where the proofs stop
 
 - They're about the figures that are worked out, and not about how a trip gets from the page to the rules, or the figures back to the page.
 - They say nothing of a speed under 50 km/h (30 mph), or of a journey whose speed varies.
-- They take the time to charge each percent as given. Of that, it's only proved that more charge takes longer, and that it's never quicker than the charger allows.
+- They take the curve's power at each percent as given. Of charging, it's proved that each percent goes in at that power or the charger's, whichever is less.
 - They say what an answer is, and not that working it out can't panic. The indexes, ranges and sums that aren't proved safe are **checked at run time**, and tested with the figures at the ends of their scales.
 
 ### Only tested
 
-- Reading the charging times off the curve, against answers worked out by hand and a plain version on generated curves.
+- Reading the power off the curve, against answers worked out by hand and a plain version on generated curves.
 - That the page keeps the limit that was typed, through generated runs of switching units, other changes, reloads, links and Undo.
 - That switching units changes nothing that was entered. Generated trips are typed in a mix of units, and the itinerary is driven along the road that was entered.
 - That a typed number counts once you've gone on to anything else, by touch too.
 - That each tab keeps its trip, and that a displaced one is offered back, through generated runs in two tabs.
-- That the page shows the proved figures. The answer, the sum, the itinerary and the table of speeds are read back on generated trips, in both units.
+- That the page shows the proved figures. The answer, the sum, the itinerary and the table of speeds are read back on generated trips, in both units and on both kinds of road. That includes the gap that's named.
+- Editing the list, reading pasted lines, and keeping the list through links, reloads, Reset and Undo. A list's link is tried with each piece of the list cut out, and each character changed.
+- That the itinerary and the list fit 390 pixels.
 - The charts. Their layout is checked on generated trips, and what's drawn on a few fixed ones.
 - Rounding a figure to show it in other units, and the rest of what the page does: its fields, curve editor and links.
 
-The search is also compared with a plain one that tries every stop and every percent, on routes up to the longest.
+The search is also compared with a plain one that tries every stop and every percent, on routes up to the longest, and on generated lists.
 
 ## What it assumes
 
 It's an estimate, and nothing here has been measured against a real car.
 
 - The road is flat and clear, the wind is steady and straight ahead or behind, and the car holds one speed.
-- There's a working charger, with no queue, at every multiple of the spacing. There's none at the start.
+- On an even road there's a working charger, with no queue, at every multiple of the spacing. With a list, the chargers are just as they're listed, and right on the road. There's none at the start.
 - At 100 km/h (62 mph), three fifths of the consumption is air drag, which grows with the square of the air speed. The rest is the same for each km. Heating is a steady load while driving.
 - The charging curve is straight between its points, level before the first, and tapers after the last to a fifth of that point's power. The charger's power caps it. Cold batteries and charging losses are left out.
 - Each stop charges to a whole percent.
@@ -75,7 +79,7 @@ It's an estimate, and nothing here has been measured against a real car.
 - A limit is rounded down. So 120 km/h shows as 74 mph, and is 120 again on switching back. The lowest, 31 mph, shows as 49 km/h, which is then the only speed tried.
 - The typical cars are round figures, and not any real model's.
 
-An ordinary trip is worked out in a few hundredths of a second. The largest, 3,000 km with a charger every 20 km and a huge battery, takes about a second.
+An ordinary trip is worked out in a few hundredths of a second. The largest, 3,000 km with a charger every 20 km and a huge battery, takes about a second, and a list of 60 about half that.
 
 ## The code
 
@@ -83,10 +87,10 @@ It's all in site/src, with each file's tests and styles beside it.
 
 | | |
 |-|-|
-| The rules | `trip`, `energy`, `route`, `charging`, `search`, `minutes`, `plan` and `sweep`, each built on those before it. `search/proof` says why the search is right |
-| Entries and words | `settings`, `cars`, `link`, `wording` |
+| The rules | `trip`, `energy`, `sites`, `route`, `charging`, `search`, `minutes`, `plan` and `sweep`, each built on those before it. `route/proof` and `search/proof` say why those are right, and `upgrades` why a better list never hurts |
+| Entries and words | `settings`, `chargers`, `cars`, `link`, `wording` |
 | The charts' geometry | `axis`, `speed_plot`, `battery_plot`, `curve_plot` |
 | The state | `state` |
 | The views | `app`, and the rest |
 
-The page uses Stet's look, tabs, toasts, icons and data tables. It leaves out extra/zoomable, since a drag on the chart picks a speed and zooming would scale its labels; widgets/tooltips, since the chart's readout follows the pointer and not an element, and the hints are always in sight; and widgets/range_slider, since each slider has one thumb.
+The page uses Stet's look, tabs, toasts, icons and data tables. It leaves out extra/zoomable, since a drag on the chart picks a speed and zooming would scale its labels; widgets/tooltips, since the chart's readout follows the pointer and not an element, and the hints are always in sight; widgets/range_slider, since each slider has one thumb; and the data table's grid for the list of chargers, since the list sits in the narrow panel beside the answer, and its boxes have to take and turn down entries as the others do.

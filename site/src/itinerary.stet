@@ -72,5 +72,10 @@ pub view Itinerary(plan: Plan, road: Road) {
   live table = data_table.table(@rows, row => "{row.id}", @columns, @one_page)
 
   // Names and powers need more room, so with a list the rows become cards in any narrow window.
-  <data_table.Table table={@table} label="Itinerary" class="itinerary" class.in-pane={road == :listed}/>
+  <data_table.Table
+    table={@table}
+    label="Itinerary"
+    class="itinerary"
+    class.in-pane={road == :listed}
+  />
 }

@@ -61,6 +61,7 @@ pub fn Setting.set(self, edit trip: Trip, value: Int) {
   }
 
   claim trip.units == old trip.units and trip.car.curve == old trip.car.curve
+  claim trip.road == old trip.road and trip.chargers == old trip.chargers
   claim trip.limit
     == if self == :limit { Figure { amount: value, units: trip.units } } else { old trip.limit }
 

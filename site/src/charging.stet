@@ -68,10 +68,6 @@ pub fn Timetable.new(car: Car, power: Kilowatts) -> Timetable {
   spec least_ms = car.battery * 3600 / power
   for percent in 0..100 {
     invariant times.size == percent + 1 and times[0] == 0
-    invariant every done in 0..percent {
-      times[done + 1] - times[done]
-        == car.battery * 3_600_000 / min(watts_above(corners, done), power * 1000)
-    }
 
     watts = min(watts_above(corners, percent), power * 1000)
     ms = one_percent / energy.per_wh * 3_600_000 / watts
@@ -187,13 +183,6 @@ pub proof fn more_power_is_no_slower(
   claim fast.to_percent(percent) - fast.ms_to(charge)
     <= slow.to_percent(percent) - slow.ms_to(charge)
 
-  prove every at in 0..100 {
-    fast.times[at + 1] - fast.times[at] <= slow.times[at + 1] - slow.times[at]
-  } by {
-    spec watts = watts_above(outline(car.curve), at)
-    quotient_shrinks(car.battery * 3_600_000, min(watts, less * 1000), min(watts, more * 1000))
-  }
-
   spec first = charge / slow.one_percent
   quicker_steps_add_up(slow, fast, first + 1, percent)
   rest_grows(
@@ -202,11 +191,6 @@ pub proof fn more_power_is_no_slower(
     charge - first * slow.one_percent,
     slow.one_percent,
   )
-}
-
-proof fn quotient_shrinks(top: Int, less: Int, more: Int) {
-  require top >= 0 and 0 < less <= more
-  claim top / more <= top / less
 }
 
 proof fn quicker_steps_add_up(slow: Timetable, fast: Timetable, from: Int, to: Int) {
@@ -225,6 +209,4 @@ proof fn quicker_steps_add_up(slow: Timetable, fast: Timetable, from: Int, to: I
 proof fn rest_grows(short: Int, long: Int, part: Int, whole: Int) {
   require 0 <= short <= long and 0 <= part < whole
   claim short - short * part / whole <= long - long * part / whole
-
-  prove long * part <= short * part + (long - short) * whole
 }

@@ -172,12 +172,6 @@ pub fn Plan.stages(self) -> List<Stage> {
   for i, leg in @legs {
     invariant stages.size == i and elapsed == spent[..i].sum(it => it.total())
     invariant elapsed == if i == 0 { 0 } else { stages[i - 1].elapsed }
-    invariant every j, stage in stages {
-      stage.leg == @legs[j]
-        and stage.minutes == spent[j]
-        and @has_true_charges(j, stage)
-        and stage.elapsed == stage.minutes.total() + if j == 0 { 0 } else { stages[j - 1].elapsed }
-    }
 
     elapsed += spent[i].total()
     stages.push(Stage {

@@ -131,8 +131,6 @@ pub fn Route.failing_gap(self) -> Leg? {
   }
 
   for charger in start..@sites.size {
-    invariant every earlier in start..charger { @can_bridge(earlier) }
-
     gap = @gap_after(charger)
     if not @can_cover(gap.percent, gap.to - gap.from) { return gap }
   }
@@ -271,7 +269,6 @@ pub proof fn possible_if_any_way_is_safe(route: Route, legs: [Leg]) {
   require is_safe(route, legs)
   claim route.is_possible()
 
-  reaches_next_charger(route, legs, 0, 0)
   prove every charger in 0..route.sites.size { route.can_bridge(charger) } by {
     crosses_gap(route, legs, 0, route.sites[charger].place)
   }

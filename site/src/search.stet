@@ -59,6 +59,8 @@ pub fn advise(route: Route, timetables: [Timetable], stop_time: Size) -> Map<Int
   for charger in reverse 0..route.sites.size {
     // A charger's best stops depend only on later chargers, so filling in one unsettles none.
     invariant search.is_solved_from(charger)
+
+    // The hops that are carried over from the last charger are still right for their own lengths.
     invariant every hop in hops { search.is_true(hop) }
 
     search.set_hops(edit hops, charger)
@@ -141,7 +143,6 @@ fn Search.set_hops(self, edit hops: List<Hop>, charger: Int) {
   for next in charger + 1..@route.sites.size {
     invariant count == next - charger - 1 and count <= hops.size
     invariant every hop in hops { @is_true(hop) }
-    invariant every index in 0..count { @leads_to(charger, charger + 1 + index, hops[index]) }
 
     length = @route.place_of(next) - @route.place_of(charger)
     if not @route.can_cover(100, length) { break }
@@ -231,8 +232,6 @@ fn Search.next_stop(self, charger: Int, percent: Percent) -> Stop? {
   (index, _) = try @best_hop(charger, percent, hops)
   (next, left) = (charger + 1 + index, percent - hops[index].percents)
   proof hop_arrives(self, charger, percent, next, hops[index])
-  prove @lost_by(charger, percent, @best_stops[next][left + 1])
-    == @lost_by_hop(charger, percent, next)
   @best_stops[next][left + 1]
 }
 
@@ -273,10 +272,7 @@ fn Search.best_hop(self, charger: Int, percent: Percent, hops: [Hop]) -> (Int, I
 
     proof hop_arrives(self, charger, percent, charger + 1 + index, hop)
     left = percent - hop.percents
-    if left < @route.reserve {
-      proof further_is_out_of_reach(self, charger, percent, charger + 1 + index)
-      break
-    }
+    if left < @route.reserve { break }
 
     credit = hop.credits.get(left) else continue
     lost = @best_stops[charger + 1 + index][left + 1].cost - credit

@@ -35,13 +35,9 @@ pub proof fn no_speed_is_worse(before: Sweep, after: Sweep, index: Int) {
     after.trials[index].plan is some(now) and now.total_ms <= was.total_ms
   }
 
-  prove after.trip.top_speed() == before.trip.top_speed()
-  prove after.trials.size == before.trials.size and after.trials[index].speed == trial.speed
   if trial.plan is some(was) {
     spec better = Route(after.trip, trial.speed)
     spec again = with_chargers_of(was.route, better, was.legs)
-    prove was.route == Route(before.trip, trial.speed)
-    prove was.total_ms == journey_ms(before.trip, trial.speed, before.timetables, was.legs)
     can_be_repeated(before.trip, after.trip, trial.speed, was.legs)
     sweep.nothing_beats_a_trial(after, index, again)
   }
@@ -58,9 +54,6 @@ pub proof fn the_best_journey_is_no_longer(before: Sweep, after: Sweep) {
   if before.best() is some(was)
       and before.trials.find_where(trial => trial.plan == some(was)) is some(index) {
     no_speed_is_worse(before, after, index)
-    prove after.trials[index].plan is some(plan)
-      and after.best() is some(now)
-      and now.total_ms <= plan.total_ms
   }
 }
 
@@ -115,9 +108,6 @@ proof fn can_be_repeated(before: Trip, after: Trip, speed: Speed, legs: List<Leg
     prove road.is_at(was, legs[i].from) and better.is_at(now, legs[i].from)
     prove is_as_good(better.sites[now], road.sites[was])
     prove 0 <= charge < legs[i].percent * road.one_percent
-    prove better.charge_at_end(again[i - 1]) == charge and again[i].percent == legs[i].percent
-    prove slow[was] == Timetable(before.car, road.sites[was].power)
-    prove fast[now] == Timetable(before.car, better.sites[now].power)
     charging.more_power_is_no_slower(
       before.car,
       road.sites[was].power,
@@ -137,15 +127,12 @@ proof fn stays_safe(road: Route, better: Route, legs: [Leg], again: [Leg]) {
     == (road.distance, road.start_charge, road.reserve, road.one_percent, road.drain)
   claim is_safe(better, again)
 
-  prove again.size == legs.size
   prove every i, leg in legs {
     again[i] == Leg { ..leg, charger: counterpart(road, better, leg.charger) }
   }
 
   prove every i, leg in legs { better.charge_at_end(again[i]) == road.charge_at_end(leg) }
-  prove every i in 1..legs.size { better.is_at(again[i].charger, again[i].from) } by {
-    prove road.is_at(legs[i].charger, legs[i].from)
-  }
+  prove every i in 1..legs.size { better.is_at(again[i].charger, again[i].from) }
 }
 
 proof fn quicker_stops_lose_less(

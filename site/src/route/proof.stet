@@ -27,16 +27,12 @@ proof fn first_gap_is_hardest(route: Route, spacing: Int) {
     if route.sites.size > 0 { prove route.sites[0].place == spacing }
   }
 
-  prove route.can_bridge(start) == route.can_cover(route.start_charge, min(spacing, route.distance))
   prove every i in 0..route.sites.size {
     if route.can_bridge(start) { route.can_bridge(i) }
   } by {
     if i + 1 < route.sites.size {
       prove route.sites[i + 1].place == route.sites[i].place + spacing
     }
-
-    prove route.place_after(route.sites[i].place) - route.sites[i].place
-      <= min(spacing, route.distance)
   }
 }
 
@@ -58,8 +54,6 @@ proof fn listed_gaps_are_the_routes(trip: Trip, speed: Speed, route: Route) {
   prove route.can_bridge(start) == can_go_on(trip, speed, trip.start_charge, 0)
   prove every i, site in route.sites {
     route.can_bridge(i) == can_go_on(trip, speed, 100, site.place)
-  } by {
-    nearest_is_in_range(trip, speed, route, 100, site.place)
   }
 
   prove if route.is_possible() { can_bridge_all(trip, speed) }
@@ -120,6 +114,4 @@ proof fn reaches_next_charger(route: Route, legs: [Leg], index: Int, place: Plac
 
   spec next = route.place_after(place)
   claim next <= legs[index].to and route.can_cover(legs[index].percent, next - legs[index].from)
-
-  prove next <= legs[index].to
 }

@@ -197,7 +197,6 @@ proof fn no_way_loses_less(search: Search, legs: [Leg], charger: Int, time: Int)
     spec next = legs[1].charger
     spec charge = search.charge_left(charger, legs[0].percent, next)
     prove route.charge_at_end(legs[0]) == charge
-    prove search.can_reach(charger, legs[0].percent, next)
     prove charge / route.one_percent + 1 <= legs[1].percent
     spec stop = search.best_stops[next][charge / route.one_percent + 1]
     no_way_loses_less(

@@ -11,6 +11,10 @@ It's written in Stet, whose pages are experimental. It needs no server, and has 
     stet test --thorough --scripts
     stet release                      # writes the site to site/dist
 
+## A question for the owner
+
+**Should a charge at destination that's under the reserve let the car arrive under it?** The ticket's garage with a socket suggests so, but it only asks for "at least that much", and SPEC.md says that the battery never goes below the reserve. So the reserve wins: with 5% asked for and a reserve of 10%, the car arrives with 10% or more.
+
 ## How it behaves
 
 - **No speed under 50 km/h (30 mph) is tried,** though one might make a trip that's otherwise impossible. The page names the speeds that it tried.
@@ -29,6 +33,14 @@ It's written in Stet, whose pages are experimental. It needs no server, and has 
 - **For an impossible speed,** the page names the first gap that fails by its two ends, with the percent it takes and the percent there is above the reserve. If no speed works, it does that for the thriftiest.
 - **The itinerary** gives each stop's name and power, and calls one with no name "Stop 2". On a phone its rows are cards. The battery chart marks the chargers before the destination, and those out of service look different.
 - **The list and the kind of road belong to the trip,** in links, reloads, Reset and Undo. A link that's damaged or cut short is refused. The list follows a `#`, with a checksum, so any change to it counts as damage. The other figures have none, so one that's changed to another valid number still reads. Older links and saved trips open evenly spaced.
+
+### The charge at destination
+
+- **It's a whole percent from 0 to 90, or unset,** as it is at first. Emptying its box unsets it. Any other bad entry is turned down, as in any box.
+- **When it's set, each speed is planned to arrive with at least that much,** as quickly as it can, on either kind of road. It asks nothing of the arrivals at stops. The answer says what the car arrives with, rounded down.
+- **The reserve still holds at the destination.** Asking for less than the reserve changes no plan, and the box's hint says so.
+- **A speed that can't arrive with that much is impossible.** If nothing else is in the way, the page gives what was asked for and the most that the car could arrive with, rounded down. If no speed works, it does that for the thriftiest. A gap that would fail anyway is named instead.
+- **It belongs to the trip,** in links, reloads, Reset and Undo. A link or a saved trip that doesn't name it, as older ones don't, opens with it unset.
 
 ## The rules
 

@@ -4,14 +4,15 @@ import crc
 import url
 import ./chargers
 import ./curve_plot { percent_scale, power_scale }
-import ./settings { Setting }
+import ./settings { Setting, destination_scale }
 import ./trip { Charger, Chargers, Curve, Figure, Name, Point, Road, Trip, Units, example }
 
 // The units come last, or else the list's checksum, so that a link that's been cut short anywhere
 // can't be read.
 pub fn write(trip: Trip) -> Text {
   curve = trip.car.curve.map(point => "{point.percent}-{point.power}").join("_")
-  numbers = Setting.all.map(it => "{it.name}={write_setting(it, trip)}")
+  var numbers = Setting.all.map(it => "{it.name}={write_setting(it, trip)}")
+  if trip.destination_charge is some(percent) { numbers.push("destination_charge={percent}") }
   rest = "curve={curve}&units={trip.units.name}"
   if trip.road == :even and trip.chargers.is_empty() { return "{numbers.join("&")}&{rest}" }
 
@@ -48,6 +49,10 @@ pub fn read(link: Str) -> Trip? {
     figure = try read_setting(setting, query, units)
     trip.units = figure.units
     setting.set(edit trip, figure.amount)
+  }
+
+  if url.find_param(query, "destination_charge") is some(text) {
+    trip.destination_charge = try destination_scale.read(text)
   }
 
   trip.car.curve = try read_curve(try url.find_param(query, "curve"))

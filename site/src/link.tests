@@ -24,6 +24,20 @@ test "an older link that gives the limit's units apart still reads" {
   expect read(older) == Trip { ..simple_trip, limit: in_miles(70) }
 }
 
+// Nor must this text change.
+const arriving = shared.replace("&curve", "&destination_charge=40&curve")
+
+test "a link has the charge at destination only if that's set, and 0 counts as set" {
+  percent = each(0, 40, 90)
+  given = Trip { ..simple_trip, destination_charge: percent }
+  expect write(given) == arriving.replace("=40", "={percent}") and read(write(given)) == given
+  expect read(shared) is some(opened) and opened.destination_charge is none
+}
+
+test "a link with a charge at destination that the page wouldn't take is refused" {
+  expect read(arriving.replace("=40", "={each("91", "-1", "12.5", "", "40km")}")) is none
+}
+
 const listed_trip = Trip {
   ..simple_trip,
   road: :listed,
@@ -97,7 +111,14 @@ test "any trip that can be entered reads back" (given: Trip) {
 }
 
 test "a link that's cut short is never taken for another trip" {
-  for whole in [shared, mixed, older, listed, write(Trip { ..simple_trip, road: :listed })] {
+  for whole in [
+    shared,
+    mixed,
+    older,
+    arriving,
+    listed,
+    write(Trip { ..simple_trip, road: :listed }),
+  ] {
     for size in 0..whole.size { expect read(whole.first_bytes(size)) is none }
   }
 }

@@ -62,6 +62,7 @@ pub fn Setting.set(self, edit trip: Trip, value: Int) {
 
   claim trip.units == old trip.units and trip.car.curve == old trip.car.curve
   claim trip.road == old trip.road and trip.chargers == old trip.chargers
+  claim trip.destination_charge == old trip.destination_charge
   claim trip.limit
     == if self == :limit { Figure { amount: value, units: trip.units } } else { old trip.limit }
 
@@ -92,6 +93,9 @@ pub fn Setting.scale(self, units: Units) -> Scale {
     is_in_tenths: @measure is :tenths_of_kw | :tenths_of_kwh,
   }
 }
+
+// The charge at destination isn't a Setting, since those always have a value.
+pub const destination_scale = Scale { low: 0, high: 90, unit: "%" }
 
 fn Measure.unit(self, units: Units) -> Text {
   match self {

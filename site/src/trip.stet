@@ -35,6 +35,7 @@ pub spec fn exact_mm(amount: Int, units: Units) -> Int {
 
 pub type Speed = Int where 30 <= it <= 200
 pub type Percent = Int where 0 <= it <= 100
+pub type DestinationCharge = Int where 0 <= it <= 90
 pub type Kilowatts = Int where 5 <= it <= 500
 
 pub type Distance = Figure where 6 <= it.amount <= 3000
@@ -103,6 +104,8 @@ pub data Trip {
   heating: Int where 0 <= it <= 80,
   start_charge: Percent,
   reserve: Percent,
+  // The least to arrive with. The reserve holds at the destination too, whatever this is.
+  destination_charge: DestinationCharge? = none,
   charger_power: Kilowatts,
   // What a stop costs apart from charging: leaving the road, plugging in and paying.
   stop_minutes: Int where 0 <= it <= 30,

@@ -2,7 +2,7 @@
 import ./battery_plot { BatteryPlot }
 import ./chargers
 import ./curve_plot { power_scale }
-import ./settings { Setting }
+import ./settings { Setting, destination_scale }
 import ./speed_plot { Span, SpeedPlot }
 import ./sweep { Sweep }
 import ./trip { Charger, Figure, Point, Road, Trip, Units, example }
@@ -28,6 +28,7 @@ test "a trip with its figures at the ends of their scales is planned, drawn and 
   is_curve_high: Bool,
   road: Road,
   list_ends: u8,
+  is_destination_high: Bool?,
 ) {
   var given = Trip { ..example, units, road, chargers: list_at_ends(units, list_ends) }
   for i, setting in Setting.all {
@@ -36,6 +37,10 @@ test "a trip with its figures at the ends of their scales is planned, drawn and 
     // An empty battery goes nowhere, so the starting charge is full unless its bit is set.
     is_high = ((high_ends >> i) & 1 == 1) != (setting == :start_charge)
     setting.set(edit given, if is_high { scale.high } else { scale.low })
+  }
+
+  if is_destination_high is some(is_high) {
+    given.destination_charge = if is_high { destination_scale.high } else { destination_scale.low }
   }
 
   power = if is_curve_high { power_scale.high } else { power_scale.low }

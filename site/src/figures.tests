@@ -100,7 +100,11 @@ fn limit_remark(sweep: Sweep, best: Plan) -> Text {
   }
 
   start = "At your limit of {fastest.speed} {speed_unit(sweep.trip)}, "
-  plan = fastest.plan else return "{start}the car can't "
+  plan = fastest.plan else {
+    (most, asked) = arrival_figures(sweep.trip, fastest.speed) else return "{start}the car can't "
+    return "{start}the car could arrive with {most}% at most, where {asked}% was asked for."
+  }
+
   lost =
     plan.minutes.charging + plan.minutes.stopping - best.minutes.charging - best.minutes.stopping
   gained = best.minutes.driving - plan.minutes.driving
@@ -175,7 +179,31 @@ fn gap_figures(given: Trip, speed: Speed) -> List<Int> {
   panic("no gap fails")
 }
 
+// Fills up at every charger, at an impossible speed. If that keeps the reserve, it returns the
+// percent that the car arrives with, and the one that was asked for.
+fn arrival_figures(given: Trip, speed: Speed) -> (Int, Int)? {
+  asked = try given.destination_charge
+  (distance, spacing) = (given.distance.mm(), given.spacing.mm())
+  places = match given.road {
+    :even => List.filled_by((distance - 1) / spacing, i => (i + 1) * spacing)
+    :listed => working_chargers(given).map(it => it.distance.mm()).sorted()
+  }
+
+  one_percent = given.car.battery * kwh / 1000
+  var place = 0, left = 0
+  for next in places + [distance] {
+    percent = if place == 0 { given.start_charge } else { 100 }
+    left = percent * one_percent - (next - place) * energy.drain(given, speed)
+    if left < given.reserve * one_percent { return none }
+    place = next
+  }
+
+  expect left < asked * one_percent
+  (left / one_percent, asked)
+}
+
 fn shortfall_figures(given: Trip, speed: Speed) -> List<Int> {
+  if arrival_figures(given, speed) is some((most, asked)) { return [speed, most, asked] }
   if given.road == :listed { return gap_figures(given, speed) }
   spare = given.start_charge - given.reserve
   if spare <= 0 { return [given.start_charge, given.reserve] }
@@ -220,6 +248,7 @@ fn expect_safe_to_follow(rows: [Text], given: Trip, speed: Speed) {
     charge -= (next - place) * energy.drain(given, speed)
     place = next
     expect charge >= figures[1] * one_percent and figures[1] >= given.reserve
+    expect is_stop or figures[1] >= (given.destination_charge else 0)
     if is_stop { charge = figures[2] * one_percent }
   }
 
@@ -255,6 +284,7 @@ fn expect_safe_with_list(rows: [Text], given: Trip, speed: Speed) {
     })
 
     expect not could_be_at.is_empty() and arrives_with >= given.reserve
+    expect is_stop or arrives_with >= (given.destination_charge else 0)
     if is_stop { percent = figures[3] }
   }
 

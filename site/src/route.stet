@@ -12,6 +12,8 @@ pub type Route {
   pub readonly sites: List<Site>,
   pub readonly start_charge: Percent,
   pub readonly reserve: Percent,
+  // This is 0 if none was asked for, which leaves just the reserve.
+  pub readonly destination_charge: Percent,
   pub readonly one_percent: OnePercent,
   pub readonly drain: Drain,
 }
@@ -32,6 +34,7 @@ pub fn Route.new(trip: Trip, speed: Speed) -> Route {
     sites: sites_of(trip),
     start_charge: trip.start_charge,
     reserve: trip.reserve,
+    destination_charge: trip.destination_charge else 0,
     one_percent: energy.one_percent(trip.car),
     drain: energy.drain(trip, speed),
   }
@@ -106,6 +109,12 @@ pub fn Route.can_cover(self, percent: Percent, distance: Int) -> Bool {
   @charge_after(percent, distance) >= @reserve * @one_percent
 }
 
+// The car keeps its reserve, and if `to` is the destination, gets there with what was asked for.
+pub fn Route.can_drive(self, percent: Percent, from: Place, to: Place) -> Bool {
+  @can_cover(percent, to - from)
+    and (to < @distance or @charge_after(percent, to - from) >= @destination_charge * @one_percent)
+}
+
 // The gap that follows the start or a charger, with the most charge that the car can take into it.
 pub fn Route.gap_after(self, charger: Int) -> Leg {
   from = @place_of(charger)
@@ -138,14 +147,25 @@ pub fn Route.failing_gap(self) -> Leg? {
   none
 }
 
-pub fn Route.is_possible(self) -> Bool {
-  claim result == every charger in start..@sites.size { @can_bridge(charger) }
+// The most that the car could arrive with, in whole percents, rounded down. It fills up at the last
+// charger, if there are any.
+pub fn Route.most_on_arrival(self) -> Int {
+  @charge_at_end(@gap_after(@sites.size - 1)).floor_div(@one_percent)
+}
 
-  @failing_gap() is none
+pub spec fn Route.bridges_every_gap(self) -> Bool {
+  every charger in start..@sites.size { @can_bridge(charger) }
+}
+
+pub fn Route.is_possible(self) -> Bool {
+  claim result == (@bridges_every_gap() and @most_on_arrival() >= @destination_charge)
+
+  @failing_gap() is none and @most_on_arrival() >= @destination_charge
 }
 
 // The legs run from the start to the end, and meet at chargers, where some charge is added. None of
-// them ends below the reserve. Each goes some way, so no two stops share a place.
+// them ends below the reserve, nor the last below the charge at destination. Each goes some way, so
+// no two stops share a place.
 pub spec fn is_safe(route: Route, legs: [Leg]) -> Bool { leads_to(route, legs, route.distance) }
 
 pub spec fn leads_to(route: Route, legs: [Leg], place: Int) -> Bool {
@@ -163,7 +183,10 @@ pub spec fn is_chain(route: Route, legs: [Leg]) -> Bool {
 }
 
 spec fn is_safe_leg(route: Route, leg: Leg) -> Bool {
-  leg.from < leg.to and route.charge_at_end(leg) >= route.reserve * route.one_percent
+  leg.from < leg.to
+    and route.charge_at_end(leg) >= route.reserve * route.one_percent
+    and (leg.to < route.distance
+      or route.charge_at_end(leg) >= route.destination_charge * route.one_percent)
 }
 
 spec fn is_stop(route: Route, before: Leg, after: Leg) -> Bool {
@@ -187,8 +210,9 @@ pub spec fn describes(advice: Map<Int, TopUp>, legs: [Leg]) -> Bool {
 
 // Drives the route, and at each place in `advice` charges as it says there.
 //
-// The advice needn't be any good. Where following it would leave the car short of the next charger,
-// the car fills up instead, so the search that gives the advice needs no proof to be safe.
+// The advice needn't be any good. Where following it would leave the car short at the next charger
+// or the destination, the car fills up instead, so the search that gives the advice needs no proof
+// to be safe.
 pub fn Route.drive(self, advice: Map<Int, TopUp>) -> List<Leg> {
   proved require @is_possible()
   claim is_safe(self, result)
@@ -248,10 +272,10 @@ pub fn Route.drive(self, advice: Map<Int, TopUp>) -> List<Leg> {
 fn Route.top_up(self, leg: Leg, next: Place, advised: TopUp?) -> TopUp? {
   if advised is some(stop) and @sites.get(stop.charger)?.place == leg.to {
     adds_charge = stop.percent * @one_percent > @charge_at_end(leg)
-    if adds_charge and @can_cover(stop.percent, next - leg.to) { return stop }
+    if adds_charge and @can_drive(stop.percent, leg.to, next) { return stop }
   }
 
-  if @can_cover(leg.percent, next - leg.from) { return none }
+  if @can_drive(leg.percent, leg.from, next) { return none }
   charger = @sites.find_where(site => site.place == leg.to) else panic("not at a charger")
   TopUp { charger, percent: 100 }
 }

@@ -6,9 +6,18 @@ pub fn sample_route(
   sites: List<Site>,
   start_charge: Percent = 90,
   reserve: Percent = 10,
+  destination_charge: Percent = 0,
   drain: Drain = 250_000,
 ) -> Route {
-  Route { distance, sites, start_charge, reserve, one_percent: 500_000_000_000, drain }
+  Route {
+    distance,
+    sites,
+    start_charge,
+    reserve,
+    destination_charge,
+    one_percent: 500_000_000_000,
+    drain,
+  }
 }
 
 // A gap takes 40%.
@@ -39,6 +48,16 @@ test "advice that would strand the car, or take charge out of it, isn't followed
   expect driven([(160, 49)]) == filling_up
   expect driven([(80, 50)]) == filling_up
   expect driven([(100, 95)]) == filling_up
+}
+
+test "advice that would arrive with less than was asked for isn't followed" {
+  // The last 60 km take 30%.
+  for (advised, charged) in [(79, 100), (80, 80)] {
+    advice = Map.of([240 * km], place => (place, TopUp { charger: 2, percent: advised }))
+    legs = Route { ..road, destination_charge: 50 }.drive(advice)
+    expect legs.map(leg => (leg.from / km, Int(leg.percent)))
+      == [(0, 90), (160, 100), (240, charged)]
+  }
 }
 
 test "advice to use a charger that's somewhere else isn't followed" {

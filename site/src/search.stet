@@ -203,7 +203,7 @@ fn Search.best_stops_at(self, charger: Int, hops: [Hop]) -> List<Stop> {
 }
 
 fn Search.can_finish(self, charger: Int, percent: Percent) -> Bool {
-  @route.can_cover(percent, @route.distance - @route.place_of(charger))
+  @route.can_drive(percent, @route.place_of(charger), @route.distance)
 }
 
 // The least time that's lost after leaving `charger` with `percent`, or none if that isn't enough.

@@ -1,7 +1,7 @@
 import ./route { Leg, sample_route }
 import ./samples { km, sites_every }
 import ./sites { Site }
-import ./trip { Car, Curve, Point, Speed, Trip, example, in_km }
+import ./trip { Car, Curve, DestinationCharge, Point, Speed, Trip, example, in_km }
 
 const minute = 60_000
 
@@ -58,8 +58,9 @@ fn least_time_lost(route: Route, timetables: [Timetable], stop_time: Int) -> Int
     }
   }
 
+  at_the_end = max(reserve, route.destination_charge * route.one_percent)
   departures
-    .filter(it => it.1 * route.one_percent - (route.distance - it.0) * route.drain >= reserve)
+    .filter(it => it.1 * route.one_percent - (route.distance - it.0) * route.drain >= at_the_end)
     .map(it => it.2)
     .min()
 }
@@ -85,6 +86,7 @@ data Sample {
   extra_drain: Int where 0 <= it <= 750,
   missing_at_start: Int where 0 <= it <= 60,
   reserve: Int where 0 <= it <= 30,
+  destination_charge: DestinationCharge,
   stop_minutes: Int where 0 <= it <= 15,
 }
 
@@ -94,6 +96,7 @@ test "no way of stopping loses less time than the one advised" (sample: Sample) 
     sites_every(40, 320 - sample.shortened_by),
     start_charge: 100 - sample.missing_at_start,
     reserve: sample.reserve,
+    destination_charge: sample.destination_charge,
     drain: 150_000 + sample.extra_drain * 1001,
   )
 
@@ -107,6 +110,7 @@ data LongSample {
   extra_drain: Int where 0 <= it <= 150,
   missing_at_start: Int where 0 <= it <= 60,
   reserve: Int where 0 <= it <= 30,
+  destination_charge: DestinationCharge,
   stop_minutes: Int where 0 <= it <= 30,
 }
 
@@ -116,6 +120,7 @@ test "nor does any where the chargers are close together" (sample: LongSample) {
     sites_every(20, 1200 - sample.shortened_by),
     start_charge: 100 - sample.missing_at_start,
     reserve: sample.reserve,
+    destination_charge: sample.destination_charge,
     drain: 225_000 - sample.extra_drain * 999,
   )
 
@@ -144,6 +149,7 @@ test "nor does any where the chargers are uneven, unlike each other or at one pl
     sites.sorted_by(site => site.place),
     start_charge: 100 - sample.missing_at_start,
     reserve: sample.reserve,
+    destination_charge: sample.destination_charge,
     drain: 170_000 + sample.extra_drain * 301,
   )
 
@@ -160,6 +166,7 @@ test "nor does any on the longest trip, with the biggest battery and the closest
     car: Car { ..example.car, battery: 2000 },
     distance: in_km(3000),
     spacing: in_km(20),
+    destination_charge: each(none, some(90)),
   }
 
   expect_quickest(Route(longest, 120), longest.car, 10 * minute)

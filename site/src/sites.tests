@@ -4,7 +4,7 @@ import ./energy
 import ./minutes { Minutes }
 import ./samples { charger, three_chargers }
 import ./sweep { Sweep }
-import ./trip { Car, Curve, Figure, Units, example, in_km }
+import ./trip { Car, Curve, DestinationCharge, Figure, Units, example, in_km }
 
 // The best speed, each stop's charger and percents, and the sum.
 fn answer(given: Trip) -> Text {
@@ -111,8 +111,9 @@ fn least_lost(given: Trip, speed: Int) -> Int? {
     }
   }
 
+  at_the_end = max(reserve, (given.destination_charge else 0) * percent_holds)
   departures
-    .filter(it => it.1 * percent_holds - (given.distance.mm() - it.0) * drain >= reserve)
+    .filter(it => it.1 * percent_holds - (given.distance.mm() - it.0) * drain >= at_the_end)
     .map(it => it.2)
     .min()
 }
@@ -121,6 +122,7 @@ test "any list gives the times that trying every stop does" (
   entries: Entries,
   curve: Curve,
   missing_at_start: u8,
+  destination_charge: DestinationCharge?,
 ) {
   given = Trip {
     ..three_chargers,
@@ -128,6 +130,7 @@ test "any list gives the times that trying every stop does" (
     distance: in_km(320),
     limit: in_km(51),
     start_charge: 100 - Int(missing_at_start) / 3,
+    destination_charge,
     chargers: entries.map(it => Charger {
       distance: Figure { amount: 40 * it.place, units: it.units },
       power: it.power,

@@ -1,5 +1,5 @@
 import ./samples { charger, three_chargers }
-import ./trip { Curve, Car, in_km }
+import ./trip { Curve, Car, DestinationCharge, in_km }
 
 type Upgrade = add | put_back | raise_power | cut_minutes
 
@@ -15,11 +15,13 @@ test "each way of improving a list leaves every speed possible that was, and no 
   entries: Entries,
   upgrade: Upgrade,
   curve: Curve,
+  destination_charge: DestinationCharge?,
 ) {
   after = Trip {
     ..three_chargers,
     car: Car { ..three_chargers.car, battery: 300, curve },
     limit: in_km(55),
+    destination_charge,
     chargers: entries.map(it => charger("", 50 * it.place, it.power, it.extra_minutes)),
   }
 

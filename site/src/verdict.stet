@@ -39,12 +39,7 @@ view NoWay() {
   <div class="words">
     <h2>{wording.no_way(state.trip)}</h2>
     <p class="advice">{wording.why_impossible(state.sweep)}</p>
-    <p class="muted">
-      match state.trip.road {
-        :even => "Try a fuller start, a smaller reserve, less heating or closer chargers."
-        :listed => "Try a charger in that gap, a smaller reserve or less heating."
-      }
-    </p>
+    <p class="muted">{wording.remedies(state.sweep)}</p>
   </div>
 }
 

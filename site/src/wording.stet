@@ -76,6 +76,10 @@ pub fn why_not_faster(sweep: Sweep, best: Plan) -> Text {
   }
 
   flat_out = sweep.at(sweep.trip.top_speed())?.plan else {
+    if short_on_arrival(Route(sweep.trip, sweep.trip.top_speed())) is some(words) {
+      return "At your limit of {limit}, {words}."
+    }
+
     task = match sweep.trip.road {
       :even => first_task(sweep.trip)
       :listed => "bridge {failing_gap(sweep.trip, sweep.trip.top_speed()).1}"
@@ -120,14 +124,24 @@ fn place_name(road: Route, place: Int, units: Units) -> Text {
 // The first gap that an impossible speed can't bridge, and what to call it.
 fn failing_gap(trip: Trip, speed: Speed) -> (Leg, Text) {
   road = Route(trip, speed)
-  gap = road.failing_gap() else panic("the speed is possible")
+  gap = road.failing_gap() else panic("no gap fails")
   (from, to) = (place_name(road, gap.from, trip.units), place_name(road, gap.to, trip.units))
   (gap, "the gap from {from} to {to}")
+}
+
+// How near an impossible speed comes to the charge at destination, or none if a gap fails anyway.
+fn short_on_arrival(road: Route) -> Text? {
+  if road.failing_gap() is not none { return none }
+  "the car could arrive with {road.most_on_arrival()}% at most, where {road.destination_charge}% "
+    + "was asked for"
 }
 
 // Says what an impossible speed lacks. What's needed is rounded up, so it never looks like enough.
 pub fn shortfall(trip: Trip, speed: Speed) -> Text {
   road = Route(trip, speed)
+  pace = "At {speed} {trip.units.speed}"
+  if short_on_arrival(road) is some(words) { return "{pace} {words}." }
+
   (gap, gap_name) = failing_gap(trip, speed)
   needed = ((gap.to - gap.from) * road.drain).ceil_div(road.one_percent)
   spare = gap.percent - trip.reserve
@@ -140,7 +154,6 @@ pub fn shortfall(trip: Trip, speed: Speed) -> Text {
     "you start {nothing_spare}"
   }
 
-  pace = "At {speed} {trip.units.speed}"
   match trip.road {
     :listed => "{pace} {gap_name} takes {needed}% of the battery, and {in_hand}."
     :even if spare <= 0 => "The battery starts {nothing_spare}."
@@ -148,9 +161,22 @@ pub fn shortfall(trip: Trip, speed: Speed) -> Text {
   }
 }
 
-// Explains a trip that no speed can make, by the speed that comes closest.
-pub fn why_impossible(sweep: Sweep) -> Text {
+fn thriftiest(sweep: Sweep) -> Speed {
   speeds = sweep.trials.map(trial => trial.speed)
-  thriftiest = speeds.min_by(speed => energy.drain(sweep.trip, speed)) else panic("no speed tried")
-  shortfall(sweep.trip, thriftiest)
+  speeds.min_by(speed => energy.drain(sweep.trip, speed)) else panic("no speed tried")
+}
+
+// Explains a trip that no speed can make, by the speed that comes closest.
+pub fn why_impossible(sweep: Sweep) -> Text { shortfall(sweep.trip, thriftiest(sweep)) }
+
+// What might make such a trip possible.
+pub fn remedies(sweep: Sweep) -> Text {
+  if Route(sweep.trip, thriftiest(sweep)).failing_gap() is none {
+    return "Try a smaller charge at destination, less heating or a charger nearer the end."
+  }
+
+  match sweep.trip.road {
+    :even => "Try a fuller start, a smaller reserve, less heating or closer chargers."
+    :listed => "Try a charger in that gap, a smaller reserve or less heating."
+  }
 }

@@ -1,0 +1,122 @@
+// Trips with a charge at destination, as the page shows them.
+import test_tabs { BrowserTab, css, open_tab }
+import ./link
+import ./page_steps { headline, sum }
+import ./samples { three_chargers }
+import ./sweep { Sweep }
+import ./trip { DestinationCharge, Trip, example, in_km }
+
+with test_tabs
+
+fn asking(given: Trip, percent: DestinationCharge) -> Trip {
+  Trip { ..given, destination_charge: percent }
+}
+
+fn open_on(given: Trip) -> BrowserTab { open_tab("/?{link.write(given)}") }
+
+// Each row's place, and its percents on arriving and leaving.
+fn stops(tab: BrowserTab) -> List<Text> {
+  columns = tab.count(css(".itinerary th"))
+  rows = tab.texts(css(".itinerary td"))
+  rows.chunks(columns).map(row => "{row[1]}: {row[columns - 6]} {row[columns - 5]}")
+}
+
+// The best speed, its total minutes, and the fastest that works. Those below that all work too.
+fn outcome(given: Trip) -> (Int, Int, Int)? {
+  swept = Sweep(given)
+  best = try swept.best()
+  fastest = 49 + swept.plans().size
+  expect swept.trials.all(trial => (trial.plan is none) == (trial.speed > fastest))
+  (best.speed, best.minutes.total(), fastest)
+}
+
+test "the charge is asked of the destination, and not of the stops" {
+  given = asking(example, 30)
+  expect outcome(given) == (124, 6 * 60 + 23, 160)
+  expect stops(open_on(given)) == [
+    "160 km: 10% 55%", "240 km: 10% 55%", "320 km: 10% 55%", "400 km: 10% 55%", "480 km: 10% 42%",
+    "500 km: 30% –",
+  ]
+}
+
+test "with a list, the last stop charges just enough more" {
+  for (asked, charged, minutes) in [
+    (40, 80, "240 min | 38 min | 10 min | 288 min 4 h 48 min"),
+    (60, 100, "240 min | 48 min | 10 min | 298 min 4 h 58 min"),
+  ] {
+    tab = open_on(asking(three_chargers, asked))
+    expect headline(tab).starts_with("Cruise at 100 km/h.") and sum(tab) == minutes
+    expect stops(tab) == ["100 km: 60% 100%", "300 km: 20% {charged}%", "400 km: {asked}% –"]
+  }
+}
+
+test "a speed that can't arrive with enough is impossible, and the page says how near it comes" {
+  given = asking(three_chargers, 61)
+  expect outcome(given) == (97, 5 * 60 + 4, 97)
+  tab = open_on(given)
+  expect stops(tab) == ["100 km: 61% 100%", "300 km: 22% 100%", "400 km: 61% –"]
+
+  reason = "the car could arrive with 60% at most, where 61% was asked for."
+  expect tab.texts(css(".verdict li"))[0] == "At your limit of 100 km/h, {reason}"
+
+  // At 98 km/h it could be 60.95%, which is rounded down.
+  for speed in [98, 100] {
+    tab.type("Speed to look at", "{speed}")
+    expect tab.texts(css(".shortfall")) == ["At {speed} km/h {reason}"]
+  }
+}
+
+test "if no speed arrives with enough, the page says how near the thriftiest comes" {
+  expect outcome(asking(three_chargers, 78)) == (50, 8 * 60 + 36, 50)
+  tab = open_on(asking(three_chargers, 79))
+  expect tab.texts(css(".verdict h2, .verdict p")) == [
+    "Impossible from 50 to 100 km/h",
+    "At 50 km/h the car could arrive with 78% at most, where 79% was asked for.",
+    "Try a smaller charge at destination, less heating or a charger nearer the end.",
+  ]
+
+  // With the heater on full, the car uses least at 69 km/h, where 100 km takes 50.6%.
+  cold = open_on(asking(Trip { ..three_chargers, heating: 80 }, 50))
+  expect cold.is_visible(
+    "At 69 km/h the car could arrive with 49% at most, where 50% was asked for."
+  )
+}
+
+test "a gap that would fail anyway is named as if nothing had been asked for" {
+  low = Trip { ..three_chargers, start_charge: 20 }
+  tab = open_on(asking(low, 79))
+  expect headline(tab).contains("At 50 km/h the gap from the start to Mill (100 km) takes 22% ")
+
+  // That goes for the last gap too, where the car would arrive with 1% at 50 km/h.
+  given = each(low, Trip { ..three_chargers, distance: in_km(750) }, Trip { ..low, road: :even })
+  words = css(".verdict, .shortfall")
+  expect open_on(asking(given, 79)).texts(words) == open_on(given).texts(words)
+}
+
+const no_chargers = Trip { ..three_chargers, distance: in_km(150), chargers: [] }
+
+test "with no chargers, the car slows down to arrive with enough" {
+  expect outcome(asking(no_chargers, 30)) == (100, 90, 100)
+  expect outcome(asking(no_chargers, 41)) == (98, 92, 98)
+  tab = open_on(asking(Trip { ..no_chargers, start_charge: 70 }, 41))
+  expect tab.is_visible(
+    "At 50 km/h the car could arrive with 37% at most, where 41% was asked for."
+  )
+}
+
+test "on an even road, the car makes a stop that the reserve alone wouldn't need" {
+  even = Trip { ..three_chargers, road: :even, distance: in_km(200) }
+  expect outcome(asking(even, 50)) == (100, 131, 100)
+  tab = open_on(asking(even, 50))
+  expect stops(tab) == ["100 km: 60% 90%", "200 km: 50% –"]
+  expect sum(tab) == "120 min | 6 min | 5 min | 131 min 2 h 11 min"
+
+  expect outcome(asking(even, 70)) == (76, 2 * 60 + 49, 76)
+  expect stops(open_on(asking(even, 70))) == ["100 km: 70% 100%", "200 km: 70% –"]
+}
+
+test "asking for no more than the reserve changes no plan" {
+  given = each(example, three_chargers, Trip { ..no_chargers, distance: in_km(250) })
+  expect Sweep(asking(given, each(0, 5, 10))).trials.map(trial => trial.plan?.legs)
+    == Sweep(given).trials.map(trial => trial.plan?.legs)
+}

@@ -4,8 +4,8 @@ import widgets/toasts
 import ./cars { Kind }
 import ./charger_list { ChargerList, RoadChooser }
 import ./curve_editor { CurveEditor }
-import ./number_field { NumberField }
-import ./settings { Setting }
+import ./number_field { NumberField, OptionalNumberField }
+import ./settings { Setting, destination_scale }
 import ./state
 import ./trip { Trip }
 import ./verdict { Reminder }
@@ -48,6 +48,7 @@ pub view Controls() {
               </button>
             }
             <Dials settings={[:limit, :headwind, :heating, :start_charge, :reserve]}/>
+            <ChargeAtDestination/>
           }
           :car => {
             <CarChooser/>
@@ -125,6 +126,30 @@ view Dial(setting: Setting) {
       step={setting.step}
       value={@current}
       on.input={state.set(setting, value)}
+    />
+  </div>
+}
+
+// It has no slider, since no place on one would mean "unset".
+view ChargeAtDestination() {
+  (label, asked) = ("Charge at destination", state.trip.destination_charge)
+
+  <div class="dial">
+    <div class="name">
+      {label}
+      <small>
+        match asked {
+          none => "The least to arrive with"
+          some(percent) if percent < state.trip.reserve => "Your reserve still holds"
+          else => "Empty the box to unset"
+        }
+      </small>
+    </div>
+    <OptionalNumberField
+      label={label}
+      current={asked}
+      scale={destination_scale}
+      on.change={state.set_destination_charge(value)}
     />
   </div>
 }

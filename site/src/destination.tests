@@ -1,12 +1,14 @@
 // Trips with a charge at destination, as the page shows them.
 import test_tabs { BrowserTab, css, open_tab }
 import ./link
-import ./page_steps { headline, sum }
+import ./page_steps { enter, headline, open_with_touch, sum, swipe }
 import ./samples { three_chargers }
 import ./sweep { Sweep }
 import ./trip { DestinationCharge, Trip, example, in_km }
 
 with test_tabs
+
+const box = "Charge at destination"
 
 fn asking(given: Trip, percent: DestinationCharge) -> Trip {
   Trip { ..given, destination_charge: percent }
@@ -119,4 +121,103 @@ test "asking for no more than the reserve changes no plan" {
   given = each(example, three_chargers, Trip { ..no_chargers, distance: in_km(250) })
   expect Sweep(asking(given, each(0, 5, 10))).trials.map(trial => trial.plan?.legs)
     == Sweep(given).trials.map(trial => trial.plan?.legs)
+}
+
+test "it starts unset, and emptying its box puts the page back as it was" {
+  tab = open_tab("/")
+  before = tab.screen()
+  expect tab.value(box) == ""
+  enter(tab, box, "30")
+  expect headline(tab)
+    == "Cruise at 124 km/h. Charge to 55% at 4 stops, then to 42% at 1 more, and arrive in "
+      + "6 h 23 min with 30%."
+
+  enter(tab, box, each("", "  "))
+  expect headline(tab).starts_with("Cruise at 124 km/h.") and stops(tab).size == 4 + 1
+  expect headline(tab).ends_with("arrive in 6 h 09 min.")
+  expect tab.screen() == before and tab.value(box) == "" and tab.is_disabled("Reset")
+}
+
+test "the answer says what the car arrives with, rounded down, and not what was asked for" {
+  tab = open_on(no_chargers)
+  for (asked, arrival) in [
+    ("30", "1 h 30 min with 40%."),
+    ("0", "1 h 30 min with 40%."),
+    ("41", "1 h 32 min with 41%."),
+  ] {
+    enter(tab, box, asked)
+    expect headline(tab).ends_with("Don't stop to charge, and arrive in {arrival}")
+  }
+
+  // That leaves 40.7%.
+  enter(tab, box, "30")
+  enter(tab, "Speed limit", "99")
+  expect headline(tab).ends_with("with 40%.") and stops(tab) == ["150 km: 40% –"]
+}
+
+test "asking for less than the reserve arrives with the reserve, and the hint says why" {
+  (tab, hint) = (open_on(three_chargers), "Your reserve still holds")
+  expect not tab.is_visible(hint)
+  enter(tab, box, "5")
+  expect headline(tab).ends_with("4 h 33 min with 10%.") and tab.is_visible(hint)
+  enter(tab, "Reserve", "5")
+  expect headline(tab).ends_with("with 5%.") and not tab.is_visible(hint)
+}
+
+test "a bad entry is turned down, whether or not it's set" {
+  (tab, in_force) = (open_on(three_chargers), each("40", "90", ""))
+  enter(tab, box, in_force)
+  before = headline(tab)
+  for text in ["91", "-1", "12.5", "lots"] {
+    enter(tab, box, text)
+    expect tab.is_visible("Charge at destination has to be a whole number from 0 to 90.")
+    tab.click("Dismiss")
+    expect tab.value(box) == in_force and headline(tab) == before
+  }
+}
+
+test "typing it or emptying it counts once a finger has gone on to a slider" {
+  tab = open_with_touch()
+  for text in ["30", ""] {
+    tab.type(box, text)
+    swipe(tab, "Speed to look at", 0.5, 0.2)
+    expect headline(tab).ends_with("with 30%.") == (text == "30")
+  }
+}
+
+fn has_forty(tab: BrowserTab) -> Bool {
+  tab.value(box) == "40" and headline(tab).ends_with("with 40%.")
+}
+
+test "it's kept through miles, a reload, a link, and Reset and Undo" {
+  tab = open_on(three_chargers)
+  enter(tab, box, "40")
+  tab.click("miles")
+  expect has_forty(tab)
+  tab.reload()
+  expect has_forty(tab) and has_forty(open_tab("/"))
+
+  tab.click("Copy link")
+  expect has_forty(open_tab("/?{(tab.copied() else "").cut('?').1 else ""}", browser: "phone"))
+
+  tab.click("Reset")
+  expect tab.value(box) == "" and headline(tab).ends_with("6 h 09 min.")
+  tab.click("Undo")
+  expect has_forty(tab)
+
+  enter(tab, box, "")
+  tab.reload()
+  expect tab.value(box) == "" and open_tab("/").value(box) == ""
+}
+
+// This was written before the page had the setting.
+const older_link = "distance=450&spacing=100&limit=100&headwind=0&heating=0.0&start_charge=100&reserve=10&battery=50.0&consumption=200&charger_power=150&stop_minutes=5&curve=50-100_50-25_100-25&units=km"
+
+test "an older link opens with it unset, though the browser remembers a trip with it set" {
+  tab = open_on(three_chargers)
+  enter(tab, box, "40")
+  tab.visit("/?{older_link}")
+  for opened in [tab, open_tab("/?{older_link}")] {
+    expect opened.value(box) == "" and headline(opened).ends_with("arrive in 5 h 12 min.")
+  }
 }

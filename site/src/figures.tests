@@ -87,6 +87,9 @@ fn expect_answer(tab: BrowserTab, sweep: Sweep) {
   expect tab.texts(css(".sign b, .verdict h2")) == ["{best.speed}", "Cruise at {speed}"]
   advice = tab.texts(css(".advice b"))
   expect numbers_in(advice[0]) == charging_figures(best) and advice[1] == time
+  left = best.route.charge_at_end(best.legs[best.legs.size - 1]) / best.route.one_percent
+  arrival = if sweep.trip.destination_charge is none { "" } else { " with {left}%" }
+  expect headline(tab).ends_with("arrive in {time}{arrival}.")
 
   remarks = tab.texts(css(".verdict li")).map(it => Text(it))
   expect remarks[0].starts_with(limit_remark(sweep, best))

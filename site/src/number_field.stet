@@ -10,6 +10,23 @@ pub view NumberField(label: Str, current: Int, scale: Scale, on.change: Int) {
     }
   }
 
+  <NumberBox label={label} current={current} scale={scale} on.finish={enter(value)}/>
+}
+
+// The same for a number that needn't be given. Emptying the box unsets it.
+pub view OptionalNumberField(label: Str, current: Int?, scale: Scale, on.change: Int?) {
+  fn enter(text: Str) {
+    match scale.read(text) {
+      some(number) => on.change(number)
+      none if text.is_blank() => on.change(none)
+      none => turn_down(label, scale.describe())
+    }
+  }
+
+  <NumberBox label={label} current={current} scale={scale} on.finish={enter(value)}/>
+}
+
+view NumberBox(label: Str, current: Int?, scale: Scale, on.finish: Text) {
   // A phone's number pad has no minus sign.
   keyboard = if scale.low < 0 { "text" } else { "decimal" }
 
@@ -17,8 +34,9 @@ pub view NumberField(label: Str, current: Int, scale: Scale, on.change: Int) {
     <EntryBox
       aria-label={label}
       inputmode={keyboard}
-      current={scale.write(current)}
-      on.finish={enter(value)}
+      placeholder={if current is none { "Unset" } else { none }}
+      current={current.map(number => scale.write(number)) else ""}
+      on.finish={on.finish(value)}
     />
     <span class="unit">{scale.unit}</span>
   </span>

@@ -134,6 +134,15 @@ pub fn Plan.charge_levels(self) -> List<Int> {
   @legs[1..].map(leg => Int(leg.percent))
 }
 
+// The percent that's left at the destination. It's rounded down, as in the itinerary.
+pub fn Plan.arrives_with(self) -> Int {
+  spec left = @route.charge_at_end(@legs[@legs.size - 1])
+  claim result * @route.one_percent <= left < (result + 1) * @route.one_percent
+  claim result >= @route.destination_charge and result >= @route.reserve
+
+  @stages()[@stops()].arrives_with
+}
+
 // In nanowatt-hours.
 pub fn Plan.energy_used(self) -> Int { @route.distance * @route.drain }
 

@@ -5,7 +5,7 @@ import widgets/toasts
 import ./link
 import ./settings { Setting }
 import ./sweep { Sweep, Trial }
-import ./trip { Car, Charger, Chargers, Curve, Point, Road, Trip, Units, example }
+import ./trip { Car, Charger, Chargers, Curve, DestinationCharge, Point, Road, Trip, Units, example }
 
 const storage_key = "trip"
 
@@ -97,6 +97,10 @@ pub fn set(setting: Setting, value: Int) {
   var changed = copy @trip
   setting.set(edit changed, value)
   change_to(changed)
+}
+
+pub fn set_destination_charge(destination_charge: DestinationCharge?) {
+  change_to(Trip { ..@trip, destination_charge })
 }
 
 pub fn set_units(units: Units) {

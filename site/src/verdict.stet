@@ -23,6 +23,7 @@ view Recommendation(best: Plan) {
       <b>{wording.how_full(best.charge_levels())}</b>
       ", and arrive in "
       <b class="time">{wording.duration(best.minutes.total())}</b>
+      if state.trip.destination_charge is not none { " with " <b>"{best.arrives_with()}%"</b> }
       "."
     </p>
     <ul>

@@ -21,10 +21,11 @@ pub type Route {
 
 pub fn Route.new(trip: Trip, speed: Speed) -> Route {
   claim result.distance == trip.distance.mm() and result.sites == sites_of(trip)
+  claim result.destination_charge == (trip.destination_charge else 0)
 
-  // In the owner's terms, a speed is possible on an even road just when the first gap takes no more
-  // than what the battery starts with above the reserve. With a list, any gap can fail.
-  claim result.is_possible() == match trip.road {
+  // In the owner's terms, an even road's gaps can be bridged just when the first takes no more than
+  // what the battery starts with above the reserve. With a list, any gap can fail.
+  claim result.bridges_every_gap() == match trip.road {
     :even => is_in_range(trip, speed, trip.start_charge, min(trip.spacing.mm(), trip.distance.mm()))
     :listed => can_bridge_all(trip, speed)
   }
@@ -160,6 +161,9 @@ pub spec fn Route.bridges_every_gap(self) -> Bool {
 pub fn Route.is_possible(self) -> Bool {
   claim result == (@bridges_every_gap() and @most_on_arrival() >= @destination_charge)
 
+  // Unless more than the reserve is asked for, only a gap can stand in the way.
+  claim if @destination_charge <= @reserve { result == @bridges_every_gap() }
+
   @failing_gap() is none and @most_on_arrival() >= @destination_charge
 }
 
@@ -240,6 +244,7 @@ pub fn Route.drive(self, advice: Map<Int, TopUp>) -> List<Leg> {
     spec before = legs
     leg = legs[legs.size - 1]
     next = @place_after(leg.to)
+    proof a_full_battery_gets_on(self, leg.to)
     if @top_up(leg, next, advice.get(leg.to)) is some(stop) {
       legs.push(Leg { charger: stop.charger, from: leg.to, to: next, percent: stop.percent })
     } else {
@@ -270,6 +275,8 @@ pub fn Route.drive(self, advice: Map<Int, TopUp>) -> List<Leg> {
 
 // How to charge at the end of `leg` so as to get to `next`, or none to drive on.
 fn Route.top_up(self, leg: Leg, next: Place, advised: TopUp?) -> TopUp? {
+  proved require @can_drive(100, leg.to, next)
+
   if advised is some(stop) and @sites.get(stop.charger)?.place == leg.to {
     adds_charge = stop.percent * @one_percent > @charge_at_end(leg)
     if adds_charge and @can_drive(stop.percent, leg.to, next) { return stop }
@@ -296,4 +303,12 @@ pub proof fn possible_if_any_way_is_safe(route: Route, legs: [Leg]) {
   prove every charger in 0..route.sites.size { route.can_bridge(charger) } by {
     crosses_gap(route, legs, 0, route.sites[charger].place)
   }
+
+  no_way_arrives_with_more(route, legs)
+}
+
+// Nobody is told less than they could have: no safe journey ends with a whole percent more.
+pub proof fn no_way_arrives_with_more(route: Route, legs: [Leg]) {
+  require is_safe(route, legs)
+  claim route.charge_at_end(legs[legs.size - 1]) < (route.most_on_arrival() + 1) * route.one_percent
 }

@@ -5,7 +5,9 @@ import widgets/toasts
 import ./link
 import ./settings { Setting }
 import ./sweep { Sweep, Trial }
-import ./trip { Car, Charger, Chargers, Curve, DestinationCharge, Point, Road, Trip, Units, example }
+import ./trip {
+  Car, Charger, Chargers, Curve, DestinationCharge, Point, Road, Trip, Units, example,
+}
 
 const storage_key = "trip"
 

@@ -27,8 +27,8 @@ pub type Sweep {
   claim every i, trial in @trials { trial.speed == slowest_tried(@trip) + i }
   claim every trial in @trials { is_fair(@trip, @timetables, trial) }
 
-// A speed is impossible just when it can't bridge some gap, and otherwise its plan is for this
-// trip.
+// A speed is impossible just when it can't bridge some gap or arrive with what was asked for, and
+// otherwise its plan is for this trip.
 spec fn is_fair(trip: Trip, timetables: [Timetable], trial: Trial) -> Bool {
   road = Route(trip, trial.speed)
   match trial.plan {
@@ -91,6 +91,10 @@ pub fn Sweep.slowest_within(self, minutes: Int) -> Plan? {
     }
   }
 
+  prove every plan in @plans() { is_fit_to_recommend(@trip, plan) } by {
+    any_plan_is_fit(@trip, plan)
+  }
+
   @plans().first_where(plan => plan.minutes.total() <= minutes)
 }
 
@@ -109,13 +113,14 @@ pub fn Sweep.plans(self) -> List<Plan> {
 }
 
 // What the driver relies on, in the terms that they entered: no speeding, no stop where there's no
-// working charger, and no leg that ends below the reserve. A tenth of a kWh of battery is 1 Wh for
-// each percent.
+// working charger, no leg that ends below the reserve, and no less at the destination than they
+// asked for. A tenth of a kWh of battery is 1 Wh for each percent.
 spec fn is_fit_to_recommend(trip: Trip, plan: Plan) -> Bool {
+  last = plan.legs[plan.legs.size - 1]
   trip.allows(plan.speed)
     and route.is_safe(Route(trip, plan.speed), plan.legs)
     and plan.legs[0].percent == trip.start_charge
-    and plan.legs[plan.legs.size - 1].to == trip.distance.mm()
+    and last.to == trip.distance.mm()
     and (every i in 1..plan.legs.size {
       plan.route.sites.get(plan.legs[i].charger) is some(site)
         and site.place == plan.legs[i].from
@@ -125,6 +130,13 @@ spec fn is_fit_to_recommend(trip: Trip, plan: Plan) -> Bool {
       (leg.to - leg.from) * energy.drain(trip, plan.speed)
         <= (leg.percent - trip.reserve) * trip.car.battery * 1_000_000_000
     })
+    and (last.to - last.from) * energy.drain(trip, plan.speed)
+      <= (last.percent - (trip.destination_charge else 0)) * trip.car.battery * 1_000_000_000
+}
+
+proof fn any_plan_is_fit(trip: Trip, plan: Plan) {
+  require trip.allows(plan.speed) and plan.route == Route(trip, plan.speed)
+  claim is_fit_to_recommend(trip, plan)
 }
 
 // Nobody could do better: take any speed that's in range, and any safe way of stopping and charging

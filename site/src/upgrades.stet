@@ -125,6 +125,7 @@ proof fn stays_safe(road: Route, better: Route, legs: [Leg], again: [Leg]) {
   require again == with_chargers_of(road, better, legs)
   require (better.distance, better.start_charge, better.reserve, better.one_percent, better.drain)
     == (road.distance, road.start_charge, road.reserve, road.one_percent, road.drain)
+  require better.destination_charge == road.destination_charge
   claim is_safe(better, again)
 
   prove every i, leg in legs {

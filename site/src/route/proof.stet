@@ -21,7 +21,8 @@ proof fn crosses_gap(route: Route, legs: [Leg], index: Int, place: Place) {
 proof fn first_gap_is_hardest(route: Route, spacing: Int) {
   require spacing > 0 and route.distance <= (route.sites.size + 1) * spacing
   require every i, site in route.sites { site.place == (i + 1) * spacing }
-  claim route.is_possible() == route.can_cover(route.start_charge, min(spacing, route.distance))
+  claim route.bridges_every_gap()
+    == route.can_cover(route.start_charge, min(spacing, route.distance))
 
   prove route.place_after(0) == min(spacing, route.distance) by {
     if route.sites.size > 0 { prove route.sites[0].place == spacing }
@@ -48,7 +49,7 @@ spec fn is_route_of(trip: Trip, speed: Speed, route: Route) -> Bool {
 
 proof fn listed_gaps_are_the_routes(trip: Trip, speed: Speed, route: Route) {
   require is_route_of(trip, speed, route)
-  claim route.is_possible() == can_bridge_all(trip, speed)
+  claim route.bridges_every_gap() == can_bridge_all(trip, speed)
 
   nearest_is_in_range(trip, speed, route, trip.start_charge, 0)
   prove route.can_bridge(start) == can_go_on(trip, speed, trip.start_charge, 0)
@@ -56,7 +57,7 @@ proof fn listed_gaps_are_the_routes(trip: Trip, speed: Speed, route: Route) {
     route.can_bridge(i) == can_go_on(trip, speed, 100, site.place)
   }
 
-  prove if route.is_possible() { can_bridge_all(trip, speed) }
+  prove if route.bridges_every_gap() { can_bridge_all(trip, speed) }
   prove every i, site in route.sites {
     if can_bridge_all(trip, speed) { route.can_bridge(i) }
   } by {
@@ -86,6 +87,13 @@ proof fn nearest_is_in_range(
     or any charger in trip.chargers { is_usable(trip, charger) and charger.distance.mm() == next }
 }
 
+// From any charger on a possible route, a full battery gets to the next, or to the destination with
+// enough.
+proof fn a_full_battery_gets_on(route: Route, place: Place) {
+  require route.is_possible() and any site in route.sites { site.place == place }
+  claim route.can_drive(100, place, route.place_after(place))
+}
+
 // The legs are the first of those that are `wanted`, though the last may have further to go.
 spec fn is_start_of(legs: [Leg], wanted: [Leg]) -> Bool {
   last = legs.size - 1
@@ -113,5 +121,5 @@ proof fn reaches_next_charger(route: Route, legs: [Leg], index: Int, place: Plac
   require legs[index].from <= place < legs[index].to
 
   spec next = route.place_after(place)
-  claim next <= legs[index].to and route.can_cover(legs[index].percent, next - legs[index].from)
+  claim next <= legs[index].to and route.can_drive(legs[index].percent, legs[index].from, next)
 }

@@ -22,8 +22,9 @@ spec fn Search.can_reach(self, charger: Int, percent: Percent, next: Int) -> Boo
 }
 
 spec fn Search.reaches_end(self, charger: Int, percent: Percent) -> Bool {
-  percent * @route.one_percent - (@route.distance - @place_at(charger)) * @route.drain
-    >= @route.reserve * @route.one_percent
+  left = percent * @route.one_percent - (@route.distance - @place_at(charger)) * @route.drain
+  left >= @route.reserve * @route.one_percent
+    and left >= @route.destination_charge * @route.one_percent
 }
 
 spec fn Search.can_get_somewhere(self, charger: Int, percent: Percent) -> Bool {

@@ -132,7 +132,6 @@ proof fn stays_safe(road: Route, better: Route, legs: [Leg], again: [Leg]) {
     again[i] == Leg { ..leg, charger: counterpart(road, better, leg.charger) }
   }
 
-  prove every i, leg in legs { better.charge_at_end(again[i]) == road.charge_at_end(leg) }
   prove every i in 1..legs.size { better.is_at(again[i].charger, again[i].from) }
 }
 

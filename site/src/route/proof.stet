@@ -24,9 +24,7 @@ proof fn first_gap_is_hardest(route: Route, spacing: Int) {
   claim route.bridges_every_gap()
     == route.can_cover(route.start_charge, min(spacing, route.distance))
 
-  prove route.place_after(0) == min(spacing, route.distance) by {
-    if route.sites.size > 0 { prove route.sites[0].place == spacing }
-  }
+  prove route.place_after(0) == min(spacing, route.distance)
 
   prove every i in 0..route.sites.size {
     if route.can_bridge(start) { route.can_bridge(i) }

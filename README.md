@@ -2,7 +2,7 @@
 
 A road trip calculator for an electric car. It finds the speed at which driving faster starts to lose more time at chargers than it gains.
 
-Enter the trip's length, the charger spacing, the limit, the wind, the heating and your reserve. Under **Car and curve**, pick a typical car, or give your own battery, consumption and a few points on its charging curve. Under **Stops**, you can list the road's real chargers in place of evenly spaced ones, by typing or pasting. The page tries every whole speed from 50 km/h (30 mph) to your limit, and shows the best one, where to stop and how full to charge. Click the chart to see the journey at any other speed. It works in km or miles, and copies a link to your trip. Each tab keeps a trip of its own, and the last to be changed is remembered for your next visit. If that displaces one that the tab wasn't showing, as after following a link, the page offers to bring it back.
+Enter the trip's length, the charger spacing, the limit, the wind, the heating and your reserve, and if you like, the charge to arrive with. Under **Car and curve**, pick a typical car, or give your own battery, consumption and a few points on its charging curve. Under **Stops**, you can list the road's real chargers in place of evenly spaced ones, by typing or pasting. The page tries every whole speed from 50 km/h (30 mph) to your limit, and shows the best one, where to stop and how full to charge. Click the chart to see the journey at any other speed. It works in km or miles, and copies a link to your trip. Each tab keeps a trip of its own, and the last to be changed is remembered for your next visit. If that displaces one that the tab wasn't showing, as after following a link, the page offers to bring it back.
 
 It's written in Stet, whose pages are experimental. It needs no server, and has been tried only in Chromium.
 
@@ -47,13 +47,16 @@ It's written in Stet, whose pages are experimental. It needs no server, and has 
 These are **proved** for every trip, on its figures as they were entered, in any mix of km and miles:
 
 - **The recommended speed is never over the limit that was entered,** whichever units the limit and the speed are in. Changing one setting leaves the others, the limit among them, as they were entered. (trip.stet, settings.stet, sweep.stet)
-- **Nothing beats the recommendation.** Take any whole speed from 50 km/h (30 mph) to the limit, and any safe way of stopping at the road's working chargers and charging to whole percents. Then there's a recommendation, and it arrives no later. Of two speeds that take exactly as long, to the millisecond, it's the slower. (search.stet, sweep.stet)
+- **Nothing beats the recommendation.** Take any whole speed from 50 km/h (30 mph) to the limit, and any way of stopping at the road's working chargers and charging to whole percents that keeps the reserve and arrives with any charge that was asked for. Then there's a recommendation, and it arrives no later. Of two speeds that take exactly as long, to the millisecond, it's the slower. (search.stet, sweep.stet)
 - **No plan takes the battery below the reserve,** anywhere on the road. Each runs from the start to the destination, and never charges past 100%. The energy for each km is that of the formula below, rounded up. (energy.stet, route.stet, sweep.stet)
+- **The recommendation arrives with at least the charge that was asked for,** and so does the plan for every other speed. The percent that it's said to arrive with is the true one, rounded down. (sweep.stet, plan.stet)
+- **Asking for a charge rules out the journeys that end with less, and no others.** So it asks nothing of the stops, and never lowers the reserve. (destination.stet)
 - **A plan stops only at chargers,** and at no more than one in each place. With a list, they're listed ones that are in service and come before the destination. Each stop is timed by its own charger's power, and costs the time lost per stop plus that charger's extra minutes. (sites.stet, charging.stet, plan.stet, sweep.stet)
 - **A better list never hurts.** Adding a charger, putting one back in service, raising its power or cutting its extra minutes never makes the best journey longer, or a possible speed slower or impossible. (upgrades.stet)
 - **Driving, charging and stopping minutes add up exactly to the total.** To the nearest minute, that's the time that the plan's own driving, charging and stops take. (minutes.stet, plan.stet)
 - **Each row of the itinerary is true.** It has the charger that the next leg sets off from and charges to what that sets off with, and its charge on arriving is rounded down. Its minutes are within a minute and a half of its own leg's driving, and two of its own stop's charging. The rows add up to the journey's four figures, and the last "Time so far" is the total. (plan.stet)
-- **A speed is impossible just when it can't bridge some gap** and keep the reserve: the first on the starting charge, or a later one on a full battery. No way of stopping could make such a speed safe, and the gap that's found is the first to fail. On an even road, that's always the first gap. (route.stet, sweep.stet)
+- **A speed is impossible just when it can't bridge some gap and keep the reserve, or can't arrive with what was asked for.** The first gap is driven on the starting charge, and later ones on a full battery. No way of stopping could make such a speed work, and the gap that's found is the first to fail. On an even road, that's always the first gap. (route.stet, sweep.stet)
+- **The most that the car could arrive with is exact,** to the whole percent. At a speed that bridges every gap, asking for that much or less works, and asking for more doesn't. A gap that fails is the same one, whatever is asked for. (route.stet, destination.stet)
 - **A paste never takes the list past 60.** (chargers.stet)
 
 ### Where the proofs stop
@@ -70,7 +73,9 @@ These are **proved** for every trip, on its figures as they were entered, in any
 - That switching units changes nothing that was entered. Generated trips are typed in a mix of units, and the itinerary is driven along the road that was entered.
 - That a typed number counts once you've gone on to anything else, by touch too.
 - That each tab keeps its trip, and that a displaced one is offered back, through generated runs in two tabs.
-- That the page shows the proved figures. The answer, the sum, the itinerary and the table of speeds are read back on generated trips, in both units and on both kinds of road. That includes the gap that's named.
+- That the page shows the proved figures. The answer, the sum, the itinerary and the table of speeds are read back on generated trips, in both units and on both kinds of road. That includes the gap that's named, what the car arrives with, and the most that it could.
+- Entering and unsetting the charge at destination, keeping it through links, reloads, Reset and Undo, and choosing which reason and which speed to give when it can't be met.
+- That with it unset, the page picks the same plan among equally quick ones, and uses the same words, as before there was such a setting.
 - Editing the list, reading pasted lines, and keeping the list through links, reloads, Reset and Undo. A list's link is tried with each piece of the list cut out, and each character changed.
 - That the itinerary and the list fit 390 pixels.
 - The charts. Their layout is checked on generated trips, and what's drawn on a few fixed ones.
@@ -99,7 +104,7 @@ It's all in site/src, with each file's tests and styles beside it.
 
 | | |
 |-|-|
-| The rules | `trip`, `energy`, `sites`, `route`, `charging`, `search`, `minutes`, `plan` and `sweep`, each built on those before it. `route/proof` and `search/proof` say why those are right, and `upgrades` why a better list never hurts |
+| The rules | `trip`, `energy`, `sites`, `route`, `charging`, `search`, `minutes`, `plan` and `sweep`, each built on those before it. `route/proof` and `search/proof` say why those are right, `upgrades` why a better list never hurts, and `destination` what asking for a charge there changes |
 | Entries and words | `settings`, `chargers`, `cars`, `link`, `wording` |
 | The charts' geometry | `axis`, `speed_plot`, `battery_plot`, `curve_plot` |
 | The state | `state` |

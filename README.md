@@ -75,7 +75,7 @@ These are **proved** for every trip, on its figures as they were entered, in any
 - That each tab keeps its trip, and that a displaced one is offered back, through generated runs in two tabs.
 - That the page shows the proved figures. The answer, the sum, the itinerary and the table of speeds are read back on generated trips, in both units and on both kinds of road. That includes the gap that's named, what the car arrives with, and the most that it could.
 - Entering and unsetting the charge at destination, keeping it through links, reloads, Reset and Undo, and choosing which reason and which speed to give when it can't be met.
-- That with it unset, the page picks the same plan among equally quick ones, and uses the same words, as before there was such a setting.
+- That with it unset, the page picks the same plan among equally quick ones, and uses the same words, as before there was such a setting. That rests on the tests from then, whose answers haven't changed.
 - Editing the list, reading pasted lines, and keeping the list through links, reloads, Reset and Undo. A list's link is tried with each piece of the list cut out, and each character changed.
 - That the itinerary and the list fit 390 pixels.
 - The charts. Their layout is checked on generated trips, and what's drawn on a few fixed ones.
@@ -96,7 +96,7 @@ It's an estimate, and nothing here has been measured against a real car.
 - A limit is rounded down. So 120 km/h shows as 74 mph, and is 120 again on switching back. The lowest, 31 mph, shows as 49 km/h, which is then the only speed tried.
 - The typical cars are round figures, and not any real model's.
 
-An ordinary trip is worked out in a few hundredths of a second. The largest, 3,000 km with a charger every 20 km and a huge battery, takes about a second, and a list of 60 about half that.
+An ordinary trip is worked out in a few hundredths of a second. The largest, 3,000 km with a charger every 20 km and a huge battery, takes about a second, and a list of 60 about half that. Asking to arrive with 90% can make the largest take two or three times as long, since there are more stops to weigh.
 
 ## The code
 

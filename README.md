@@ -44,24 +44,27 @@ It's written in Stet, whose pages are experimental. It needs no server, and has 
 
 ## The rules
 
-These are **proved** for every trip, on its figures as they were entered, in any mix of km and miles:
+These are **proved** for every trip, on its figures as they were entered, in any mix of km and miles.
 
-- **The recommended speed is never over the limit that was entered,** whichever units the limit and the speed are in. Changing one setting leaves the others, the limit among them, as they were entered. (trip.stet, settings.stet, sweep.stet)
-- **Nothing beats the recommendation.** Take any whole speed from 50 km/h (30 mph) to the limit, and any way of stopping at the road's working chargers and charging to whole percents that keeps the reserve and arrives with any charge that was asked for. Then there's a recommendation, and it arrives no later. Of two speeds that take exactly as long, to the millisecond, it's the slower. (search.stet, sweep.stet)
-- **No plan takes the battery below the reserve,** anywhere on the road. Each runs from the start to the destination, and never charges past 100%. The energy for each km is that of the formula below, rounded up. (energy.stet, route.stet, sweep.stet)
-- **The recommendation arrives with at least the charge that was asked for,** and so does the plan for every other speed. The percent that it's said to arrive with is the true one, rounded down. (sweep.stet, plan.stet)
+They all count energy by the formula under "What it assumes", **rounded up** by less than 2 mWh for each km. That errs on the safe side, but it can show. With miles or heating, a journey that takes exactly 50% can be counted as taking a little more. The page then says that it arrives with 49%, and calls it impossible if 50% was asked for. In the same way, it can pass over a quicker plan that would have just kept the reserve.
+
+- **The recommended speed is never over the limit that was entered,** whichever units the limit and the speed are in. Changing a setting that has a slider leaves the rest of the trip as it was entered. (trip.stet, settings.stet, sweep.stet)
+- **Nothing beats the recommendation.** If any journey keeps the reserve and arrives with the charge that was asked for, then there's a recommendation, and it arrives no later. That covers every whole speed from 50 km/h (30 mph) to the limit, every choice of working chargers, and every whole percent to charge to. If two speeds tie to the millisecond, the slower is recommended. (search.stet, sweep.stet)
+- **No plan takes the battery below the reserve,** anywhere on the road. Each runs from the start to the destination, and never charges past 100%. (energy.stet, route.stet, sweep.stet)
+- **The recommendation arrives with at least the charge that was asked for,** and so does the plan for every other speed. The percent that it arrives with is rounded down, so it never promises more than there is. (sweep.stet, plan.stet)
 - **Asking for a charge rules out the journeys that end with less, and no others.** So it asks nothing of the stops, and never lowers the reserve. (destination.stet)
 - **A plan stops only at chargers,** and at no more than one in each place. With a list, they're listed ones that are in service and come before the destination. Each stop is timed by its own charger's power, and costs the time lost per stop plus that charger's extra minutes. (sites.stet, charging.stet, plan.stet, sweep.stet)
 - **A better list never hurts.** Adding a charger, putting one back in service, raising its power or cutting its extra minutes never makes the best journey longer, or a possible speed slower or impossible. (upgrades.stet)
-- **Driving, charging and stopping minutes add up exactly to the total.** To the nearest minute, that's the time that the plan's own driving, charging and stops take. (minutes.stet, plan.stet)
-- **Each row of the itinerary is true.** It has the charger that the next leg sets off from and charges to what that sets off with, and its charge on arriving is rounded down. Its minutes are within a minute and a half of its own leg's driving, and two of its own stop's charging. The rows add up to the journey's four figures, and the last "Time so far" is the total. (plan.stet)
+- **Driving, charging and stopping minutes add up exactly to the total.** The total is the time that the plan takes, to the nearest minute. (minutes.stet, plan.stet)
+- **The itinerary matches the plan.** Each row has the plan's charger, the charge on arriving, rounded down, and the percent to charge to. The rows add up to the journey's driving, charging, stopping and total minutes, and the last "Time so far" is the total. To make them add up, a row's driving may be off by a minute and a half, and its charging by two. (plan.stet)
 - **A speed is impossible just when it can't bridge some gap and keep the reserve, or can't arrive with what was asked for.** The first gap is driven on the starting charge, and later ones on a full battery. No way of stopping could make such a speed work, and the gap that's found is the first to fail. On an even road, that's always the first gap. (route.stet, sweep.stet)
-- **The most that the car could arrive with is exact,** to the whole percent. At a speed that bridges every gap, asking for that much or less works, and asking for more doesn't. A gap that fails is the same one, whatever is asked for. (route.stet, destination.stet)
+- **The most that the car could arrive with can be had.** At a speed that bridges every gap, asking for that percent or less gives a plan, and asking for more doesn't. A gap that fails is the same one, whatever is asked for. (route.stet, destination.stet)
 - **A paste never takes the list past 60.** (chargers.stet)
 
 ### Where the proofs stop
 
-- They're about the figures that are worked out, and not about how a trip gets from the page to the rules, or the figures back to the page.
+- They're about the plans, and not about reading what you enter, saving it or showing the answer.
+- They don't cover the figures that only explain an answer: the percent that a failing gap takes, the minutes gained and lost at the limit, and the kWh used or saved.
 - They say nothing of a speed under 50 km/h (30 mph), or of a journey whose speed varies.
 - They take the curve's power at each percent as given. Of charging, it's proved that each percent goes in at that power or the charger's, whichever is less.
 - They say what an answer is, and not that working it out can't panic. The indexes, ranges and sums that aren't proved safe are **checked at run time**, and tested with the figures at the ends of their scales.

@@ -25,7 +25,7 @@ I ran the built site in Chromium, by mouse, keys and touch. I compared 1,400 gen
 - *Seen:* the 450 km trip replaces it, with no notice, and the 777 km one is saved nowhere.
 - *Also:* open a link to a 400 km trip with a list, and then one that differs only in its list. Change the length to 300, and press Back and then Forward. The page shows the first link's trip, of 400 km, and a reload turns it into the 300 km one.
 
-**3. A journey that uses an exact percent is counted as using one more, so a speed that works is called impossible.** It errs on the safe side, and needs miles or heating.
+**3. A journey that uses an exact percent is counted as using one more, so a speed that works is called impossible.** It errs on the safe side. I saw it only with miles or heating.
 - *Input:* miles, a trip of 100, an empty list, a limit of 62, no wind or heating, 60 kWh, 300 Wh/mi, a start of 100%, a reserve of 10%, and 50% at destination.
 - *Right:* 62 mph, arriving with 50%. The box says that the consumption is "At 62 mph, heating off", so the trip takes 30 of the 60 kWh. The ticket's cases 2 and 6 allow an exact fit, and the same numbers in km, with a limit of 100, do work.
 - *Seen:* 61 mph, and "At your limit of 62 mph, the car could arrive with 49% at most, where 50% was asked for."

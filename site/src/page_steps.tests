@@ -77,3 +77,9 @@ pub fn swipe(tab: BrowserTab, target: Str, from: F64, to: F64) {
   tab.finger_move(target, to * box.width, box.height / 2.0)
   tab.finger_up()
 }
+
+pub fn open_phone() -> BrowserTab {
+  tab = open_with_touch()
+  tab.resize(390, 800)
+  tab
+}

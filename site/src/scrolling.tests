@@ -1,0 +1,47 @@
+// A swipe that scrolls a phone's page changes nothing.
+import test_tabs { BrowserTab, css }
+import ./page_steps { enter, headline, open_phone, swipe }
+
+with test_tabs
+
+// Swipes 200 pixels straight up, from a fraction of the target's width.
+fn scroll_from(tab: BrowserTab, target: Str, across: F64) {
+  box = tab.bounding_box(target)
+  (x, y) = (across * box.width, box.height / 2.0)
+  tab.finger_down(target, x, y)
+  top = tab.bounding_box(css("h1")).y
+  tab.finger_move(target, x, y - 200.0)
+  tab.finger_up()
+  expect tab.bounding_box(css("h1")).y < top
+}
+
+test "scrolling from a setting's slider leaves it as it was, and sliding along it doesn't" {
+  tab = open_phone()
+  enter(tab, "Speed limit", "100")
+  scroll_from(tab, "Speed limit slider", 0.95)
+  scroll_from(tab, "Reserve slider", 0.02)
+  for _ in 0..2 {
+    expect tab.value("Speed limit") == "100" and tab.value("Speed limit slider") == "100"
+    expect tab.value("Reserve") == "10" and tab.value("Reserve slider") == "10"
+    expect headline(tab).starts_with("Cruise at 100 km/h.")
+    expect headline(tab).ends_with("6 h 29 min.")
+    tab.reload()
+  }
+
+  swipe(tab, "Speed limit slider", 0.33, 0.99)
+  expect tab.value("Speed limit") == "200"
+}
+
+test "scrolling from the chart or its slider keeps the itinerary, and a tap picks a speed" {
+  tab = open_phone()
+  for target in [css("#speed-chart"), "Speed to look at"] {
+    scroll_from(tab, target, 0.95)
+    expect tab.texts(css(".journey h2")) == ["The journey at 124 km/h Best"]
+
+    // The destination has a row too.
+    expect tab.count(css(".itinerary tbody tr")) == 4 + 1
+  }
+
+  tab.tap(css("#speed-chart"))
+  expect tab.texts(css(".journey h2"))[0].starts_with("The journey at 125 km/h")
+}

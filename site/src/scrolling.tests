@@ -1,6 +1,9 @@
 // A swipe that scrolls a phone's page changes nothing.
 import test_tabs { BrowserTab, css }
+import ./link
 import ./page_steps { enter, headline, open_phone, swipe }
+import ./samples { three_chargers }
+import ./trip { Trip }
 
 with test_tabs
 
@@ -44,4 +47,36 @@ test "scrolling from the chart or its slider keeps the itinerary, and a tap pick
 
   tab.tap(css("#speed-chart"))
   expect tab.texts(css(".journey h2"))[0].starts_with("The journey at 125 km/h")
+}
+
+// Where the finger goes, in pixels from where it came down.
+const scrolls: List<List<(F64, F64)>> = [
+  [(0.0, -80.0)],
+  [(60.0, 60.0)],
+  [(-9.0, 0.0), (-9.0, -80.0)],
+  [(0.0, 40.0), (-120.0, 40.0)],
+]
+
+// The curve's chart is left out, since a finger there drags its points and never scrolls.
+const controls = ":is(input, button, select, textarea, svg[role=img]):not(#curve-chart)"
+
+test "no scroll changes anything, whichever control it starts on and however the finger strays" {
+  set_time_limit(120s)
+  (section, stray) = (each("Trip", "Car and curve", "Stops"), each(0..scrolls.size))
+  tab = open_phone()
+
+  // A figure that's shown in other units would change even if its slider were put back.
+  tab.visit("/?{link.write(Trip { ..three_chargers, units: :miles })}")
+  tab.tap(section)
+  tab.type("Speed to look at", "55")
+  (before, page) = (tab.screen(), css(".page"))
+  origin = tab.bounding_box(page)
+
+  for box in tab.bounding_boxes(css("main {controls}")) {
+    (x, y) = (box.x - origin.x + 0.8 * box.width, box.y - origin.y + box.height / 2.0)
+    tab.finger_down(page, x, y)
+    for (across, down) in scrolls[stray] { tab.finger_move(page, x + across, y + down) }
+    tab.finger_up()
+    expect tab.screen() == before
+  }
 }

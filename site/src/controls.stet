@@ -6,6 +6,7 @@ import ./charger_list { ChargerList, RoadChooser }
 import ./curve_editor { CurveEditor }
 import ./number_field { NumberField, OptionalNumberField }
 import ./settings { Setting, destination_scale }
+import ./slider { Slider }
 import ./state
 import ./trip { Trip }
 import ./verdict { Reminder }
@@ -117,15 +118,14 @@ view Dial(setting: Setting) {
         "Rounded from {@entered.amount} {setting.scale(@entered.units).unit}"
       </small>
     }
-    <input
-      type="range"
+    <Slider
       aria-label="{setting.label} slider"
       aria-valuetext="{@scale.write(@current)} {@scale.unit}"
       min={@scale.low.ceil_div(setting.step) * setting.step}
       max={@scale.high}
       step={setting.step}
-      value={@current}
-      on.input={state.set(setting, value)}
+      current={@current}
+      on.slide={state.set(setting, value)}
     />
   </div>
 }

@@ -49,12 +49,11 @@ test "scrolling from the chart or its slider keeps the itinerary, and a tap pick
   expect tab.texts(css(".journey h2"))[0].starts_with("The journey at 125 km/h")
 }
 
-// Where the finger goes, in pixels from where it came down.
+// Where the finger goes, in pixels inward and downward from where it came down.
 const scrolls: List<List<(F64, F64)>> = [
-  [(0.0, -80.0)],
   [(60.0, 60.0)],
-  [(-9.0, 0.0), (-9.0, -80.0)],
-  [(0.0, 40.0), (-120.0, 40.0)],
+  [(9.0, 0.0), (9.0, -80.0)],
+  [(0.0, 40.0), (120.0, 40.0)],
 ]
 
 // The curve's chart is left out, since a finger there drags its points and never scrolls.
@@ -74,9 +73,41 @@ test "no scroll changes anything, whichever control it starts on and however the
 
   for box in tab.bounding_boxes(css("main {controls}")) {
     (x, y) = (box.x - origin.x + 0.8 * box.width, box.y - origin.y + box.height / 2.0)
+    tab.scroll_by(page, 0.0, tab.bounding_box(page).y + y - 400.0)
     tab.finger_down(page, x, y)
-    for (across, down) in scrolls[stray] { tab.finger_move(page, x + across, y + down) }
+    inward = if x < origin.width / 2.0 { 1.0 } else { -1.0 }
+    for (across, down) in scrolls[stray] { tab.finger_move(page, x + inward * across, y + down) }
     tab.finger_up()
     expect tab.screen() == before
+  }
+}
+
+test "after a scroll, a slider still takes a tap, a key or the mouse" {
+  (tab, slider) = (open_phone(), "Reserve slider")
+  scroll_from(tab, slider, 0.9)
+  tab.tap(slider)
+  expect tab.value("Reserve") == "25"
+
+  tab.finger_down(slider, 5.0, 5.0)
+  tab.cancel_touch()
+  tab.press_in(slider, "right")
+  expect tab.value("Reserve") == "26"
+
+  scroll_from(tab, slider, 0.9)
+  tab.point_at(slider, 2.0, 5.0)
+  tab.pointer_down()
+  expect tab.value("Reserve") == "0"
+}
+
+test "a finger that slides sideways is followed before it lifts" {
+  tab = open_phone()
+  for (target, box, wanted) in [
+    (css("#speed-chart"), "Speed to look at", "160"),
+    ("Reserve slider", "Reserve", "50"),
+  ] {
+    tab.finger_down(target, 100.0, 5.0)
+    tab.finger_move(target, tab.bounding_box(target).width - 1.0, 15.0)
+    expect tab.value(box) == wanted
+    tab.finger_up()
   }
 }

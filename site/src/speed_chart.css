@@ -2,7 +2,7 @@
 .speed-chart > header { margin-bottom: 1.25rem; }
 p { margin: 0.2rem 0 -0.4rem 3.25rem; color: var(--muted-foreground); font-size: 0.8rem; text-align: center; }
 .speed-chart :global(#speed-chart) { cursor: crosshair; touch-action: pan-y; }
-input { display: block; width: calc(100% - 4rem + 8px); margin: 0 0 0 calc(3.25rem - 4px); }
+.speed-chart > :global(input) { display: block; width: calc(100% - 4rem + 8px); margin: 0 0 0 calc(3.25rem - 4px); }
 
 .time { fill: none; stroke: var(--foreground); stroke-width: 2.25; }
 

@@ -1,7 +1,9 @@
 // The jagged line of journey time against speed, where any speed can be picked for a closer look.
 import ./axis
 import ./chart { Chart, Stretched }
+import ./gesture { Gesture }
 import ./plan { Plan }
+import ./slider { Slider }
 import ./speed_plot { Band, Span, SpeedPlot }
 import ./state
 import ./sweep { Trial }
@@ -28,14 +30,13 @@ pub view SpeedChart() {
       </div>
     </header>
     <Drawing/>
-    <input
-      type="range"
+    <Slider
       aria-label="Speed to look at"
       aria-valuetext={wording.outcome(state.shown, state.trip)}
       min={@plot.slowest}
       max={state.trip.top_speed()}
-      value={Int(state.shown.speed)}
-      on.input={state.pick(value)}
+      current={state.shown.speed}
+      on.slide={state.pick(value)}
     />
     <p>"Slide, or click the chart, to see the journey at another speed."</p>
   </section>
@@ -45,13 +46,13 @@ view Drawing() {
   // It keeps the pointer's place and not its speed, since the chart can change under a resting
   // mouse.
   var pointer_at: F64? = none
-  var is_dragging = false
+  var drag: Gesture? = none
   live hovered = @pointer_at.map(fraction => @plot.speeds.value_at(fraction))
 
   fn follow(pointer: PointerEvent) {
     fraction = pointer.x / max(pointer.width, 1.0)
     @pointer_at = fraction
-    if @is_dragging { state.pick(@plot.speeds.value_at(fraction)) }
+    if @drag is some(:direct) { state.pick(@plot.speeds.value_at(fraction)) }
   }
 
   <Chart
@@ -59,13 +60,17 @@ view Drawing() {
     x_ticks={@plot.speed_ticks}
     y_ticks={@plot.time_ticks}
     id="speed-chart"
-    on.pointerdown={@is_dragging = event.button == 0}
-    on.pointermove={follow(event)}
-    on.pointerup={
+    on.pointerdown={@drag = if event.button == 0 { Gesture(event) } else { none }}
+    on.pointermove={
+      @drag = @drag.map(gesture => gesture.after_move(event))
       follow(event)
-      @is_dragging = false
     }
-    on.pointercancel={@is_dragging = false}
+    on.pointerup={
+      if @drag is not none { @drag = :direct }
+      follow(event)
+      @drag = none
+    }
+    on.pointercancel={@drag = none}
     on.pointerleave={@pointer_at = none}
   >
     <pattern

@@ -205,3 +205,32 @@ test "a paste with a bad line adds nothing, and keeps its text to be mended" {
   tab.click("Add these")
   expect listed(tab).size == 9 and listed(tab)[..3] == as_entered
 }
+
+test "a line whose numbers could be misread is refused, and its text is kept" {
+  distance = "its distance has to be a whole number from 1 to 3000"
+  extra_number = "it has a number before its distance and power. A number can't have a comma in "
+    + "it, and if this one is part of the name, put tabs between the fields"
+  tab = open_list(three_chargers)
+  for (line, why) in [
+    ("Mill\t1,200\t150", "{distance}, not “1,200”"),
+    ("Mill\t200,5\t150", "{distance}, not “200,5”"),
+    ("Mill\t100\t150\t20", "it has more than three fields between its tabs"),
+    ("Mill, 1,200, 150", extra_number),
+    ("Mill, 100, 150, 20", extra_number),
+  ] {
+    tab.type("Paste chargers", "")
+    tab.paste("Paste chargers", line)
+    tab.click("Add these")
+    expect listed(tab) == as_entered and tab.value("Paste chargers") == line
+    expect tab.texts(css(".problem")) == ["Nothing was added. Line 1: {why}."]
+  }
+}
+
+test "a pasted name may have commas, be a number, or be left out" {
+  tab = open_list(Trip { ..three_chargers, chargers: [] })
+  lines = ["Fish & Chips, Dock Road, 145, 300", "Inn, 12\t200\t50", "7, 250, 150", "300, 60"]
+  tab.paste("Paste chargers", lines.join("\n"))
+  tab.click("Add these")
+  expect listed(tab)
+    == ["Fish & Chips, Dock Road|145|300|0", "Inn, 12|200|50|0", "7|250|150|0", "|300|60|0"]
+}

@@ -53,3 +53,31 @@ test "any list that's written as lines reads back" (listed: Chargers, uses_tabs:
   lines = wanted.map(it => "{it.name}{between}{it.distance.amount}{between}{it.power}")
   expect read_pasted(lines.join("\n"), example) == wanted
 }
+
+// The ways that a spreadsheet may write a number.
+type Style = plain | thousands | decimal_comma | decimal_point
+
+fn written(number: Int, style: Style) -> Text {
+  match style {
+    :plain => "{number}"
+    :thousands => number.with_commas()
+    :decimal_comma => "{number},50"
+    :decimal_point => "{number}.50"
+  }
+}
+
+test "a named row is read as it was meant or else refused, however its numbers are written" (
+  meant: Charger,
+) {
+  name = each("Mill", "", "7", "Fish & Chips, Dock Road")
+  between = each("\t", ",", ", ")
+  figures = [written(meant.distance.amount, each(Style.all)), written(meant.power, each(Style.all))]
+  more = each("", "{between}{meant.extra_minutes}", "{between}20{between}30")
+  line = "{name}{between}{figures.join(between)}{more}"
+
+  if figures == ["{meant.distance.amount}", "{meant.power}"] and more.is_empty() {
+    expect read_pasted(line, example) == [charger(name, meant.distance.amount, meant.power)]
+  } else {
+    expect read_pasted(line, example) fails BadLine { number: 1, .. }
+  }
+}

@@ -29,7 +29,10 @@ It's written in Stet, whose pages are experimental. It needs no server, and has 
 - **Each has** a name of up to 40 characters (Unicode code points), which may be empty; a whole distance from the start, from 1 to 3,000 km (1,864 miles), which keeps the units it was entered in; a power from 10 to 400 kW; 0 to 120 extra minutes; and an "Out of service" switch. The list stays in the order that it was entered. A bad entry is turned down, as in any box.
 - **"Add a charger"** adds one of 150 kW, 50 km or miles beyond the last in the list, to be edited. It counts at once.
 - **One at or past the destination** stays listed, is marked as unused, and is ignored.
-- **Pasted lines** have a name, a distance and a power, in the units shown, between commas or tabs. The last two fields are the numbers, and all before them is the name, so a number can't have a comma in it: `Mill, 1,200, 150` is "Mill, 1" at 200. Blank lines are skipped, but count when lines are numbered. If a line is bad, or the list would pass 60, nothing is added, the text is kept, and the page says which line and why.
+- **Pasted lines** have a name, a distance and a power, in the units shown, between commas or tabs. The name may be left out. Blank lines are skipped, but count when lines are numbered. If a line is bad, or the list would pass 60, nothing is added, the text is kept, and the page says which line and why.
+  - **A line with a tab is split only at tabs,** and is bad if it has more than three fields, empty ones included. So its name may have commas, but no tab. A number can't have a comma in it.
+  - **Any other line is split at commas.** The last two fields are the numbers, and all before them is the name. It's bad if it has four or more fields and the third from the end is a number, whole or not, as in `Mill, 1,200, 150` or `Mill, 100, 150, 20`. So a name such as "Inn, 12" needs tabs.
+  - **Those rules can't catch every slip.** Three fields are always a name, a distance and a power, so `1,200, 150` is "1" at 200, `Mill 1,200, 150` is "Mill 1" at 200, and `100, 150, 20` is "100" at 150. And a figure with its unit isn't a number, so `Mill, 100 km, 150, 20` is "Mill, 100 km" at 150.
 - **A stop** charges along the car's curve, capped by that charger's power. Its extra minutes count as stopping, on top of the time lost per stop, and only if the car stops there. Of chargers that share a place, a plan uses at most one.
 - **For an impossible speed,** the page names the first gap that fails by its two ends, with the percent it takes and the percent there is above the reserve. If no speed works, it does that for the thriftiest.
 - **The itinerary** gives each stop's name and power, and calls one with no name "Stop 2". On a phone its rows are cards. The battery chart marks the chargers before the destination, and those out of service look different.

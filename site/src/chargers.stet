@@ -41,12 +41,31 @@ pub fn read_pasted(text: Str, trip: Trip) -> List<Charger> fails BadLine {
 }
 
 fn read_line(line: Str, number: Int, units: Units) -> Charger fails BadLine {
-  (some(rest), power) = cut_last_field(line)
+  separator: u8 = if line.has('\t') { '\t' } else { ',' }
+  (rest, some(power)) = line.cut_last(separator)
     else fail BadLine { number, why: "it needs a distance and a power, after commas or tabs" }
-  (name, distance) = cut_last_field(rest)
+  (name, distance) = match rest.cut_last(separator) {
+    (before, some(last)) => (before, last)
+    (only, none) => ("", only)
+  }
+
+  // A comma in a number, or a column too many, would push the real distance into the name.
+  if name.cut_last(separator).1 is some(third_from_end) {
+    if separator == '\t' {
+      fail BadLine { number, why: "it has more than three fields between its tabs" }
+    }
+
+    if unicode.trim(third_from_end).to_float() is not none {
+      fail BadLine {
+        number,
+        why: "it has a number before its distance and power. A number can't have a comma in it, "
+          + "and if this one is part of the name, put tabs between the fields",
+      }
+    }
+  }
 
   Charger {
-    name: Name.of(unicode.trim(name else ""))
+    name: Name.of(unicode.trim(name))
       else fail BadLine { number, why: "its name has to be {name_rule}" },
     distance: Figure {
       amount: read_field(distance, "distance", distance_scale(units), number),
@@ -54,12 +73,6 @@ fn read_line(line: Str, number: Int, units: Units) -> Charger fails BadLine {
     },
     power: read_field(power, "power", power_scale, number),
   }
-}
-
-// What comes before the last comma or tab, if there is one, and what comes after it.
-fn cut_last_field(line: Str) -> (Str?, Str) {
-  at = line.bytes.find_last_where(byte => byte is ',' | '\t') else return (none, line)
-  (line[..at], line[at + 1..])
 }
 
 fn read_field(text: Str, label: Str, scale: Scale, number: Int) -> Int fails BadLine {

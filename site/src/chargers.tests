@@ -7,11 +7,16 @@ fn refusal(text: Str, given: Trip = example) -> Text {
 }
 
 test "the last two fields are the numbers, and all before them is the name" {
-  text = "Mill\t100\t150\r\n\r\n \t\u{a0}\nA1, 7,\tExit 2 ,200\t30\n,300,60\n310, 22"
+  text = "Mill\t100\t150\r\n\r\n \t\u{a0}\nA1, 7, Exit 2 ,200,30\n,300,60\n310, 22"
   expect read_pasted(text, example) == [
-    charger("Mill", 100, 150), charger("A1, 7,\tExit 2", 200, 30), charger("", 300, 60),
+    charger("Mill", 100, 150), charger("A1, 7, Exit 2", 200, 30), charger("", 300, 60),
     charger("", 310, 22),
   ]
+}
+
+test "a line with no name can't tell a stray number from one" {
+  expect read_pasted("1,200, 150\n100\t150\t20", example)
+    == [charger("1", 200, 150), charger("100", 150, 20)]
 }
 
 test "distances are in the units shown" {
@@ -29,6 +34,13 @@ test "the first bad line is named, with blank ones counted, and what's wrong wit
     ("Mill, 99.5, 150", "its distance has to be a whole number from 1 to 3000, not “99.5”"),
     ("Mill, 100, 9", "its power has to be a whole number from 10 to 400, not “9”"),
     ("7\t100\t", "its power has to be a whole number from 10 to 400, not “”"),
+    ("Mill, 100\t150", "its distance has to be a whole number from 1 to 3000, not “Mill, 100”"),
+    (
+      "A1, 7,\tExit 2 ,200\t30",
+      "its distance has to be a whole number from 1 to 3000, not “Exit 2 ,200”",
+    ),
+    ("Mill\t100\t150\t", "it has more than three fields between its tabs"),
+    ("Mill\tDock Road\t100\t150", "it has more than three fields between its tabs"),
     ("{"é".repeat(41)}, 100, 150", "its name has to be 40 characters or fewer"),
   ] {
     expect refusal("Ford, 200, 30\n\n{line}\nbad") == "3: {why}"
@@ -46,11 +58,19 @@ test "the line that would take the list past sixty is named" {
 
 test "any list that's written as lines reads back" (listed: Chargers, uses_tabs: Bool) {
   wanted = listed.map(it => {
-    charger(unicode.trim(it.name.replace("\n", " ")), it.distance.amount, it.power)
+    charger(
+      unicode.trim(it.name.replace("\n", " ").replace("\t", " ")),
+      it.distance.amount,
+      it.power,
+    )
   })
 
-  between = if uses_tabs { "\t" } else { ", " }
-  lines = wanted.map(it => "{it.name}{between}{it.distance.amount}{between}{it.power}")
+  lines = wanted.map(it => {
+    needs_tabs = unicode.trim(it.name.cut_last(',').1 else "").to_float() is not none
+    between = if uses_tabs or needs_tabs { "\t" } else { ", " }
+    "{it.name}{between}{it.distance.amount}{between}{it.power}"
+  })
+
   expect read_pasted(lines.join("\n"), example) == wanted
 }
 

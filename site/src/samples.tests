@@ -49,6 +49,12 @@ pub const three_chargers = Trip {
   chargers: [charger("Heath", 300, 60), charger("Mill", 100, 150), charger("Ford", 200, 30)],
 }
 
+// The same, listed in the order that the car comes to them.
+pub const mill_ford_heath = Trip {
+  ..three_chargers,
+  chargers: three_chargers.chargers.sorted_by(it => it.distance.amount),
+}
+
 // Moves each number onto its box's scale, to make a trip that could have been entered.
 pub fn on_scales(given: Trip) -> Trip {
   var entered = copy given

@@ -1,6 +1,8 @@
-import test_tabs { BrowserTab, open_tab, wait }
-import ./page_steps { headline, listed, open_list }
+import test_tabs { BrowserTab, css, open_tab, wait }
+import ./link
+import ./page_steps { headline, listed, open_list, open_phone }
 import ./samples { mill_ford_heath }
+import ./trip { Trip, example }
 
 with test_tabs
 
@@ -26,4 +28,38 @@ test "a double click removes one of the curve's points" {
   double_click_in_place(tab, "Remove point 1")
   expect [1, 2, 3].map(it => tab.value("Point {it}'s charge")) == ["30", "55", "80"]
   expect not tab.is_visible("Remove point 4")
+}
+
+type Press = double_click | double_tap | held_key
+
+fn make(tab: BrowserTab, press: Press, target: Str) {
+  match press {
+    :double_click => tab.double_click(target)
+    :double_tap => {
+      tab.tap(target)
+      box = tab.bounding_box(target)
+      wait(150ms)
+      tab.finger_down(target, box.width / 2.0 + 4.0, box.height / 2.0)
+      tab.finger_up()
+    }
+    :held_key => {
+      tab.focus(target)
+      tab.key_down("enter")
+      tab.key_repeat("enter")
+      tab.key_up("enter")
+    }
+  }
+}
+
+test "however a × is pressed, the trip loses that row and nothing else" {
+  (press, is_charger, index) = (each(Press.all), each(true, false), each(0, 1))
+  var wanted = Trip { ..mill_ford_heath, car: example.car }
+  tab = open_phone()
+  tab.visit("/?{link.write(wanted)}")
+  tab.click(if is_charger { "Stops" } else { "Car and curve" })
+  wait(1s)
+  make(tab, press, "Remove {if is_charger { "charger" } else { "point" }} {index + 1}")
+
+  if is_charger { _ = wanted.chargers.remove(index) } else { _ = wanted.car.curve.remove(index) }
+  expect tab.stored(:session, "trip") == link.write(wanted)
 }

@@ -22,6 +22,7 @@ It's written in Stet, whose pages are experimental. It needs no server, and has 
 - **One trip is remembered.** A trip that's reset or displaced can be brought back only until its notice goes, or the page is left.
 - **Undo brings back the whole earlier trip,** its limit and its chargers included, over anything that was entered since.
 - **A swipe that scrolls changes no setting, nor the speed that's being looked at,** wherever it starts. A finger on a slider or on the chart of journey time counts once it has slid sideways, or has lifted without scrolling. On the charging curve it drags the points, and doesn't scroll.
+- **A × removes one charger, or one point of the curve,** even at a double click, a double tap or a held key.
 
 ### A list of chargers
 
@@ -80,6 +81,7 @@ They all count energy by the formula under "What it assumes", **rounded up** by 
 - That switching units changes nothing that was entered. Generated trips are typed in a mix of units, and the itinerary is driven along the road that was entered.
 - That a typed number counts once you've gone on to anything else, by touch too.
 - That scrolling changes nothing, with slanting and crooked swipes from each control on Chromium's emulated touch screen. No real phone has been tried.
+- That a × removes only its own row.
 - That each tab keeps its trip, and that a displaced one is offered back, through generated runs in two tabs.
 - That the page shows the proved figures. The answer, the sum, the itinerary and the table of speeds are read back on generated trips, in both units and on both kinds of road. That includes the gap that's named, what the car arrives with, and the most that it could.
 - Entering and unsetting the charge at destination, keeping it through links, reloads, Reset and Undo, and choosing which reason and which speed to give when it can't be met.

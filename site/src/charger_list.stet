@@ -2,6 +2,7 @@
 import icons { Icon }
 import ./chargers { distance_scale, extra_scale, power_scale }
 import ./number_field { EntryBox, NumberField }
+import ./remove_button { RemoveButton }
 import ./state
 import ./trip { Charger, Figure, Name, Road, max_chargers }
 
@@ -146,13 +147,13 @@ view ChargerRow(index: Int, charger: Charger) {
           "Rounded from {charger.distance.amount} {charger.distance.units.distance}"
         </small>
       }
-      <button
-        class="ghost icon small"
+      <RemoveButton
+        id="remove-charger-{index}"
+        class="small"
         aria-label="Remove charger {index + 1}"
-        on.click={state.remove_charger(index)}
-      >
-        <Icon name={icons.x}/>
-      </button>
+        rows={@listed.size}
+        on.remove={state.remove_charger(index)}
+      />
     </div>
   </li>
 }

@@ -88,10 +88,11 @@ fn written(number: Int, style: Style) -> Text {
 
 test "a named row is read as it was meant or else refused, however its numbers are written" (
   meant: Charger,
+  styles: (Style, Style),
 ) {
   name = each("Mill", "", "7", "Fish & Chips, Dock Road")
   between = each("\t", ",", ", ")
-  figures = [written(meant.distance.amount, each(Style.all)), written(meant.power, each(Style.all))]
+  figures = [written(meant.distance.amount, styles.0), written(meant.power, styles.1)]
   more = each("", "{between}{meant.extra_minutes}", "{between}20{between}30")
   line = "{name}{between}{figures.join(between)}{more}"
 

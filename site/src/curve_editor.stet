@@ -6,6 +6,7 @@ import ./charging { Timetable }
 import ./curve_plot { CurvePlot, percent_scale, power_scale }
 import ./minutes
 import ./number_field { NumberField }
+import ./remove_button { RemoveButton }
 import ./state
 import ./trip { Point, max_points }
 import ./wording
@@ -105,13 +106,12 @@ view PointRow(index: Int, point: Point) {
       scale={power_scale}
       on.change={state.set_point(index, Point { ..point, power: value })}
     />
-    <button
-      class="ghost icon"
+    <RemoveButton
+      id="remove-point-{index}"
       aria-label="Remove point {index + 1}"
       disabled={@curve.size == 1}
-      on.click={state.remove_point(index)}
-    >
-      <Icon name={icons.x}/>
-    </button>
+      rows={@curve.size}
+      on.remove={state.remove_point(index)}
+    />
   </li>
 }

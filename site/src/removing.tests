@@ -63,3 +63,11 @@ test "however a × is pressed, the trip loses that row and nothing else" {
   if is_charger { _ = wanted.chargers.remove(index) } else { _ = wanted.car.curve.remove(index) }
   expect tab.stored(:session, "trip") == link.write(wanted)
 }
+
+test "the keys stay on the × in the same place, and each press of Enter counts" {
+  tab = open_list(mill_ford_heath)
+  tab.press_in("Remove charger 2", "enter")
+  expect tab.is_focused("Remove charger 2")
+  tab.press("enter")
+  expect listed(tab) == ["Mill|100|150|0"] and tab.is_focused("Listed chargers")
+}

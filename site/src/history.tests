@@ -1,5 +1,5 @@
 // The browser's Back, Forward and Reload.
-import test_tabs { BrowserTab, open_tab }
+import test_tabs { BrowserTab, css, open_tab }
 import ./link
 import ./page_steps { enter }
 import ./samples { mill_ford_heath }
@@ -52,4 +52,62 @@ test "a reload keeps the trip of a page that the browser has restored as it was 
   expect tab.value("Trip length") == "777"
   tab.reload()
   expect tab.value("Trip length") == "777"
+}
+
+type Step = change | visit(Link) | back | forward | reload
+type Steps = List<Step> where it.size <= 5
+
+table Link  | address: Str {
+  whole     | with_ford
+  shorter   | without_ford
+  cut_short | with_ford.first_bytes(with_ford.size - 30)
+}
+
+// What tells one of these trips from another.
+fn showing(tab: BrowserTab) -> (Text, List<Text>) {
+  (tab.value("Trip length"), tab.texts(css(".dials > button")))
+}
+
+test "wherever the history leads, a link has its trip, a change is kept, and a reload swaps nothing" (
+  steps: Steps,
+) {
+  tab = open_tab(with_ford)
+  tab.visit(without_ford)
+  var behind = 1, ahead = 0
+  var changed: (Text, List<Text>)? = none
+
+  for i, step in steps {
+    match step {
+      :change => {
+        enter(tab, "Trip length", "{10 + i}")
+        changed = showing(tab)
+      }
+      :visit(to) if to.address != tab.address() => {
+        tab.visit(to.address)
+        (behind, ahead) = (behind + 1, 0)
+      }
+      :back if behind > 0 => {
+        tab.back()
+        (behind, ahead) = (behind - 1, ahead + 1)
+      }
+      :forward if ahead > 0 => {
+        tab.forward()
+        (behind, ahead) = (behind + 1, ahead - 1)
+      }
+      :reload => tab.reload()
+      else => {}
+    }
+
+    if tab.address() == with_ford {
+      expect shows(tab, 400, 3)
+    } else if tab.address() == without_ford {
+      expect shows(tab, 400, 2)
+    } else if changed is some(own) {
+      expect showing(tab) == own
+    }
+  }
+
+  before = showing(tab)
+  tab.reload()
+  expect showing(tab) == before
 }

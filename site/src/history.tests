@@ -111,3 +111,18 @@ test "wherever the history leads, a link has its trip, a change is kept, and a r
   tab.reload()
   expect showing(tab) == before
 }
+
+test "a reload keeps the trip that shows under a damaged link" {
+  tab = open_tab(with_ford)
+  tab.visit(Link.cut_short.address)
+  tab.reload()
+  expect shows(tab, 400, 3)
+}
+
+test "a change to a link's trip stays, though it can't be saved over the tab's earlier one" {
+  tab = open_tab("/")
+  tab.visit(with_ford)
+  tab.set_storage_full(true)
+  enter(tab, "Trip length", "300")
+  expect shows(tab, 300, 3)
+}

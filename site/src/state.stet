@@ -24,24 +24,33 @@ fn saved_trip(area: page.StorageArea) -> Trip? { link.read(try Storage.get(area,
 // If the browser won't save it, the page still works, and only forgets the trip when it's left.
 fn save_trip(area: page.StorageArea) -> Bool { Storage.set(area, storage_key, link.write(@trip)) }
 
-// A tab's first trip is its own too. If that came from a link, the address keeps it.
-task keep_first_trip {
-  if link.read(address_query()) is none { _ = save_trip(:session) }
-}
-
-// A browser doesn't load the page again for a link that differs only in its fragment.
-task follow_link {
+// The page isn't loaded again for a link that differs only in its fragment, or for Back and Forward
+// between such addresses. What it shows still has to be what a reload would find.
+task follow_address {
   restart on router.url
 
   query = address_query()
-  if link.read(query) is some(linked) {
-    if linked != @trip { (@trip, @picked) = (linked, none) }
-  } else if link.mentions_trip(query) {
+  linked = link.read(query)
+  if router.arrival == :back_forward {
+    found = linked else saved_trip(:session) else @trip
+    if found != @trip { (@trip, @picked) = (found, none) }
+  }
+
+  if linked is not none { return }
+  if link.mentions_trip(query) {
     toasts.show(
       "That link is incomplete or damaged, so this isn't its trip.",
       kind: :error,
       duration: 0s,
     )
+  }
+
+  // With no trip in the address, the one that's showing is the tab's own. Back can also restore
+  // this page as it was left, after a later one has saved over that.
+  _ = save_trip(:session)
+  loop {
+    await Window.wait_for(["pageshow", "visibilitychange"])
+    if Window.is_visible() { _ = save_trip(:session) }
   }
 }
 

@@ -1,4 +1,4 @@
-import test_tabs { BrowserTab, open_tab }
+import test_tabs { BrowserTab, css, in_row, open_tab }
 import ./link
 import ./page_steps { enter }
 import ./trip { Trip, example, in_km }
@@ -53,4 +53,39 @@ test "whatever two tabs do, each keeps its trip, and a change offers back any th
   }
 
   expect length_in(open_tab("/")) == remembered
+}
+
+fn link_of(length: Int) -> Text {
+  "/?{link.write(Trip { ..example, distance: in_km(length) })}"
+}
+
+fn offers(tab: BrowserTab) -> List<Text> {
+  tab.texts(css(".toast", showing: "Bring it back")).map(it => Text(it.cut('.').0))
+}
+
+fn offer_of(length: Str) -> Text { "This trip is now saved in place of your {length} trip" }
+
+// Presses a button of the offer that gives this length.
+fn answer(tab: BrowserTab, length: Str, button: Str) {
+  tab.click(in_row("{offer_of(length)}.", button))
+}
+
+test "a tab keeps its oldest unanswered offer beside its newest, each with its own trip" {
+  first = open_tab("/")
+  enter(first, "Trip length", "777")
+  first.close()
+
+  a = open_tab(link_of(400))
+  enter(a, "Speed limit", "120")
+  b = open_tab(link_of(600))
+  enter(b, "Speed limit", "120")
+  enter(a, "Speed limit", "130")
+  expect offers(a) == [offer_of("777 km"), offer_of("600 km")]
+
+  enter(b, "Trip length", "650")
+  enter(a, "Speed limit", "140")
+  expect offers(a) == [offer_of("777 km"), offer_of("650 km")]
+  answer(a, "777 km", "Bring it back")
+  expect length_in(a) == 777 and a.value("Speed limit") == "160"
+  expect offers(a) == [offer_of("650 km")]
 }

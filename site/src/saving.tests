@@ -1,7 +1,7 @@
-import test_tabs { BrowserTab, css, in_row, open_tab }
+import test_tabs { BrowserTab, css, in_row, open_tab, wait }
 import ./link
 import ./page_steps { enter }
-import ./trip { Trip, example, in_km }
+import ./trip { Figure, Trip, Units, example, in_km }
 
 with test_tabs
 
@@ -88,4 +88,49 @@ test "a tab keeps its oldest unanswered offer beside its newest, each with its o
   answer(a, "777 km", "Bring it back")
   expect length_in(a) == 777 and a.value("Speed limit") == "160"
   expect offers(a) == [offer_of("650 km")]
+}
+
+type Age = oldest | newest
+
+// Another tab has a few trips to save, so some come up twice.
+type Length = Int where 11 <= it <= 15
+type Event = displace(Length) | take_offer(Age) | dismiss(Age)
+type Events = List<Event> where it.size <= 7
+
+test "an offer brings back the trip that it names, and only the newer of two ever gives way" (
+  events: Events,
+  units: Units,
+) {
+  tab = open_tab(link_of(10))
+  var waiting = List<Trip>()
+  for event in [Event.displace(11), Event.displace(12)] + events {
+    match event {
+      :displace(length) => {
+        other = Trip { ..example, units, distance: Figure { amount: length, units } }
+        tab.store(:local, "trip", link.write(other))
+        enter(tab, "Reserve", "20")
+        if not waiting.has(other) {
+          waiting.truncate(1)
+          waiting.push(other)
+        }
+      }
+      :take_offer(age) | :dismiss(age) if not waiting.is_empty() => {
+        chosen = waiting.remove(if age == :oldest { 0 } else { waiting.size - 1 })
+        length = "{chosen.distance.amount} {units.distance}"
+        if event is :dismiss(_) {
+          answer(tab, length, "Dismiss")
+        } else {
+          answer(tab, length, "Bring it back")
+          expect tab.stored(:session, "trip") == link.write(chosen)
+
+          // This lets the notice with Undo go, and moves the tab on to a trip that's not on offer.
+          wait(1m)
+          enter(tab, "Reserve", "20")
+        }
+      }
+      else => {}
+    }
+
+    expect offers(tab) == waiting.map(it => offer_of("{it.distance.amount} {units.distance}"))
+  }
 }

@@ -20,6 +20,7 @@ It's written in Stet, whose pages are experimental. It needs no server, and has 
 - **No speed under 50 km/h (30 mph) is tried,** though one might make a trip that's otherwise impossible. The page names the speeds that it tried.
 - **The lowest limit is 50 km/h (31 mph).** A lower one is turned down with a message, and the earlier limit stays in force.
 - **One trip is remembered.** A trip that's reset or displaced can be brought back only until its notice goes, or the page is left.
+- **An offer to bring a trip back gives that trip's length,** in its own units, and never changes its trip. A tab shows two at most, its oldest unanswered one and its newest, so the trip of any between them is gone. A trip that's on offer already isn't offered twice.
 - **A reload keeps the trip that's showing,** after Back or Forward too, so long as the browser lets the page save. An address with a whole link shows that link's trip, and any other shows the tab's own. If Back restores a page as it was left, the trip on it becomes the tab's own again.
 - **Undo brings back the whole earlier trip,** its limit and its chargers included, over anything that was entered since.
 - **A swipe that scrolls changes no setting, nor the speed that's being looked at,** wherever it starts. A finger on a slider or on the chart of journey time counts once it has slid sideways, or has lifted without scrolling. On the charging curve it drags the points, and doesn't scroll.
@@ -84,7 +85,7 @@ They all count energy by the formula under "What it assumes", **rounded up** by 
 - That scrolling changes nothing, with slanting and crooked swipes from each control on Chromium's emulated touch screen. No real phone has been tried.
 - That a × removes only its own row.
 - That a reload keeps the trip that's showing, through generated runs of links, changes, Back and Forward. A test's browser restores no page as it was left, so the test of that acts it out.
-- That each tab keeps its trip, and that a displaced one is offered back, through generated runs in two tabs.
+- That each tab keeps its trip, and that a displaced one is offered back, through generated runs in two tabs. That an offer brings back the trip that it names, through generated runs of making, taking and dismissing them.
 - That the page shows the proved figures. The answer, the sum, the itinerary and the table of speeds are read back on generated trips, in both units and on both kinds of road. That includes the gap that's named, what the car arrives with, and the most that it could.
 - Entering and unsetting the charge at destination, keeping it through links, reloads, Reset and Undo, and choosing which reason and which speed to give when it can't be met.
 - That with it unset, the page picks the same plan among equally quick ones, and uses the same words, as before there was such a setting. That rests on the tests from then, whose answers haven't changed.

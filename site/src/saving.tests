@@ -1,4 +1,4 @@
-import test_tabs { BrowserTab, css, in_row, open_tab, wait }
+import test_tabs { BrowserTab, css, open_tab, wait }
 import ./link
 import ./page_steps { enter }
 import ./trip { Figure, Trip, Units, example, in_km }
@@ -59,15 +59,17 @@ fn link_of(length: Int) -> Text {
   "/?{link.write(Trip { ..example, distance: in_km(length) })}"
 }
 
+// Oldest first, which is the other way round from the notices.
 fn offers(tab: BrowserTab) -> List<Text> {
-  tab.texts(css(".toast", showing: "Bring it back")).map(it => Text(it.cut('.').0))
+  tab.texts(css(".toast", showing: "Bring it back")).reversed().map(it => Text(it.cut('.').0))
 }
 
 fn offer_of(length: Str) -> Text { "This trip is now saved in place of your {length} trip" }
 
 // Presses a button of the offer that gives this length.
 fn answer(tab: BrowserTab, length: Str, button: Str) {
-  tab.click(in_row("{offer_of(length)}.", button))
+  id = tab.attribute(css(".toast span", text: "{offer_of(length)}."), "id") else panic("no id")
+  tab.click(css("#{id} ~ button", text: button))
 }
 
 test "a tab keeps its oldest unanswered offer beside its newest, each with its own trip" {
@@ -118,7 +120,7 @@ test "an offer brings back the trip that it names, and only the newer of two eve
         chosen = waiting.remove(if age == :oldest { 0 } else { waiting.size - 1 })
         length = "{chosen.distance.amount} {units.distance}"
         if event is :dismiss(_) {
-          answer(tab, length, "Dismiss")
+          answer(tab, length, "×")
         } else {
           answer(tab, length, "Bring it back")
           expect tab.stored(:session, "trip") == link.write(chosen)
@@ -133,4 +135,18 @@ test "an offer brings back the trip that it names, and only the newer of two eve
 
     expect offers(tab) == waiting.map(it => offer_of("{it.distance.amount} {units.distance}"))
   }
+}
+
+test "a double click dismisses one offer, though the other moves into its place" {
+  tab = open_tab(link_of(10))
+  for length in [777, 600] {
+    tab.store(:local, "trip", link.write(Trip { ..example, distance: in_km(length) }))
+    enter(tab, "Reserve", "20")
+  }
+
+  // Measuring moves the test to a real browser, where the notices have places.
+  oldest = tab.bounding_box(css(".toast:last-child"))
+  tab.double_click(css(".toast:last-child .toast-dismiss"))
+  expect offers(tab) == [offer_of("600 km")]
+  expect tab.bounding_box(css(".toast")).overlaps(oldest)
 }

@@ -84,15 +84,27 @@ fn change_to(changed: Trip) {
   if not address_query().is_empty() { router.replace("/") }
 }
 
-// The first change to a link's trip, or to one in an older tab, saves over a trip that isn't on the
-// screen. Nobody asked for that, so the offer stays until it's answered.
-action offer_back(displaced: Trip) {
-  restart if running
+// The trips that are on offer, oldest first.
+var offered: List<Trip> = []
 
-  notice = "This trip is now saved in place of your last one."
-  if await toasts.show_with_button(notice, "Bring it back", duration: 0s) {
-    replace_trip(displaced, "Back to your last trip.")
-  }
+// The first change to a link's trip, or to one in an older tab, saves over a trip that isn't on the
+// screen. Nobody asked for that, so the offer stays until it's answered. But two tabs that are used
+// in turn would pile them up, so the second gives way to the next.
+fn offer_back(displaced: Trip) {
+  if @offered.has(displaced) { return }
+  if @offered.size == 2 { show_offer.stop_for(@offered.remove(1)) }
+  @offered.push(displaced)
+  show_offer(displaced)
+}
+
+action show_offer(displaced: Trip) {
+  skip if running for displaced
+
+  length = "{Setting.distance.of(displaced)} {displaced.units.distance}"
+  notice = "This trip is now saved in place of your {length} trip."
+  is_taken = await toasts.show_with_button(notice, "Bring it back", duration: 0s)
+  @offered.retain(it => it != displaced)
+  if is_taken { replace_trip(displaced, "Back to your last trip.") }
 }
 
 // A whole trip would be tiresome to enter again, so replacing it can be undone.

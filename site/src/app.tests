@@ -1,6 +1,8 @@
 import test_tabs { css, open_tab }
+import ./link
 import ./page_steps { enter, headline, open_list, open_short_trip, open_steady_trip }
-import ./samples { three_chargers }
+import ./samples { mill_ford_heath, three_chargers }
+import ./trip { Car, Trip, in_km }
 
 with test_tabs
 
@@ -113,4 +115,43 @@ test "no run of clicks and keys breaks the page" {
 test "nor does any that starts on a list of chargers" {
   set_time_limit(120s)
   open_list(three_chargers).run_random_steps(80)
+}
+
+test "the advice for an impossible trip has a fuller start just where that's what it lacks" {
+  steady = mill_ford_heath
+  small_car = Car { ..steady.car, battery: 200 }
+  (given, advice) = each(
+    (
+      Trip { ..steady, start_charge: 20 },
+      "Try a fuller start, a charger in that gap, a smaller reserve or less heating.",
+    ),
+    (Trip { ..steady, start_charge: 8 }, "Try a fuller start or a smaller reserve."),
+    (
+      Trip {
+        ..steady,
+        distance: in_km(30),
+        chargers: [],
+        start_charge: 40,
+        destination_charge: 60,
+      },
+      "Try a fuller start, a smaller charge at destination, less heating or a charger nearer the end.",
+    ),
+    (
+      Trip { ..steady, distance: in_km(600), chargers: [steady.chargers[0]], start_charge: 80 },
+      "Try a charger in that gap, a smaller reserve or less heating.",
+    ),
+    (
+      Trip { ..steady, distance: in_km(600), road: :even, spacing: in_km(300), car: small_car },
+      "Try a smaller reserve, less heating or closer chargers.",
+    ),
+    (
+      Trip { ..steady, road: :even, start_charge: 20 },
+      "Try a fuller start, a smaller reserve, less heating or closer chargers.",
+    ),
+    (Trip { ..steady, road: :even, start_charge: 10 }, "Try a fuller start or a smaller reserve."),
+  )
+
+  tab = open_tab("/?{link.write(given)}")
+  expect tab.texts(css(".verdict h2, .verdict .muted"))
+    == ["Impossible from 50 to 100 km/h", advice]
 }

@@ -1,4 +1,4 @@
-import ./samples { charger, simple_trip, three_chargers }
+import ./samples { charger, on_scales, simple_trip, three_chargers }
 import ./trip { in_km }
 
 fn about(given: Trip, say: fn(Sweep, Plan) -> Text?) -> Text? {
@@ -90,4 +90,23 @@ test "the gap that's named is the first to fail, though a later one is longer" {
   expect shortfall(Trip { ..given, start_charge: 5, units: :miles }, 62)
     == "At 62 mph the gap from the start to the charger at 62 mi takes 40% of the battery, and you "
       + "start at 5%, which leaves nothing above your 10% reserve."
+}
+
+test "a fuller start is advised just when it would bring the trip nearer to working" (drawn: Trip) {
+  var given = on_scales(drawn)
+  given.start_charge = each(given.start_charge, given.reserve, given.reserve + 20, 99, 100)
+  given.distance = each(given.distance, in_km(30))
+  given.destination_charge = each(given.destination_charge, some(90))
+  for speed in slowest_tried(given)..=given.top_speed() {
+    if Route(given, speed).is_possible() { return }
+  }
+
+  swept = Sweep(given)
+  (full, speed) = (Trip { ..given, start_charge: 100 }, thriftiest(swept))
+  would_help = Route(full, speed).is_possible() or shortfall(full, speed) != why_impossible(swept)
+  expect remedies(swept).contains("a fuller start") == would_help
+
+  // With nothing to spend, no charger is near enough and no heater low enough.
+  expect (remedies(swept) == "Try a fuller start or a smaller reserve.")
+    == (given.start_charge <= given.reserve)
 }

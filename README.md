@@ -18,6 +18,7 @@ It's written in Stet, whose pages are experimental. It needs no server, and has 
 ## How it behaves
 
 - **No speed under 50 km/h (30 mph) is tried,** though one might make a trip that's otherwise impossible. The page names the speeds that it tried.
+- **If no speed works, a fuller start is advised** just when the start is under 100%, and at the thriftiest speed either the first gap fails, or the charge at destination does with no working charger on the way. With a start at or under the reserve, the advice is only that and a smaller reserve.
 - **The lowest limit is 50 km/h (31 mph).** A lower one is turned down with a message, and the earlier limit stays in force.
 - **One trip is remembered.** A trip that's reset or displaced can be brought back only until its notice goes, or the page is left.
 - **An offer to bring a trip back gives that trip's length,** in its own units, and never changes its trip. A tab shows two at most, its oldest unanswered one and its newest, so the trip of any between them is gone. A trip that's on offer already isn't offered twice.
@@ -88,6 +89,7 @@ They all count energy by the formula under "What it assumes", **rounded up** by 
 - That each tab keeps its trip, and that a displaced one is offered back, through generated runs in two tabs. That an offer brings back the trip that it names, through generated runs of making, taking and dismissing them.
 - That the page shows the proved figures. The answer, the sum, the itinerary and the table of speeds are read back on generated trips, in both units and on both kinds of road. That includes the gap that's named, what the car arrives with, and the most that it could.
 - Entering and unsetting the charge at destination, keeping it through links, reloads, Reset and Undo, and choosing which reason and which speed to give when it can't be met.
+- That a fuller start is advised just when it would bring a trip nearer to working, on generated trips.
 - That with it unset, the page picks the same plan among equally quick ones, and uses the same words, as before there was such a setting. That rests on the tests from then, whose answers haven't changed.
 - Editing the list, reading pasted lines, and keeping the list through links, reloads, Reset and Undo. A list's link is tried with each piece of the list cut out, and each character changed.
 - That the itinerary and the list fit 390 pixels.

@@ -171,12 +171,22 @@ pub fn why_impossible(sweep: Sweep) -> Text { shortfall(sweep.trip, thriftiest(s
 
 // What might make such a trip possible.
 pub fn remedies(sweep: Sweep) -> Text {
-  if Route(sweep.trip, thriftiest(sweep)).failing_gap() is none {
-    return "Try a smaller charge at destination, less heating or a charger nearer the end."
+  trip = sweep.trip
+  if trip.start_charge <= trip.reserve { return "Try a fuller start or a smaller reserve." }
+
+  road = Route(trip, thriftiest(sweep))
+  gap = road.failing_gap()
+  others = match trip.road {
+    _ if gap is none => "a smaller charge at destination, less heating or a charger nearer the end"
+    :even => "a smaller reserve, less heating or closer chargers"
+    :listed => "a charger in that gap, a smaller reserve or less heating"
   }
 
-  match sweep.trip.road {
-    :even => "Try a fuller start, a smaller reserve, less heating or closer chargers."
-    :listed => "Try a charger in that gap, a smaller reserve or less heating."
+  // Once the car has reached a charger, it can fill up, whatever it started with.
+  fails_before_charging = gap.map(it => it.from == 0) else road.sites.is_empty()
+  if fails_before_charging and trip.start_charge < 100 {
+    "Try a fuller start, {others}."
+  } else {
+    "Try {others}."
   }
 }

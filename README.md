@@ -11,10 +11,6 @@ It's written in Stet, whose pages are experimental. It needs no server, and has 
     stet test --thorough --scripts
     stet release                      # writes the site to site/dist
 
-## A question for the owner
-
-**Should a charge at destination that's under the reserve let the car arrive under it?** The ticket's garage with a socket suggests so, but it only asks for "at least that much", and SPEC.md says that the battery never goes below the reserve. So the reserve wins: with 5% asked for and a reserve of 10%, the car arrives with 10% or more.
-
 ## How it behaves
 
 - **No speed under 50 km/h (30 mph) is tried,** though one might make a trip that's otherwise impossible. The page names the speeds that it tried.
@@ -26,6 +22,14 @@ It's written in Stet, whose pages are experimental. It needs no server, and has 
 - **Undo brings back the whole earlier trip,** its limit and its chargers included, over anything that was entered since.
 - **A swipe that scrolls changes no setting, nor the speed that's being looked at,** wherever it starts. A finger on a slider or on the chart of journey time counts once it has slid sideways, or has lifted without scrolling. On the charging curve it drags the points, and doesn't scroll.
 - **A × removes one charger, or one point of the curve,** even at a double click, a double tap or a held key.
+
+### Known limits
+
+- A link that's opened over a tab's own trip offers back only the remembered one.
+- The notice of a damaged link stays until it's dismissed, even over a good link.
+- A new last point on the curve moves the taper, and two points at one percent step down.
+- A held key can be slow on the largest trips.
+- A touch that only stops a page that's still gliding counts as a tap, if it lands on a slider or on the chart of journey time.
 
 ### A list of chargers
 
@@ -123,6 +127,7 @@ It's all in site/src, with each file's tests and styles beside it.
 | Entries and words | `settings`, `chargers`, `cars`, `link`, `wording` |
 | The charts' geometry | `axis`, `speed_plot`, `battery_plot`, `curve_plot` |
 | The state | `state` |
+| Telling a slide from a scroll | `gesture` |
 | The views | `app`, and the rest |
 
 The page uses Stet's look, tabs, toasts, icons and data tables. It leaves out extra/zoomable, since a drag on the chart picks a speed and zooming would scale its labels; widgets/tooltips, since the chart's readout follows the pointer and not an element, and the hints are always in sight; widgets/range_slider, since each slider has one thumb; and the data table's grid for the list of chargers, since the list sits in the narrow panel beside the answer, and its boxes have to take and turn down entries as the others do.

@@ -20,7 +20,7 @@ It's written in Stet, whose pages are experimental. It needs no server, and has 
 - **An offer to bring a trip back gives that trip's length,** in its own units, and never changes its trip. A tab shows two at most, its oldest unanswered one and its newest, so the trip of any between them is gone. A trip that's on offer already isn't offered twice.
 - **A reload keeps the trip that's showing,** after Back or Forward too, so long as the browser lets the page save. An address with a whole link shows that link's trip, and any other shows the tab's own. If Back restores a page as it was left, the trip on it becomes the tab's own again.
 - **Undo brings back the whole earlier trip,** its limit and its chargers included, over anything that was entered since.
-- **A swipe that scrolls changes no setting, nor the speed that's being looked at,** wherever it starts. A finger on a slider or on the chart of journey time counts once it has slid sideways, or has lifted without scrolling. On the charging curve it drags the points, and doesn't scroll.
+- **A swipe that scrolls changes no setting, nor the speed that's being looked at,** wherever it starts. A finger on a slider or on the chart of journey time counts once it has slid sideways, or has lifted as from a tap. On the charging curve it drags the points, and doesn't scroll.
 - **A × removes one charger, or one point of the curve,** even at a double click, a double tap or a held key.
 
 ### Known limits

@@ -1,11 +1,11 @@
 // What a press on a slider or a chart is for.
 //
 // A mouse or a key acts directly. A finger or a pen may be starting to scroll, so it's undecided
-// until it has slid sideways or lifted, or else the browser has taken it over.
+// until it has clearly gone one way or lifted, or else the browser has taken it over.
 pub type Gesture = direct | undecided(PointerEvent) | scroll
 
 // A browser lets a finger stray up to 15 pixels before it decides whether to scroll.
-const slide_pixels = 16.0
+const slack_pixels = 16.0
 
 pub fn Gesture.new(press: PointerEvent) -> Gesture {
   if press.touch or press.pen { :undecided(press) } else { :direct }
@@ -13,7 +13,9 @@ pub fn Gesture.new(press: PointerEvent) -> Gesture {
 
 pub fn Gesture.after_move(self, pointer: PointerEvent) -> Gesture {
   :undecided(press) = self else return self
+  if pointer.id != press.id { return self }
   across = (pointer.client_x - press.client_x).abs()
   down = (pointer.client_y - press.client_y).abs()
-  if pointer.id == press.id and across - down > slide_pixels { :direct } else { self }
+  if (across - down).abs() <= slack_pixels { return self }
+  if across > down { :direct } else { :scroll }
 }

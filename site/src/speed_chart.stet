@@ -66,7 +66,7 @@ view Drawing() {
       follow(event)
     }
     on.pointerup={
-      if @drag is not none { @drag = :direct }
+      if @drag is some(:undecided(_)) { @drag = :direct }
       follow(event)
       @drag = none
     }

@@ -1,6 +1,5 @@
 import test_tabs { css, open_tab }
-import ./link
-import ./page_steps { enter, headline, open_list, open_short_trip, open_steady_trip }
+import ./page_steps { enter, headline, open_list, open_on, open_short_trip, open_steady_trip }
 import ./samples { mill_ford_heath, three_chargers }
 import ./trip { Car, Trip, in_km }
 
@@ -151,7 +150,7 @@ test "the advice for an impossible trip has a fuller start just where that's wha
     (Trip { ..steady, road: :even, start_charge: 10 }, "Try a fuller start or a smaller reserve."),
   )
 
-  tab = open_tab("/?{link.write(given)}")
+  tab = open_on(given)
   expect tab.texts(css(".verdict h2, .verdict .muted"))
     == ["Impossible from 50 to 100 km/h", advice]
 }

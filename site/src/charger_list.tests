@@ -1,6 +1,7 @@
 import test_tabs { css, open_tab }
-import ./link
-import ./page_steps { enter, headline, listed, open_list, open_with_touch, sum }
+import ./page_steps {
+  copy_link, enter, headline, link_to, listed, open_list, open_on, open_with_touch, sum,
+}
 import ./samples { charger, three_chargers }
 import ./trip { Trip, example, in_km }
 
@@ -9,7 +10,7 @@ with test_tabs
 const as_entered: List<Text> = ["Heath|300|60|0", "Mill|100|150|0", "Ford|200|30|0"]
 
 test "chargers are entered in any order, and keep the units that they were entered in" {
-  tab = open_tab("/?{link.write(Trip { ..three_chargers, road: :even, chargers: [] })}")
+  tab = open_on(Trip { ..three_chargers, road: :even, chargers: [] })
   tab.click("Listed")
   tab.click("Edit the list (0)")
   expect tab.is_visible("None is listed, so the road has no chargers.")
@@ -89,7 +90,7 @@ test "a bad entry is turned down, and the box shows what's in use" {
 
 test "what's typed counts, whichever of the list's controls is pressed next" {
   tab = open_with_touch()
-  tab.visit("/?{link.write(three_chargers)}")
+  tab.visit(link_to(three_chargers))
   tab.tap("Stops")
   tab.type("Charger 2's name", "Old Mill")
   tab.tap("Charger 2 out of service")
@@ -176,9 +177,8 @@ test "pasted chargers are planned around, and a link takes them to another brows
   tab.paste("Paste chargers", six_lines)
   tab.click("Add these")
   expect tab.value("Paste chargers") == "" and tab.is_disabled("Add these")
-  tab.click("Copy link")
 
-  friend = open_tab("/?{(tab.copied() else "").cut('?').1 else ""}", browser: "phone")
+  friend = open_tab(copy_link(tab), browser: "phone")
   friend.click("Stops")
   for it in [tab, friend] {
     expect listed(it) == [

@@ -1,7 +1,6 @@
 // Trips with a charge at destination, as the page shows them.
 import test_tabs { BrowserTab, css, open_tab }
-import ./link
-import ./page_steps { enter, headline, open_with_touch, sum, swipe }
+import ./page_steps { copy_link, enter, headline, open_on, open_with_touch, sum, swipe }
 import ./samples { three_chargers }
 import ./sweep { Sweep }
 import ./trip { DestinationCharge, Trip, example, in_km }
@@ -13,8 +12,6 @@ const box = "Charge at destination"
 fn asking(given: Trip, percent: DestinationCharge) -> Trip {
   Trip { ..given, destination_charge: percent }
 }
-
-fn open_on(given: Trip) -> BrowserTab { open_tab("/?{link.write(given)}") }
 
 // Each row's place, and its percents on arriving and leaving.
 fn stops(tab: BrowserTab) -> List<Text> {
@@ -197,8 +194,7 @@ test "it's kept through miles, a reload, a link, and Reset and Undo" {
   tab.reload()
   expect has_forty(tab) and has_forty(open_tab("/"))
 
-  tab.click("Copy link")
-  expect has_forty(open_tab("/?{(tab.copied() else "").cut('?').1 else ""}", browser: "phone"))
+  expect has_forty(open_tab(copy_link(tab), browser: "phone"))
 
   tab.click("Reset")
   expect tab.value(box) == "" and headline(tab).ends_with("6 h 09 min.")

@@ -1,10 +1,9 @@
 // Opens the page on all sorts of trips, and reads its figures back. The answers come from the
 // proved rules, and are put into words here, apart from the page's own wording.
-import test_tabs { BrowserTab, css, open_tab }
+import test_tabs { BrowserTab, css }
 import ./energy
-import ./link
 import ./minutes { Minutes }
-import ./page_steps { headline }
+import ./page_steps { headline, open_on }
 import ./plan { Plan }
 import ./samples { on_scales }
 import ./sweep { Sweep, Trial }
@@ -37,8 +36,6 @@ fn road_trip(given: Trip) -> Trip {
 
   on_scales(folded)
 }
-
-fn open_on(given: Trip) -> BrowserTab { open_tab("/?{link.write(given)}") }
 
 fn speed_unit(given: Trip) -> Str {
   if given.units == :km { "km/h" } else { "mph" }

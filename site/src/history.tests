@@ -1,16 +1,16 @@
 // The browser's Back, Forward and Reload.
 import test_tabs { BrowserTab, css, open_tab }
 import ./link
-import ./page_steps { enter }
-import ./samples { mill_ford_heath }
-import ./trip { Trip, example, in_km }
+import ./page_steps { enter, link_to }
+import ./samples { example_of, mill_ford_heath }
+import ./trip { Trip }
 
 with test_tabs
 
-const with_ford = "/?{link.write(mill_ford_heath)}"
+const with_ford = link_to(mill_ford_heath)
 
 // A browser follows this from `with_ford` without loading the page again.
-const without_ford = "/?{link.write(Trip { ..mill_ford_heath, chargers: mill_heath })}"
+const without_ford = link_to(Trip { ..mill_ford_heath, chargers: mill_heath })
 const mill_heath = mill_ford_heath.chargers.filter(it => it.name != "Ford")
 
 fn shows(tab: BrowserTab, length: Int, chargers: Int) -> Bool {
@@ -32,7 +32,7 @@ test "Back shows a link's trip, and Forward the changed one, which a reload keep
 test "a reload keeps the trip that shows on going Back from a link that was changed" {
   tab = open_tab("/")
   enter(tab, "Trip length", "777")
-  tab.visit("/?{link.write(Trip { ..example, distance: in_km(400) })}")
+  tab.visit(link_to(example_of(400)))
   enter(tab, "Trip length", "450")
   tab.back()
   length = tab.value("Trip length")
@@ -45,7 +45,7 @@ test "a reload keeps the trip of a page that the browser has restored as it was 
   tab = open_tab("/")
   enter(tab, "Trip length", "777")
   tab.hide()
-  later = link.write(Trip { ..example, distance: in_km(450) })
+  later = link.write(example_of(450))
   tab.store(:session, "trip", later, is_heard: false)
   tab.store(:local, "trip", later, is_heard: false)
   tab.show()

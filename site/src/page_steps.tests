@@ -14,8 +14,23 @@ pub fn headline(tab: BrowserTab) -> Text {
 
 pub fn sum(tab: BrowserTab) -> Text { tab.texts(css(".sum dd")).join(" | ") }
 
+pub fn link_to(given: Trip) -> Text { "/?{link.write(given)}" }
+
+// Presses "Copy link", and returns what was copied, as an address that a test's tab can open.
+pub fn copy_link(tab: BrowserTab) -> Text {
+  tab.click("Copy link")
+  copied = tab.copied() else panic("nothing was copied")
+  "/?{copied.cut('?').1 else panic("the link has no trip")}"
+}
+
+// A test runs in a simulated browser, which has no layout, unless it asks for something that only a
+// real one has. Measuring a box is such a thing.
+pub fn use_real_browser(tab: BrowserTab) { expect tab.bounding_box(css(".page")).width > 0.0 }
+
+pub fn open_on(given: Trip) -> BrowserTab { open_tab(link_to(given)) }
+
 pub fn open_list(given: Trip) -> BrowserTab {
-  tab = open_tab("/?{link.write(given)}")
+  tab = open_on(given)
   tab.click("Stops")
   tab
 }

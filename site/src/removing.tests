@@ -1,14 +1,14 @@
-import test_tabs { BrowserTab, css, open_tab, wait }
+import test_tabs { BrowserTab, open_tab, wait }
 import ./link
-import ./page_steps { headline, listed, open_list, open_phone }
+import ./page_steps { headline, link_to, listed, open_list, open_phone, use_real_browser }
 import ./samples { mill_ford_heath }
 import ./trip { Trip, example }
 
 with test_tabs
 
-// The next row only moves under the pointer in a real browser, and measuring moves the test to one.
+// The next row only moves under the pointer in a real browser.
 fn double_click_in_place(tab: BrowserTab, target: Str) {
-  expect tab.bounding_box(target).width > 0.0
+  use_real_browser(tab)
   tab.double_click(target)
 }
 
@@ -55,7 +55,7 @@ test "however a × is pressed, the trip loses that row and nothing else" {
   (press, is_charger, index) = (each(Press.all), each(true, false), each(0, 1))
   var wanted = Trip { ..mill_ford_heath, car: example.car }
   tab = open_phone()
-  tab.visit("/?{link.write(wanted)}")
+  tab.visit(link_to(wanted))
   tab.click(if is_charger { "Stops" } else { "Car and curve" })
   wait(1s)
   make(tab, press, "Remove {if is_charger { "charger" } else { "point" }} {index + 1}")

@@ -1,6 +1,6 @@
 import ./settings { Setting }
 import ./sites { Site }
-import ./trip { Car, Charger, Point, Trip, in_km }
+import ./trip { Car, Charger, Point, Trip, example, in_km }
 
 // A km, in the mm that a route is measured in.
 pub const km = 1_000_000
@@ -35,6 +35,9 @@ pub const simple_trip = Trip {
   charger_power: 150,
   stop_minutes: 5,
 }
+
+// The example trip, made this many km long so that it can be told from others.
+pub fn example_of(length: Int) -> Trip { Trip { ..example, distance: in_km(length) } }
 
 pub fn charger(name: Str, at_km: Int, power: Int, extra_minutes: Int = 0) -> Charger {
   Charger { name, distance: in_km(at_km), power, extra_minutes }

@@ -1,7 +1,8 @@
 import test_tabs { BrowserTab, css, open_tab, wait }
 import ./link
-import ./page_steps { enter }
-import ./trip { Figure, Trip, Units, example, in_km }
+import ./page_steps { enter, link_to, open_on }
+import ./samples { example_of }
+import ./trip { Figure, Trip, Units, example }
 
 with test_tabs
 
@@ -39,7 +40,7 @@ test "whatever two tabs do, each keeps its trip, and a change offers back any th
       }
       :reload => tabs[at].reload()
       :follow_link => {
-        tabs[at].visit("/?{link.write(Trip { ..example, distance: in_km(fresh) })}")
+        tabs[at].visit(link_to(example_of(fresh)))
         shown[at] = fresh
       }
       :close_and_reopen => {
@@ -53,10 +54,6 @@ test "whatever two tabs do, each keeps its trip, and a change offers back any th
   }
 
   expect length_in(open_tab("/")) == remembered
-}
-
-fn link_of(length: Int) -> Text {
-  "/?{link.write(Trip { ..example, distance: in_km(length) })}"
 }
 
 // Oldest first, which is the other way round from the notices.
@@ -77,9 +74,9 @@ test "a tab keeps its oldest unanswered offer beside its newest, each with its o
   enter(first, "Trip length", "777")
   first.close()
 
-  a = open_tab(link_of(400))
+  a = open_on(example_of(400))
   enter(a, "Speed limit", "120")
-  b = open_tab(link_of(600))
+  b = open_on(example_of(600))
   enter(b, "Speed limit", "120")
   enter(a, "Speed limit", "130")
   expect offers(a) == [offer_of("777 km"), offer_of("600 km")]
@@ -103,7 +100,7 @@ test "an offer brings back the trip that it names, and only the newer of two eve
   events: Events,
   units: Units,
 ) {
-  tab = open_tab(link_of(10))
+  tab = open_on(example_of(10))
   var waiting = List<Trip>()
   for event in [Event.displace(11), Event.displace(12)] + events {
     match event {
@@ -138,13 +135,12 @@ test "an offer brings back the trip that it names, and only the newer of two eve
 }
 
 test "a double click dismisses one offer, though the other moves into its place" {
-  tab = open_tab(link_of(10))
+  tab = open_on(example_of(10))
   for length in [777, 600] {
-    tab.store(:local, "trip", link.write(Trip { ..example, distance: in_km(length) }))
+    tab.store(:local, "trip", link.write(example_of(length)))
     enter(tab, "Reserve", "20")
   }
 
-  // Measuring moves the test to a real browser, where the notices have places.
   oldest = tab.bounding_box(css(".toast:last-child"))
   tab.double_click(css(".toast:last-child .toast-dismiss"))
   expect offers(tab) == [offer_of("600 km")]

@@ -1,6 +1,5 @@
-import test_tabs { css, open_tab, wait }
-import ./link
-import ./page_steps { enter }
+import test_tabs { css, wait }
+import ./page_steps { copy_link, enter, open_on }
 import ./trip { in_km }
 
 with test_tabs
@@ -28,7 +27,7 @@ test "whatever is done to the page, it advises the limit that was entered, or ju
   steps: Steps,
 ) {
   // The trip is too short for a stop, so the faster the better.
-  tab = open_tab("/?{link.write(Trip { ..example, distance: in_km(20), limit: in_km(120) })}")
+  tab = open_on(Trip { ..example, distance: in_km(20), limit: in_km(120) })
   var units = "km", mm_an_hour = 120_000_000
   for step in [Step.switch_units] + steps + [Step.switch_units] {
     match step {
@@ -54,10 +53,7 @@ test "whatever is done to the page, it advises the limit that was entered, or ju
         tab.click("Trip")
       }
       :reload => tab.reload()
-      :follow_link => {
-        tab.click("Copy link")
-        tab.visit("/?{(tab.copied() else "").cut('?').1 else ""}")
-      }
+      :follow_link => tab.visit(copy_link(tab))
       :reset_and_undo => {
         // An earlier toast has an Undo of its own, so let that go first.
         wait(1m)

@@ -1,5 +1,8 @@
 import test_tabs { css, open_tab }
-import ./page_steps { enter, headline, open_curve, open_short_trip, open_steady_trip }
+import ./page_steps {
+  copy_link, enter, headline, link_to, open_curve, open_short_trip, open_steady_trip,
+  use_real_browser,
+}
 import ./samples { three_chargers }
 import ./trip { Trip }
 
@@ -102,12 +105,11 @@ test "a change that's made in miles is kept on switching back" {
 
 test "a friend who follows the link sees the same trip, and keeps their changes to it" {
   tab = open_steady_trip()
-  tab.click("Copy link")
+  shared = copy_link(tab)
   expect tab.is_visible("Copied a link to this trip.")
-  copied = tab.copied() else ""
-  expect copied.starts_with("http")
+  expect tab.copied() is some(copied) and copied.starts_with("http")
 
-  friend = open_tab("/?{copied.cut('?').1 else ""}", browser: "phone")
+  friend = open_tab(shared, browser: "phone")
   expect headline(friend) == headline(tab)
   expect friend.stored(:local, "trip") is none
   enter(friend, "Reserve", "15")
@@ -116,13 +118,12 @@ test "a friend who follows the link sees the same trip, and keeps their changes 
 }
 
 test "changing a friend's trip doesn't cost you your own car" {
-  friend = open_tab("/", browser: "friend")
-  friend.click("Copy link")
+  shared = copy_link(open_tab("/", browser: "friend"))
   own = open_curve()
   enter(own, "Usable battery", "64.3")
   own.close()
 
-  tab = open_tab("/?{(friend.copied() else "").cut('?').1 else ""}")
+  tab = open_tab(shared)
   tab.click("miles")
   tab.click("Bring it back")
   tab.click("Car and curve")
@@ -147,10 +148,9 @@ test "a reset can be undone" {
 }
 
 test "the sliders keep up when a change of units moves their ends" {
+  // Only a real browser holds a slider between its ends.
   tab = open_tab("/")
-
-  // Only a real browser holds a slider between its ends, and measuring moves the test to one.
-  expect tab.bounding_box("Speed limit slider").width > 0.0
+  use_real_browser(tab)
   tab.click("miles")
   expect tab.value("Speed limit slider") == "100"
   tab.click("km")
@@ -158,12 +158,12 @@ test "the sliders keep up when a change of units moves their ends" {
 }
 
 test "a link opens its list, though only its fragment differs from the tab's address" {
-  whole = "/?{link.write(three_chargers)}"
+  whole = link_to(three_chargers)
   tab = open_tab(whole.first_bytes(whole.size - 30))
   expect tab.is_visible("That link is incomplete or damaged, so this isn't its trip.")
   expect tab.is_disabled("Reset")
   tab.visit(whole)
   expect headline(tab).ends_with("arrive in 4 h 33 min.")
-  tab.visit("/?{link.write(Trip { ..three_chargers, chargers: [] })}")
+  tab.visit(link_to(Trip { ..three_chargers, chargers: [] }))
   expect headline(tab) == "Cruise at 52 km/h. Don't stop to charge, and arrive in 7 h 42 min."
 }

@@ -1,6 +1,6 @@
 import test_tabs { css, open_tab }
-import ./page_steps { enter, headline, open_list, open_on, open_short_trip, open_steady_trip }
-import ./samples { mill_ford_heath, three_chargers }
+import ./page_steps { enter, headline, open_list, open_on, open_one_stop_trip, open_short_trip }
+import ./samples { mill_trip, shuffled_mill_trip }
 import ./trip { Car, Trip, in_km }
 
 with test_tabs
@@ -30,7 +30,7 @@ test "wind, heating, the reserve and the starting charge each slow the car down"
 
 test "the answer says what a faster or a slower speed would do" {
   // At 87 km/h it's 221 minutes of driving and 19 of charging, and takes 54.7 kWh in place of 64.
-  tab = open_steady_trip()
+  tab = open_one_stop_trip()
   expect tab.texts(css(".verdict li")) == [
     "That's your limit. Nothing from 50 to 100 km/h arrives sooner.",
     "In no hurry? At 87 km/h you'd arrive 10 min later and save 9 kWh.",
@@ -63,7 +63,7 @@ test "the answer says nothing of speeds that weren't tried" {
 }
 
 test "the trip is remembered, and a saved one that can't be read is passed over" {
-  tab = open_steady_trip()
+  tab = open_one_stop_trip()
   tab.reload()
   expect headline(tab) == "Cruise at 100 km/h. Charge to 58% at 1 stop, and arrive in 3 h 57 min."
   tab.store(:local, "trip", "distance=far")
@@ -97,7 +97,7 @@ test "a tab keeps its own trip through a reload, though another was changed sinc
 }
 
 test "the page fits a phone, and keeps the answer beside the settings" {
-  tab = open_steady_trip()
+  tab = open_one_stop_trip()
   tab.resize(360, 740)
   expect tab.texts(css(".reminder")) == ["100 km/h · 1 stop · 3 h 57 min"]
   expect not tab.overflows_horizontally(css("html"))
@@ -113,21 +113,20 @@ test "no run of clicks and keys breaks the page" {
 
 test "nor does any that starts on a list of chargers" {
   set_time_limit(120s)
-  open_list(three_chargers).run_random_steps(80)
+  open_list(shuffled_mill_trip).run_random_steps(80)
 }
 
 test "the advice for an impossible trip has a fuller start just where that's what it lacks" {
-  steady = mill_ford_heath
-  small_car = Car { ..steady.car, battery: 200 }
+  small_car = Car { ..mill_trip.car, battery: 200 }
   (given, advice) = each(
     (
-      Trip { ..steady, start_charge: 20 },
+      Trip { ..mill_trip, start_charge: 20 },
       "Try a fuller start, a charger in that gap, a smaller reserve or less heating.",
     ),
-    (Trip { ..steady, start_charge: 8 }, "Try a fuller start or a smaller reserve."),
+    (Trip { ..mill_trip, start_charge: 8 }, "Try a fuller start or a smaller reserve."),
     (
       Trip {
-        ..steady,
+        ..mill_trip,
         distance: in_km(30),
         chargers: [],
         start_charge: 40,
@@ -136,18 +135,26 @@ test "the advice for an impossible trip has a fuller start just where that's wha
       "Try a fuller start, a smaller charge at destination, less heating or a charger nearer the end.",
     ),
     (
-      Trip { ..steady, distance: in_km(600), chargers: [steady.chargers[0]], start_charge: 80 },
+      Trip {
+        ..mill_trip,
+        distance: in_km(600),
+        chargers: [mill_trip.chargers[0]],
+        start_charge: 80,
+      },
       "Try a charger in that gap, a smaller reserve or less heating.",
     ),
     (
-      Trip { ..steady, distance: in_km(600), road: :even, spacing: in_km(300), car: small_car },
+      Trip { ..mill_trip, distance: in_km(600), road: :even, spacing: in_km(300), car: small_car },
       "Try a smaller reserve, less heating or closer chargers.",
     ),
     (
-      Trip { ..steady, road: :even, start_charge: 20 },
+      Trip { ..mill_trip, road: :even, start_charge: 20 },
       "Try a fuller start, a smaller reserve, less heating or closer chargers.",
     ),
-    (Trip { ..steady, road: :even, start_charge: 10 }, "Try a fuller start or a smaller reserve."),
+    (
+      Trip { ..mill_trip, road: :even, start_charge: 10 },
+      "Try a fuller start or a smaller reserve.",
+    ),
   )
 
   tab = open_on(given)

@@ -2,7 +2,7 @@ import test_tabs { css, open_tab }
 import ./page_steps {
   copy_link, enter, headline, link_to, listed, open_list, open_on, open_with_touch, sum,
 }
-import ./samples { charger, three_chargers }
+import ./samples { charger, shuffled_mill_trip }
 import ./trip { Trip, example, in_km }
 
 with test_tabs
@@ -10,7 +10,7 @@ with test_tabs
 const as_entered: List<Text> = ["Heath|300|60|0", "Mill|100|150|0", "Ford|200|30|0"]
 
 test "chargers are entered in any order, and keep the units that they were entered in" {
-  tab = open_on(Trip { ..three_chargers, road: :even, chargers: [] })
+  tab = open_on(Trip { ..shuffled_mill_trip, road: :even, chargers: [] })
   tab.click("Listed")
   tab.click("Edit the list (0)")
   expect tab.is_visible("None is listed, so the road has no chargers.")
@@ -44,7 +44,7 @@ test "chargers are entered in any order, and keep the units that they were enter
 }
 
 test "extra minutes, the switch and removing a charger each change the plan" {
-  tab = open_list(three_chargers)
+  tab = open_list(shuffled_mill_trip)
   enter(tab, "Charger 1's extra time", "5")
   expect sum(tab) == "240 min | 23 min | 15 min | 278 min 4 h 38 min"
   enter(tab, "Charger 1's extra time", "0")
@@ -64,7 +64,7 @@ test "extra minutes, the switch and removing a charger each change the plan" {
 }
 
 test "a bad entry is turned down, and the box shows what's in use" {
-  tab = open_list(three_chargers)
+  tab = open_list(shuffled_mill_trip)
   for (box, text, wanted) in [
     ("name", "x".repeat(41), "40 characters or fewer"),
     ("distance", "0", "a whole number from 1 to 3000"),
@@ -90,7 +90,7 @@ test "a bad entry is turned down, and the box shows what's in use" {
 
 test "what's typed counts, whichever of the list's controls is pressed next" {
   tab = open_with_touch()
-  tab.visit(link_to(three_chargers))
+  tab.visit(link_to(shuffled_mill_trip))
   tab.tap("Stops")
   tab.type("Charger 2's name", "Old Mill")
   tab.tap("Charger 2 out of service")
@@ -100,7 +100,7 @@ test "what's typed counts, whichever of the list's controls is pressed next" {
 }
 
 test "a charger at or past the destination is marked as unused, until the trip goes further" {
-  tab = open_list(Trip { ..three_chargers, distance: in_km(200) })
+  tab = open_list(Trip { ..shuffled_mill_trip, distance: in_km(200) })
   unused = css(".chargers li:has(.badge) .figures input[aria-label$=distance]")
   expect tab.texts(css(".chargers .badge")) == ["Unused", "Unused"] and listed(tab) == as_entered
   tab.click("Trip")
@@ -110,7 +110,7 @@ test "a charger at or past the destination is marked as unused, until the trip g
 }
 
 test "the list takes up to sixty chargers" {
-  tab = open_list(Trip { ..three_chargers, chargers: List.filled(59, charger("", 2990, 50)) })
+  tab = open_list(Trip { ..shuffled_mill_trip, chargers: List.filled(59, charger("", 2990, 50)) })
   tab.click("Add a charger")
   expect tab.value("Charger 60's distance") == "3000" and tab.is_disabled("Add a charger")
 }
@@ -191,7 +191,7 @@ test "pasted chargers are planned around, and a link takes them to another brows
 }
 
 test "a paste with a bad line adds nothing, and keeps its text to be mended" {
-  tab = open_list(three_chargers)
+  tab = open_list(shuffled_mill_trip)
   bad = six_lines.replace("200, 50", "200, 900")
   tab.paste("Paste chargers", bad)
   tab.click("Add these")
@@ -210,7 +210,7 @@ test "a line whose numbers could be misread is refused, and its text is kept" {
   distance = "its distance has to be a whole number from 1 to 3000"
   extra_number = "it has a number before its distance and power. A number can't have a comma in "
     + "it, and if this one is part of the name, put tabs between the fields"
-  tab = open_list(three_chargers)
+  tab = open_list(shuffled_mill_trip)
   for (line, why) in [
     ("Mill\t1,200\t150", "{distance}, not “1,200”"),
     ("Mill\t200,5\t150", "{distance}, not “200,5”"),
@@ -227,7 +227,7 @@ test "a line whose numbers could be misread is refused, and its text is kept" {
 }
 
 test "a pasted name may have commas, be a number, or be left out" {
-  tab = open_list(Trip { ..three_chargers, chargers: [] })
+  tab = open_list(Trip { ..shuffled_mill_trip, chargers: [] })
   lines = ["Fish & Chips, Dock Road, 145, 300", "Inn, 12\t200\t50", "7, 250, 150", "300, 60"]
   tab.paste("Paste chargers", lines.join("\n"))
   tab.click("Add these")

@@ -1,4 +1,4 @@
-import ./samples { charger, three_chargers }
+import ./samples { charger, shuffled_mill_trip }
 import ./trip { Chargers, example, in_miles }
 
 fn refusal(text: Str, given: Trip = example) -> Text {
@@ -51,8 +51,8 @@ test "the first bad line is named, with blank ones counted, and what's wrong wit
 
 test "the line that would take the list past sixty is named" {
   line = "Mill, 100, 150\n"
-  expect read_pasted(line.repeat(57) + "\n", three_chargers).size == 57
-  expect refusal("\n" + line.repeat(59), given: three_chargers)
+  expect read_pasted(line.repeat(57) + "\n", shuffled_mill_trip).size == 57
+  expect refusal("\n" + line.repeat(59), given: shuffled_mill_trip)
     == "59: the list can't have more than 60 chargers"
 }
 

@@ -1,7 +1,7 @@
 // Trips with a charge at destination, as the page shows them.
 import test_tabs { BrowserTab, css, open_tab }
 import ./page_steps { copy_link, enter, headline, open_on, open_with_touch, sum, swipe }
-import ./samples { three_chargers }
+import ./samples { shuffled_mill_trip, simple_link }
 import ./sweep { Sweep }
 import ./trip { DestinationCharge, Trip, example, in_km }
 
@@ -43,14 +43,14 @@ test "with a list, the last stop charges just enough more" {
     (40, 80, "240 min | 38 min | 10 min | 288 min 4 h 48 min"),
     (60, 100, "240 min | 48 min | 10 min | 298 min 4 h 58 min"),
   ] {
-    tab = open_on(asking(three_chargers, asked))
+    tab = open_on(asking(shuffled_mill_trip, asked))
     expect headline(tab).starts_with("Cruise at 100 km/h.") and sum(tab) == minutes
     expect stops(tab) == ["100 km: 60% 100%", "300 km: 20% {charged}%", "400 km: {asked}% –"]
   }
 }
 
 test "a speed that can't arrive with enough is impossible, and the page says how near it comes" {
-  given = asking(three_chargers, 61)
+  given = asking(shuffled_mill_trip, 61)
   expect outcome(given) == (97, 5 * 60 + 4, 97)
   tab = open_on(given)
   expect stops(tab) == ["100 km: 61% 100%", "300 km: 22% 100%", "400 km: 61% –"]
@@ -66,8 +66,8 @@ test "a speed that can't arrive with enough is impossible, and the page says how
 }
 
 test "if no speed arrives with enough, the page says how near the thriftiest comes" {
-  expect outcome(asking(three_chargers, 78)) == (50, 8 * 60 + 36, 50)
-  tab = open_on(asking(three_chargers, 79))
+  expect outcome(asking(shuffled_mill_trip, 78)) == (50, 8 * 60 + 36, 50)
+  tab = open_on(asking(shuffled_mill_trip, 79))
   expect tab.texts(css(".verdict h2, .verdict p")) == [
     "Impossible from 50 to 100 km/h",
     "At 50 km/h the car could arrive with 78% at most, where 79% was asked for.",
@@ -75,24 +75,25 @@ test "if no speed arrives with enough, the page says how near the thriftiest com
   ]
 
   // With the heater on full, the car uses least at 69 km/h, where 100 km takes 50.6%.
-  cold = open_on(asking(Trip { ..three_chargers, heating: 80 }, 50))
+  cold = open_on(asking(Trip { ..shuffled_mill_trip, heating: 80 }, 50))
   expect cold.is_visible(
     "At 69 km/h the car could arrive with 49% at most, where 50% was asked for."
   )
 }
 
 test "a gap that would fail anyway is named as if nothing had been asked for" {
-  low = Trip { ..three_chargers, start_charge: 20 }
+  low = Trip { ..shuffled_mill_trip, start_charge: 20 }
   tab = open_on(asking(low, 79))
   expect headline(tab).contains("At 50 km/h the gap from the start to Mill (100 km) takes 22% ")
 
   // That goes for the last gap too, where the car would arrive with 1% at 50 km/h.
-  given = each(low, Trip { ..three_chargers, distance: in_km(750) }, Trip { ..low, road: :even })
+  given =
+    each(low, Trip { ..shuffled_mill_trip, distance: in_km(750) }, Trip { ..low, road: :even })
   words = css(".verdict, .shortfall")
   expect open_on(asking(given, 79)).texts(words) == open_on(given).texts(words)
 }
 
-const no_chargers = Trip { ..three_chargers, distance: in_km(150), chargers: [] }
+const no_chargers = Trip { ..shuffled_mill_trip, distance: in_km(150), chargers: [] }
 
 test "with no chargers, the car slows down to arrive with enough" {
   expect outcome(asking(no_chargers, 30)) == (100, 90, 100)
@@ -104,7 +105,7 @@ test "with no chargers, the car slows down to arrive with enough" {
 }
 
 test "on an even road, the car makes a stop that the reserve alone wouldn't need" {
-  even = Trip { ..three_chargers, road: :even, distance: in_km(200) }
+  even = Trip { ..shuffled_mill_trip, road: :even, distance: in_km(200) }
   expect outcome(asking(even, 50)) == (100, 131, 100)
   tab = open_on(asking(even, 50))
   expect stops(tab) == ["100 km: 60% 90%", "200 km: 50% –"]
@@ -115,7 +116,7 @@ test "on an even road, the car makes a stop that the reserve alone wouldn't need
 }
 
 test "asking for no more than the reserve changes no plan" {
-  given = each(example, three_chargers, Trip { ..no_chargers, distance: in_km(250) })
+  given = each(example, shuffled_mill_trip, Trip { ..no_chargers, distance: in_km(250) })
   expect Sweep(asking(given, each(0, 5, 10))).trials.map(trial => trial.plan?.legs)
     == Sweep(given).trials.map(trial => trial.plan?.legs)
 }
@@ -153,7 +154,7 @@ test "the answer says what the car arrives with, rounded down, and not what was 
 }
 
 test "asking for less than the reserve arrives with the reserve, and the hint says why" {
-  (tab, hint) = (open_on(three_chargers), "Your reserve still holds")
+  (tab, hint) = (open_on(shuffled_mill_trip), "Your reserve still holds")
   expect not tab.is_visible(hint)
   enter(tab, box, "5")
   expect headline(tab).ends_with("4 h 33 min with 10%.") and tab.is_visible(hint)
@@ -162,7 +163,7 @@ test "asking for less than the reserve arrives with the reserve, and the hint sa
 }
 
 test "a bad entry is turned down, whether or not it's set" {
-  (tab, in_force) = (open_on(three_chargers), each("40", "90", ""))
+  (tab, in_force) = (open_on(shuffled_mill_trip), each("40", "90", ""))
   enter(tab, box, in_force)
   before = headline(tab)
   for text in ["91", "-1", "12.5", "lots"] {
@@ -187,7 +188,7 @@ fn has_forty(tab: BrowserTab) -> Bool {
 }
 
 test "it's kept through miles, a reload, a link, and Reset and Undo" {
-  tab = open_on(three_chargers)
+  tab = open_on(shuffled_mill_trip)
   enter(tab, box, "40")
   tab.click("miles")
   expect has_forty(tab)
@@ -206,14 +207,11 @@ test "it's kept through miles, a reload, a link, and Reset and Undo" {
   expect tab.value(box) == "" and open_tab("/").value(box) == ""
 }
 
-// This was written before the page had the setting.
-const older_link = "distance=450&spacing=100&limit=100&headwind=0&heating=0.0&start_charge=100&reserve=10&battery=50.0&consumption=200&charger_power=150&stop_minutes=5&curve=50-100_50-25_100-25&units=km"
-
 test "an older link opens with it unset, though the browser remembers a trip with it set" {
-  tab = open_on(three_chargers)
+  tab = open_on(shuffled_mill_trip)
   enter(tab, box, "40")
-  tab.visit("/?{older_link}")
-  for opened in [tab, open_tab("/?{older_link}")] {
+  tab.visit("/?{simple_link}")
+  for opened in [tab, open_tab("/?{simple_link}")] {
     expect opened.value(box) == "" and headline(opened).ends_with("arrive in 5 h 12 min.")
   }
 }

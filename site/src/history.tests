@@ -2,16 +2,16 @@
 import test_tabs { BrowserTab, css, open_tab }
 import ./link
 import ./page_steps { enter, link_to }
-import ./samples { example_of, mill_ford_heath }
+import ./samples { example_of, mill_trip }
 import ./trip { Trip }
 
 with test_tabs
 
-const with_ford = link_to(mill_ford_heath)
+const with_ford = link_to(mill_trip)
 
 // A browser follows this from `with_ford` without loading the page again.
-const without_ford = link_to(Trip { ..mill_ford_heath, chargers: mill_heath })
-const mill_heath = mill_ford_heath.chargers.filter(it => it.name != "Ford")
+const without_ford = link_to(Trip { ..mill_trip, chargers: mill_heath })
+const mill_heath = mill_trip.chargers.filter(it => it.name != "Ford")
 
 fn shows(tab: BrowserTab, length: Int, chargers: Int) -> Bool {
   tab.value("Trip length") == "{length}" and tab.is_visible("Edit the list ({chargers})")

@@ -1,12 +1,12 @@
 import test_tabs { css }
-import ./page_steps { enter, open_list, open_short_trip, open_steady_trip }
-import ./samples { charger, three_chargers }
+import ./page_steps { enter, open_list, open_one_stop_trip, open_short_trip }
+import ./samples { charger, shuffled_mill_trip }
 import ./trip { Trip, in_km }
 
 with test_tabs
 
 test "driving, charging and stopping add up to the total" {
-  tab = open_steady_trip()
+  tab = open_one_stop_trip()
   expect tab.texts(css(".journey h2")) == ["The journey at 100 km/h Best"]
   expect tab.texts(css(".sum dt")) == ["Driving", "Charging", "Stopping", "Total"]
   expect tab.texts(css(".sum dd")) == ["192 min", "38 min", "7 min", "237 min 3 h 57 min"]
@@ -16,7 +16,7 @@ test "driving, charging and stopping add up to the total" {
 }
 
 test "the battery's chart falls along each leg, and climbs at the stop" {
-  tab = open_steady_trip()
+  tab = open_one_stop_trip()
   expect tab.attribute(css("polyline.charge"), "points") == "0,0 62.5,80 62.5,42 100,90"
   expect tab.texts(css(".stop text")) == ["58%"]
   climb = ["x1", "y1", "y2"].map(name => tab.attribute(css(".stop line"), name) else "")
@@ -44,14 +44,14 @@ test "the journey follows a picked speed, while the answer stays the best" {
 }
 
 test "the itinerary lists each stop, and ends at the total" {
-  tab = open_steady_trip()
+  tab = open_one_stop_trip()
   expect tab.texts(css(".itinerary td")).join(" | ")
     == "Stop 1 | 200 km | 20% | 58% | 120 min | 38 min | 7 min | 2 h 45 min | "
       + "Destination | 320 km | 10% | – | 72 min | – | – | 3 h 57 min"
 }
 
 test "with a list, the itinerary has each stop's name, power and own minutes" {
-  tab = open_list(three_chargers)
+  tab = open_list(shuffled_mill_trip)
   enter(tab, "Charger 1's extra time", "5")
   expect tab.texts(css(".itinerary td")).join(" | ")
     == "Mill | 100 km | 150 kW | 60% | 100% | 60 min | 8 min | 5 min | 1 h 13 min | "
@@ -66,7 +66,7 @@ test "with a list, the itinerary has each stop's name, power and own minutes" {
 }
 
 test "the battery's chart marks the chargers on the way, and those out of service differently" {
-  var given = three_chargers
+  var given = shuffled_mill_trip
   given.chargers.push(charger("Beyond", 400, 50))
   tab = open_list(given)
   expect tab.count(css("circle.charger")) == 3 and tab.count(css("circle.out, .key.out")) == 0
@@ -83,7 +83,7 @@ test "the battery's chart marks the chargers on the way, and those out of servic
 test "on a phone, the itinerary and the list fit without scrolling sideways" {
   wide = "W".repeat(40)
   far_apart = List.filled_by(15, i => charger(wide, 200 * (i + 1), 10, 120))
-  tab = open_list(Trip { ..three_chargers, distance: in_km(3000), chargers: far_apart })
+  tab = open_list(Trip { ..shuffled_mill_trip, distance: in_km(3000), chargers: far_apart })
   tab.resize(390, 800)
   tab.click("miles")
   for road in ["Listed", "Evenly spaced"] {

@@ -1,16 +1,14 @@
-import ./samples { charger, on_scales, simple_trip }
+import ./samples { charger, on_scales, simple_link, simple_trip }
 import ./trip { in_miles }
 
-// Links that have been shared have to go on working, so this text mustn't change.
-const shared = "distance=450&spacing=100&limit=100&headwind=0&heating=0.0&start_charge=100&reserve=10&battery=50.0&consumption=200&charger_power=150&stop_minutes=5&curve=50-100_50-25_100-25&units=km"
-
 test "a link names each setting" {
-  expect write(simple_trip) == shared
-  expect read("{shared}&utm_source=chat") == simple_trip
+  expect write(simple_trip) == simple_link
+  expect read("{simple_link}&utm_source=chat") == simple_trip
 }
 
 // Its spacing is 62 miles and its limit 70 mph, though the rest is in km.
-const mixed = shared.replace("spacing=100", "spacing=62miles").replace("limit=100", "limit=70miles")
+const mixed =
+  simple_link.replace("spacing=100", "spacing=62miles").replace("limit=100", "limit=70miles")
 
 test "a link keeps each figure in the units that it was entered in" {
   given = Trip { ..simple_trip, spacing: in_miles(62), limit: in_miles(70) }
@@ -18,20 +16,21 @@ test "a link keeps each figure in the units that it was entered in" {
   expect read(mixed) == given
 }
 
-const older = shared.replace("limit=100", "limit=70").replace("&units", "&limit_units=miles&units")
+const older =
+  simple_link.replace("limit=100", "limit=70").replace("&units", "&limit_units=miles&units")
 
 test "an older link that gives the limit's units apart still reads" {
   expect read(older) == Trip { ..simple_trip, limit: in_miles(70) }
 }
 
-// Nor must this text change.
-const arriving = shared.replace("&curve", "&destination_charge=40&curve")
+// Like `simple_link`, this text mustn't change.
+const arriving = simple_link.replace("&curve", "&destination_charge=40&curve")
 
 test "a link has the charge at destination only if that's set, and 0 counts as set" {
   percent = each(0, 40, 90)
   given = Trip { ..simple_trip, destination_charge: percent }
   expect write(given) == arriving.replace("=40", "={percent}") and read(write(given)) == given
-  expect read(shared) is some(opened) and opened.destination_charge is none
+  expect read(simple_link) is some(opened) and opened.destination_charge is none
 }
 
 test "a link with a charge at destination that the page wouldn't take is refused" {
@@ -48,7 +47,7 @@ const listed_trip = Trip {
 }
 
 // This text mustn't change either.
-const listed = shared.replace("&curve", "&road=listed&curve")
+const listed = simple_link.replace("&curve", "&road=listed&curve")
   + "#charger=145km-300-5-on-Fish%20%26%20Chips%20-%20Caf%C3%A9%20%232"
   + "&charger=62miles-22-0-off-&check=2fc85864"
 
@@ -60,7 +59,9 @@ test "a link has the list, and whether it's in use" {
 }
 
 test "a link from before there were lists is evenly spaced, whatever fragment it has picked up" {
-  expect read("{shared}#top") is some(opened) and opened.road == :even and opened == simple_trip
+  expect read("{simple_link}#top") is some(opened)
+    and opened.road == :even
+    and opened == simple_trip
 }
 
 test "the longest list reads back, and adds nothing to what a web server is sent" {
@@ -112,7 +113,7 @@ test "any trip that can be entered reads back" (given: Trip) {
 
 test "a link that's cut short is never taken for another trip" {
   for whole in [
-    shared,
+    simple_link,
     mixed,
     older,
     arriving,
@@ -138,6 +139,6 @@ test "a link with a value that the page wouldn't take is refused" {
     ("50-25", "1-9_2-9_3-9_4-9_5-9_6-9_7-9"),
     ("units=km", "units=leagues"),
   ] {
-    expect read(shared.replace(good, bad)) is none
+    expect read(simple_link.replace(good, bad)) is none
   }
 }

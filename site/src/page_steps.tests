@@ -59,7 +59,7 @@ pub fn open_short_trip() -> BrowserTab {
 
 // At its limit of 100 km/h, the car uses 40% on each gap of 100 km, and has to stop once, at 200
 // km. The charger is weaker than any part of the curve that's used, so a percent takes a minute.
-pub fn open_steady_trip() -> BrowserTab {
+pub fn open_one_stop_trip() -> BrowserTab {
   tab = open_short_trip()
   enter(tab, "Trip length", "320")
   enter(tab, "Charger spacing", "100")
@@ -72,7 +72,7 @@ pub fn open_steady_trip() -> BrowserTab {
 }
 
 pub fn open_curve() -> BrowserTab {
-  tab = open_steady_trip()
+  tab = open_one_stop_trip()
   tab.click("Car and curve")
   tab
 }

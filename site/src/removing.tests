@@ -1,7 +1,7 @@
 import test_tabs { BrowserTab, open_tab, wait }
 import ./link
 import ./page_steps { headline, link_to, listed, open_list, open_phone, use_real_browser }
-import ./samples { mill_ford_heath }
+import ./samples { mill_trip }
 import ./trip { Trip, example }
 
 with test_tabs
@@ -13,7 +13,7 @@ fn double_click_in_place(tab: BrowserTab, target: Str) {
 }
 
 test "a double click removes one charger, and a click a second later removes the next" {
-  tab = open_list(mill_ford_heath)
+  tab = open_list(mill_trip)
   double_click_in_place(tab, "Remove charger 1")
   expect listed(tab) == ["Ford|200|30|0", "Heath|300|60|0"]
   expect headline(tab).starts_with("Cruise at 100 km/h.") and headline(tab).ends_with("5 h 00 min.")
@@ -53,7 +53,7 @@ fn make(tab: BrowserTab, press: Press, target: Str) {
 
 test "however a × is pressed, the trip loses that row and nothing else" {
   (press, is_charger, index) = (each(Press.all), each(true, false), each(0, 1))
-  var wanted = Trip { ..mill_ford_heath, car: example.car }
+  var wanted = Trip { ..mill_trip, car: example.car }
   tab = open_phone()
   tab.visit(link_to(wanted))
   tab.click(if is_charger { "Stops" } else { "Car and curve" })
@@ -65,7 +65,7 @@ test "however a × is pressed, the trip loses that row and nothing else" {
 }
 
 test "the keys stay on the × in the same place, and each press of Enter counts" {
-  tab = open_list(mill_ford_heath)
+  tab = open_list(mill_trip)
   tab.press_in("Remove charger 2", "enter")
   expect tab.is_focused("Remove charger 2")
   tab.press("enter")

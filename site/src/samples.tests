@@ -36,6 +36,10 @@ pub const simple_trip = Trip {
   stop_minutes: 5,
 }
 
+// Its link, as the page wrote it before there were lists or a charge at destination. Links that
+// have been shared have to go on working, so this text mustn't change.
+pub const simple_link = "distance=450&spacing=100&limit=100&headwind=0&heating=0.0&start_charge=100&reserve=10&battery=50.0&consumption=200&charger_power=150&stop_minutes=5&curve=50-100_50-25_100-25&units=km"
+
 // The example trip, made this many km long so that it can be told from others.
 pub fn example_of(length: Int) -> Trip { Trip { ..example, distance: in_km(length) } }
 
@@ -43,19 +47,20 @@ pub fn charger(name: Str, at_km: Int, power: Int, extra_minutes: Int = 0) -> Cha
   Charger { name, distance: in_km(at_km), power, extra_minutes }
 }
 
-// The car would take 150 kW at any charge, and at 100 km/h uses 40% for each 100 km.
-pub const three_chargers = Trip {
+// Mill, Ford and Heath are listed in the order that the car comes to them. It would take 150 kW at
+// any charge, and at 100 km/h uses 40% for each 100 km.
+pub const mill_trip = Trip {
   ..simple_trip,
   car: Car { ..simple_trip.car, curve: [Point { percent: 100, power: 150 }] },
   distance: in_km(400),
   road: :listed,
-  chargers: [charger("Heath", 300, 60), charger("Mill", 100, 150), charger("Ford", 200, 30)],
+  chargers: [charger("Mill", 100, 150), charger("Ford", 200, 30), charger("Heath", 300, 60)],
 }
 
-// The same, listed in the order that the car comes to them.
-pub const mill_ford_heath = Trip {
-  ..three_chargers,
-  chargers: three_chargers.chargers.sorted_by(it => it.distance.amount),
+// The same trip, with its list out of order: Heath, Mill and Ford.
+pub const shuffled_mill_trip = Trip {
+  ..mill_trip,
+  chargers: mill_trip.chargers[2..] + mill_trip.chargers[..2],
 }
 
 // Moves each number onto its box's scale, to make a trip that could have been entered.

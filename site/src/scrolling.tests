@@ -1,7 +1,7 @@
 // A swipe that scrolls a phone's page changes nothing.
 import test_tabs { BrowserTab, css }
 import ./page_steps { enter, headline, link_to, open_phone, swipe }
-import ./samples { three_chargers }
+import ./samples { shuffled_mill_trip }
 import ./trip { Trip }
 
 with test_tabs
@@ -64,7 +64,7 @@ test "no scroll changes anything, whichever control it starts on and however the
   tab = open_phone()
 
   // A figure that's shown in other units would change even if its slider were put back.
-  tab.visit(link_to(Trip { ..three_chargers, units: :miles }))
+  tab.visit(link_to(Trip { ..shuffled_mill_trip, units: :miles }))
   tab.tap(section)
   tab.type("Speed to look at", "55")
   (before, page) = (tab.screen(), css(".page"))

@@ -2,7 +2,7 @@
 import ./charging { Timetable }
 import ./energy
 import ./minutes { Minutes }
-import ./samples { charger, three_chargers }
+import ./samples { charger, shuffled_mill_trip }
 import ./sweep { Sweep }
 import ./trip { Car, Curve, DestinationCharge, Figure, Units, example, in_km }
 
@@ -23,11 +23,11 @@ fn impossible_speeds(given: Trip) -> List<Int> {
 }
 
 test "each stop is held to its own charger's power" {
-  expect answer(three_chargers) == "100: Mill 60-100, Heath 20-50, 240+23+10"
+  expect answer(shuffled_mill_trip) == "100: Mill 60-100, Heath 20-50, 240+23+10"
 }
 
 test "extra minutes count as stopping, and only where the car stops" {
-  var given = three_chargers
+  var given = shuffled_mill_trip
   given.chargers[0].extra_minutes = 5
   expect answer(given) == "100: Mill 60-100, Heath 20-50, 240+23+15"
   given.chargers[0].extra_minutes = 20
@@ -35,13 +35,13 @@ test "extra minutes count as stopping, and only where the car stops" {
 }
 
 test "a charger that's out of service isn't used" {
-  var given = three_chargers
+  var given = shuffled_mill_trip
   given.chargers[1].is_out_of_service = true
   expect answer(given) == "100: Ford 20-50, Heath 10-50, 240+50+10"
 }
 
 test "a later gap can make a speed impossible" {
-  var given = three_chargers
+  var given = shuffled_mill_trip
   given.chargers[0].is_out_of_service = true
   given.chargers[2].is_out_of_service = true
   expect answer(given) == "76: Mill 70-100, 316+6+5"
@@ -50,7 +50,7 @@ test "a later gap can make a speed impossible" {
 
 test "of two chargers at one place the quicker is used, and one at the destination is ignored" {
   var given = Trip {
-    ..three_chargers,
+    ..shuffled_mill_trip,
     distance: in_km(300),
     chargers: [charger("Slow", 150, 30), charger("Fast", 150, 150, 20), charger("End", 300, 400)],
   }
@@ -62,7 +62,7 @@ test "of two chargers at one place the quicker is used, and one at the destinati
 }
 
 test "an empty list is a road with no chargers" {
-  given = Trip { ..three_chargers, distance: in_km(250), chargers: [] }
+  given = Trip { ..shuffled_mill_trip, distance: in_km(250), chargers: [] }
   expect answer(given) == "91: 165+0+0"
   expect impossible_speeds(given) == List.filled_by(9, i => 92 + i)
 }
@@ -70,7 +70,7 @@ test "an empty list is a road with no chargers" {
 test "listing an even road's chargers gives the same plans, and an even road ignores the list" {
   twelve = List.filled_by(12, i => charger("", 480 - 40 * i, 150))
   expect Sweep(Trip { ..example, road: :listed, chargers: twelve }).trials == Sweep(example).trials
-  expect Sweep(Trip { ..example, chargers: three_chargers.chargers }).trials
+  expect Sweep(Trip { ..example, chargers: shuffled_mill_trip.chargers }).trials
     == Sweep(example).trials
 }
 
@@ -125,8 +125,8 @@ test "any list gives the times that trying every stop does" (
   destination_charge: DestinationCharge?,
 ) {
   given = Trip {
-    ..three_chargers,
-    car: Car { ..three_chargers.car, battery: 300, curve },
+    ..shuffled_mill_trip,
+    car: Car { ..shuffled_mill_trip.car, battery: 300, curve },
     distance: in_km(320),
     limit: in_km(51),
     start_charge: 100 - Int(missing_at_start) / 3,

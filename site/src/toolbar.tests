@@ -1,9 +1,9 @@
 import test_tabs { css, open_tab }
 import ./page_steps {
-  copy_link, enter, headline, link_to, open_curve, open_short_trip, open_steady_trip,
+  copy_link, enter, headline, link_to, open_curve, open_one_stop_trip, open_short_trip,
   use_real_browser,
 }
-import ./samples { three_chargers }
+import ./samples { shuffled_mill_trip }
 import ./trip { Trip }
 
 with test_tabs
@@ -104,7 +104,7 @@ test "a change that's made in miles is kept on switching back" {
 }
 
 test "a friend who follows the link sees the same trip, and keeps their changes to it" {
-  tab = open_steady_trip()
+  tab = open_one_stop_trip()
   shared = copy_link(tab)
   expect tab.is_visible("Copied a link to this trip.")
   expect tab.copied() is some(copied) and copied.starts_with("http")
@@ -139,7 +139,7 @@ test "a damaged link is reported, but another site's parameter isn't" {
 }
 
 test "a reset can be undone" {
-  tab = open_steady_trip()
+  tab = open_one_stop_trip()
   before = headline(tab)
   tab.click("Reset")
   expect headline(tab) != before and tab.is_disabled("Reset")
@@ -158,12 +158,12 @@ test "the sliders keep up when a change of units moves their ends" {
 }
 
 test "a link opens its list, though only its fragment differs from the tab's address" {
-  whole = link_to(three_chargers)
+  whole = link_to(shuffled_mill_trip)
   tab = open_tab(whole.first_bytes(whole.size - 30))
   expect tab.is_visible("That link is incomplete or damaged, so this isn't its trip.")
   expect tab.is_disabled("Reset")
   tab.visit(whole)
   expect headline(tab).ends_with("arrive in 4 h 33 min.")
-  tab.visit(link_to(Trip { ..three_chargers, chargers: [] }))
+  tab.visit(link_to(Trip { ..shuffled_mill_trip, chargers: [] }))
   expect headline(tab) == "Cruise at 52 km/h. Don't stop to charge, and arrive in 7 h 42 min."
 }

@@ -1,5 +1,5 @@
-import ./samples { charger, three_chargers }
-import ./trip { Curve, Car, DestinationCharge, in_km }
+import ./samples { charger, shuffled_mill_trip }
+import ./trip { Car, Curve, DestinationCharge, in_km }
 
 type Upgrade = add | put_back | raise_power | cut_minutes
 
@@ -18,8 +18,8 @@ test "each way of improving a list leaves every speed possible that was, and no 
   destination_charge: DestinationCharge?,
 ) {
   after = Trip {
-    ..three_chargers,
-    car: Car { ..three_chargers.car, battery: 300, curve },
+    ..shuffled_mill_trip,
+    car: Car { ..shuffled_mill_trip.car, battery: 300, curve },
     limit: in_km(55),
     destination_charge,
     chargers: entries.map(it => charger("", 50 * it.place, it.power, it.extra_minutes)),

@@ -1,4 +1,4 @@
-import ./samples { charger, on_scales, simple_trip, three_chargers }
+import ./samples { charger, on_scales, shuffled_mill_trip, simple_trip }
 import ./trip { in_km }
 
 fn about(given: Trip, say: fn(Sweep, Plan) -> Text?) -> Text? {
@@ -56,7 +56,7 @@ test "an impossible trip is explained by its thriftiest speed" {
 }
 
 test "with a list, a later gap that fails is named by its ends" {
-  var given = three_chargers
+  var given = shuffled_mill_trip
   given.chargers[0].is_out_of_service = true
   given.chargers[2].is_out_of_service = true
   expect shortfall(given, 100)
@@ -75,7 +75,7 @@ test "with a list, a later gap that fails is named by its ends" {
 
 test "the gap that's named is the first to fail, though a later one is longer" {
   given = Trip {
-    ..three_chargers,
+    ..shuffled_mill_trip,
     distance: in_km(900),
     start_charge: 49,
     chargers: [charger("Far", 326, 50), charger("", 100, 50)],

@@ -79,52 +79,52 @@ fn time_lost(route: Route, legs: [Leg], timetables: [Timetable], stop_time: Int)
   lost
 }
 
-// A route of up to eight gaps, each of which takes from 12% to 72% of the battery.
+// What's drawn for any route, whatever its length and its chargers.
 data Sample {
   curve: Curve,
-  shortened_by: Int where 0 <= it <= 300,
-  extra_drain: Int where 0 <= it <= 750,
-  missing_at_start: Int where 0 <= it <= 60,
-  reserve: Int where 0 <= it <= 30,
-  destination_charge: DestinationCharge,
-  stop_minutes: Int where 0 <= it <= 15,
-}
-
-test "no way of stopping loses less time than the one advised" (sample: Sample) {
-  route = sample_route(
-    (320 - sample.shortened_by) * km,
-    sites_every(40, 320 - sample.shortened_by),
-    start_charge: 100 - sample.missing_at_start,
-    reserve: sample.reserve,
-    destination_charge: sample.destination_charge,
-    drain: 150_000 + sample.extra_drain * 1001,
-  )
-
-  expect_quickest(route, car_with(sample.curve), sample.stop_minutes * minute)
-}
-
-// A route of 12 to 60 gaps, each of which takes from 3% to 9%, so a leg can pass many chargers.
-data LongSample {
-  curve: Curve,
-  shortened_by: Int where 0 <= it <= 960,
-  extra_drain: Int where 0 <= it <= 150,
   missing_at_start: Int where 0 <= it <= 60,
   reserve: Int where 0 <= it <= 30,
   destination_charge: DestinationCharge,
   stop_minutes: Int where 0 <= it <= 30,
 }
 
-test "nor does any where the chargers are close together" (sample: LongSample) {
+fn Sample.expect_quickest_on(self, length_in_km: Int, sites: List<Site>, drain: Int) {
   route = sample_route(
-    (1200 - sample.shortened_by) * km,
-    sites_every(20, 1200 - sample.shortened_by),
-    start_charge: 100 - sample.missing_at_start,
-    reserve: sample.reserve,
-    destination_charge: sample.destination_charge,
-    drain: 225_000 - sample.extra_drain * 999,
+    length_in_km * km,
+    sites,
+    start_charge: 100 - @missing_at_start,
+    reserve: @reserve,
+    destination_charge: @destination_charge,
+    drain: drain,
   )
 
-  expect_quickest(route, car_with(sample.curve), sample.stop_minutes * minute)
+  expect_quickest(route, car_with(@curve), @stop_minutes * minute)
+}
+
+type UpTo300Km = Int where 0 <= it <= 300
+type ExtraDrain = Int where 0 <= it <= 750
+
+// The route has up to eight gaps, each of which takes from 12% to 72% of the battery.
+test "no way of stopping loses less time than the one advised" (
+  sample: Sample,
+  shortened_by: UpTo300Km,
+  extra_drain: ExtraDrain,
+) {
+  length = 320 - shortened_by
+  sample.expect_quickest_on(length, sites_every(40, length), 150_000 + extra_drain * 1001)
+}
+
+type UpTo960Km = Int where 0 <= it <= 960
+type LessDrain = Int where 0 <= it <= 150
+
+// The route has 12 to 60 gaps, each of which takes from 3% to 9%, so a leg can pass many chargers.
+test "nor does any where the chargers are close together" (
+  sample: Sample,
+  shortened_by: UpTo960Km,
+  less_drain: LessDrain,
+) {
+  length = 1200 - shortened_by
+  sample.expect_quickest_on(length, sites_every(20, length), 225_000 - less_drain * 999)
 }
 
 // There are few enough places that chargers often share one.
@@ -139,21 +139,13 @@ type Spots = List<Spot> where it.size <= 16
 test "nor does any where the chargers are uneven, unlike each other or at one place" (
   sample: Sample,
   spots: Spots,
+  extra_drain: ExtraDrain,
 ) {
   sites = spots.map(spot => {
     Site { place: spot.place * 23 * km, power: spot.power, extra_minutes: spot.extra_minutes }
   })
 
-  route = sample_route(
-    300 * km,
-    sites.sorted_by(site => site.place),
-    start_charge: 100 - sample.missing_at_start,
-    reserve: sample.reserve,
-    destination_charge: sample.destination_charge,
-    drain: 170_000 + sample.extra_drain * 301,
-  )
-
-  expect_quickest(route, car_with(sample.curve), sample.stop_minutes * minute)
+  sample.expect_quickest_on(300, sites.sorted_by(site => site.place), 170_000 + extra_drain * 301)
 }
 
 test "nor does any on whatever trip is entered" (given: Trip, speed: Speed) {

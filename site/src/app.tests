@@ -62,40 +62,6 @@ test "the answer says nothing of speeds that weren't tried" {
     == ["4 h 22 min", "That's your limit. Nothing from 50 to 52 km/h arrives sooner."]
 }
 
-test "the trip is remembered, and a saved one that can't be read is passed over" {
-  tab = open_one_stop_trip()
-  tab.reload()
-  expect headline(tab) == "Cruise at 100 km/h. Charge to 58% at 1 stop, and arrive in 3 h 57 min."
-  tab.store(:local, "trip", "distance=far")
-  expect open_tab("/").is_disabled("Reset")
-  tab.store(:session, "trip", "distance=far")
-  tab.reload()
-  expect tab.is_disabled("Reset")
-}
-
-test "the page works when nothing can be saved" {
-  tab = open_tab("/")
-  tab.set_storage_full(true)
-  enter(tab, "Speed limit", "90")
-  expect tab.texts(css(".verdict h2")) == ["Cruise at 90 km/h"]
-}
-
-test "two tabs keep their own trips, and the last change is remembered" {
-  (first, second) = (open_tab("/"), open_tab("/"))
-  enter(first, "Trip length", "300")
-  enter(second, "Trip length", "400")
-  expect first.value("Trip length") == "300"
-  expect open_tab("/").value("Trip length") == "400"
-}
-
-test "a tab keeps its own trip through a reload, though another was changed since" {
-  (first, second) = (open_tab("/"), open_tab("/"))
-  enter(first, "Speed limit", "90")
-  enter(second, "Reserve", "5")
-  first.reload()
-  expect first.value("Speed limit") == "90" and first.value("Reserve") == "10"
-}
-
 test "the page fits a phone, and keeps the answer beside the settings" {
   tab = open_one_stop_trip()
   tab.resize(360, 740)

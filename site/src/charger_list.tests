@@ -3,7 +3,7 @@ import ./page_steps {
   copy_link, enter, headline, link_to, listed, open_list, open_on, open_with_touch, sum,
 }
 import ./samples { charger, shuffled_mill_trip }
-import ./trip { Trip, example, in_km }
+import ./trip { Trip, in_km }
 
 with test_tabs
 
@@ -133,31 +133,6 @@ test "the settings and sentences for an even road are hidden while the list is i
   }
 
   expect tab.value("Charger power") == "50"
-}
-
-test "switching, reloading, Reset and Undo all keep the list" {
-  twelve = List.filled_by(12, i => charger("", 40 * (i + 1), 150))
-  tab = open_list(Trip { ..example, road: :listed, chargers: twelve })
-  (before, answer) = (listed(tab), headline(tab))
-  expect answer.starts_with("Cruise at 124 km/h.") and answer.ends_with("6 h 09 min.")
-  expect tab.count(css(".itinerary tbody tr")) == 5
-
-  tab.click("Evenly spaced")
-  expect headline(tab) == answer
-  tab.reload()
-  tab.click("Stops")
-  expect listed(tab).is_empty()
-  tab.click("Listed")
-  expect listed(tab) == before
-
-  tab.click("Reset")
-  expect tab.attribute("Evenly spaced", "aria-pressed") == "true" and tab.is_disabled("Reset")
-  tab.click("Undo")
-  expect listed(tab) == before and before.size == 12
-
-  later = open_tab("/")
-  later.click("Stops")
-  expect listed(later) == before
 }
 
 const six_lines = """

@@ -14,6 +14,10 @@ pub fn headline(tab: BrowserTab) -> Text {
 
 pub fn sum(tab: BrowserTab) -> Text { tab.texts(css(".sum dd")).join(" | ") }
 
+pub fn length_in(tab: BrowserTab) -> Int {
+  tab.value("Trip length").to_int() else panic("no length")
+}
+
 pub fn link_to(given: Trip) -> Text { "/?{link.write(given)}" }
 
 // Presses "Copy link", and returns what was copied, as an address that a test's tab can open.

@@ -1,13 +1,13 @@
 // Opens the page on all sorts of trips, and reads its figures back. The answers come from the
 // proved rules, and are put into words here, apart from the page's own wording.
 import test_tabs { BrowserTab, css }
-import ./energy
-import ./minutes { Minutes }
-import ./page_steps { headline, open_on }
-import ./plan { Plan }
-import ./samples { on_scales }
-import ./sweep { Sweep, Trial }
-import ./trip { Car, Charger, Figure, Speed, Trip, Units, example, in_km }
+import ../energy
+import ../minutes { Minutes }
+import ../page_steps { headline, open_on }
+import ../plan { Plan }
+import ../samples { on_scales }
+import ../sweep { Sweep, Trial }
+import ../trip { Car, Charger, Figure, Speed, Trip, Units, example, in_km }
 
 with test_tabs
 

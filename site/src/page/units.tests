@@ -1,9 +1,80 @@
-// Enters a trip in a mix of km and miles, and drives what the page then advises along the road that
-// was entered. The sums here are README.md's, and use none of the page's own.
+// Switching between km and miles changes nothing that was entered. The limit is in limit.tests.
 import test_tabs { BrowserTab, css, open_tab }
-import ./page_steps { enter, headline }
+import ../page_steps { enter, headline, open_short_trip, use_real_browser }
 
 with test_tabs
+
+test "switching to miles converts the trip, and switching straight back loses nothing" {
+  tab = open_short_trip()
+  enter(tab, "Speed limit", "120")
+  tab.click("miles")
+  tab.click("miles")
+  expect tab.value("Trip length") == "124" and tab.value("Speed limit") == "74"
+
+  // 109.9 km/h, the fastest that gets there, is 68.3 mph. At 68, 200 km takes 109.7 minutes.
+  expect headline(tab) == "Cruise at 68 mph. Don't stop to charge, and arrive in 1 h 50 min."
+  tab.click("km")
+  expect tab.value("Trip length") == "200" and tab.value("Speed limit") == "120"
+
+  // 500 km is 311 miles, which is 501 km.
+  enter(tab, "Trip length", "500")
+  tab.click("miles")
+  tab.click("km")
+  expect tab.value("Trip length") == "500"
+}
+
+test "switching to miles doesn't bring the chargers any closer" {
+  // There's 2.12 kWh above the reserve. At 30 mph, 20 km takes 2.16 kWh, though 12 miles takes
+  // 2.09.
+  tab = open_short_trip()
+  enter(tab, "Charger spacing", "20")
+  enter(tab, "Starting charge", "14")
+  tab.click("Car and curve")
+  enter(tab, "Usable battery", "53")
+  expect headline(tab).starts_with("Impossible")
+  tab.click("miles")
+  expect headline(tab).starts_with("Impossible")
+}
+
+test "a change to something else, in miles, leaves the length and the wind as they were entered" {
+  tab = open_tab("/")
+  tab.click("miles")
+  enter(tab, "Reserve", "15")
+  tab.click("km")
+  expect tab.value("Trip length") == "500" and tab.value("Headwind") == "15"
+}
+
+test "a figure that's shown in other units says what it's rounded from, until it's typed" {
+  tab = open_tab("/")
+  expect tab.count(css(".entered")) == 0
+  enter(tab, "Headwind", "0")
+  tab.click("miles")
+  expect tab.texts(css(".entered"))
+    == ["Rounded from 500 km", "Rounded from 40 km", "Rounded from 160 km/h"]
+  enter(tab, "Charger spacing", "25")
+  expect tab.texts(css(".entered")) == ["Rounded from 500 km", "Rounded from 160 km/h"]
+}
+
+test "a change that's made in miles is kept on switching back" {
+  tab = open_short_trip()
+  tab.click("miles")
+  enter(tab, "Trip length", "100")
+  tab.click("km")
+  expect tab.value("Trip length") == "161"
+}
+
+test "the sliders keep up when a change of units moves their ends" {
+  // Only a real browser holds a slider between its ends.
+  tab = open_tab("/")
+  use_real_browser(tab)
+  tab.click("miles")
+  expect tab.value("Speed limit slider") == "100"
+  tab.click("km")
+  expect tab.value("Speed limit slider") == "160" and tab.value("Speed to look at") == "124"
+}
+
+// What follows enters a trip in a mix of km and miles, and drives what the page then advises along
+// the road that was entered. The sums are README.md's, and use none of the page's own.
 
 type Unit = km | miles
 

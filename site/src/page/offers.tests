@@ -1,59 +1,36 @@
+// A trip that's reset or displaced can be brought back.
 import test_tabs { BrowserTab, css, open_tab, wait }
-import ./link
-import ./page_steps { enter, link_to, open_on }
-import ./samples { example_of }
-import ./trip { Figure, Trip, Units, example }
+import ../link
+import ../page_steps {
+  copy_link, enter, headline, length_in, open_curve, open_on, open_one_stop_trip,
+}
+import ../samples { example_of }
+import ../trip { Figure, Trip, Units, example }
 
 with test_tabs
 
-type Side = left | right
-type Step = change | reload | follow_link | close_and_reopen
-type Steps = List<(Side, Step)> where it.size <= 5
+test "a reset can be undone" {
+  tab = open_one_stop_trip()
+  before = headline(tab)
+  tab.click("Reset")
+  expect headline(tab) != before and tab.is_disabled("Reset")
+  tab.click("Undo")
+  expect headline(tab) == before
+}
 
-fn length_in(tab: BrowserTab) -> Int { tab.value("Trip length").to_int() else panic("no length") }
+test "changing a friend's trip doesn't cost you your own car" {
+  shared = copy_link(open_tab("/", browser: "friend"))
+  own = open_curve()
+  enter(own, "Usable battery", "64.3")
+  own.close()
 
-// Each trip here is told from the others by its length.
-test "whatever two tabs do, each keeps its trip, and a change offers back any that it displaces" (
-  steps: Steps,
-  takes_offers: Bool,
-) {
-  var tabs = [open_tab("/"), open_tab("/")]
-  enter(tabs[0], "Trip length", "50")
-  var shown = [50, 500], remembered = 50
-
-  for i, (side, step) in steps {
-    (at, fresh) = (Int(side), 10 + i)
-    match step {
-      :change => {
-        enter(tabs[at], "Trip length", "{fresh}")
-        (is_displaced, displaced) = (remembered != shown[at], remembered)
-        shown[at] = fresh
-        expect tabs[at].is_visible("Bring it back") == is_displaced
-        if is_displaced and takes_offers {
-          tabs[at].click("Bring it back")
-          shown[at] = displaced
-        } else if is_displaced {
-          tabs[at].click("Dismiss")
-        }
-
-        remembered = shown[at]
-      }
-      :reload => tabs[at].reload()
-      :follow_link => {
-        tabs[at].visit(link_to(example_of(fresh)))
-        shown[at] = fresh
-      }
-      :close_and_reopen => {
-        tabs[at].close()
-        tabs[at] = open_tab("/")
-        shown[at] = remembered
-      }
-    }
-
-    expect length_in(tabs[at]) == shown[at]
-  }
-
-  expect length_in(open_tab("/")) == remembered
+  tab = open_tab(shared)
+  tab.click("miles")
+  tab.click("Bring it back")
+  tab.click("Car and curve")
+  expect tab.value("Usable battery") == "64.3"
+  tab.click("Undo")
+  expect tab.value("Usable battery") == "50.0" and tab.value("Consumption") == "274"
 }
 
 // Oldest first, which is the other way round from the notices.

@@ -1,8 +1,8 @@
 // A swipe that scrolls a phone's page changes nothing.
 import test_tabs { BrowserTab, css }
-import ./page_steps { enter, headline, link_to, open_phone, swipe }
-import ./samples { shuffled_mill_trip }
-import ./trip { Trip }
+import ../page_steps { enter, headline, link_to, open_phone, swipe }
+import ../samples { shuffled_mill_trip }
+import ../trip { Trip }
 
 with test_tabs
 

@@ -1,11 +1,43 @@
-// The browser's Back, Forward and Reload.
+// Following a link, whole or damaged, and the browser's Back, Forward and Reload between links.
 import test_tabs { BrowserTab, css, open_tab }
-import ./link
-import ./page_steps { enter, link_to }
-import ./samples { example_of, mill_trip }
-import ./trip { Trip }
+import ../link
+import ../page_steps { copy_link, enter, headline, link_to, open_one_stop_trip }
+import ../samples { example_of, mill_trip, shuffled_mill_trip }
+import ../trip { Trip }
 
 with test_tabs
+
+const warning = "That link is incomplete or damaged, so this isn't its trip."
+
+test "a friend who follows the link sees the same trip, and keeps their changes to it" {
+  tab = open_one_stop_trip()
+  shared = copy_link(tab)
+  expect tab.is_visible("Copied a link to this trip.")
+  expect tab.copied() is some(copied) and copied.starts_with("http")
+
+  friend = open_tab(shared, browser: "phone")
+  expect headline(friend) == headline(tab)
+  expect friend.stored(:local, "trip") is none
+  enter(friend, "Reserve", "15")
+  friend.reload()
+  expect friend.value("Reserve") == "15" and friend.value("Trip length") == "320"
+}
+
+test "a damaged link is reported, but another site's parameter isn't" {
+  expect open_tab("/?distance=450&spac").is_visible(warning)
+  expect not open_tab("/?utm_source=chat").is_visible(warning)
+}
+
+test "a link opens its list, though only its fragment differs from the tab's address" {
+  whole = link_to(shuffled_mill_trip)
+  tab = open_tab(whole.first_bytes(whole.size - 30))
+  expect tab.is_visible(warning)
+  expect tab.is_disabled("Reset")
+  tab.visit(whole)
+  expect headline(tab).ends_with("arrive in 4 h 33 min.")
+  tab.visit(link_to(Trip { ..shuffled_mill_trip, chargers: [] }))
+  expect headline(tab) == "Cruise at 52 km/h. Don't stop to charge, and arrive in 7 h 42 min."
+}
 
 const with_ford = link_to(mill_trip)
 

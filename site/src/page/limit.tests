@@ -1,8 +1,45 @@
-import test_tabs { css, wait }
-import ./page_steps { copy_link, enter, open_on }
-import ./trip { in_km }
+// The page keeps the limit that was entered, in either units, and advises nothing over it.
+import test_tabs { css, open_tab, wait }
+import ../page_steps { copy_link, enter, open_on }
+import ../trip { Trip, example, in_km }
 
 with test_tabs
+
+test "switching units doesn't raise the limit, and nor does a reload after it" {
+  // 75 mph would be 120.7 km/h.
+  tab = open_tab("/")
+  enter(tab, "Speed limit", "120")
+  tab.click("miles")
+  expect tab.texts(css(".verdict h2")) == ["Cruise at 74 mph"]
+  tab.reload()
+  expect tab.texts(css(".verdict h2")) == ["Cruise at 74 mph"]
+  tab.click("km")
+  expect tab.value("Speed limit") == "120"
+}
+
+test "typing the limit that's shown enters it, but passing through its box doesn't" {
+  // The example's 160 km/h shows as 99 mph, which is 159.3 km/h.
+  for (is_typed, key, limit) in [
+    (true, "enter", "159"), (true, "tab", "159"), (false, "tab", "160"),
+  ] {
+    tab = open_tab("/", browser: "{is_typed} {key}")
+    tab.click("miles")
+    if is_typed { tab.type("Speed limit", "99") }
+    tab.press_in("Speed limit", key)
+    tab.click("km")
+    expect tab.value("Speed limit") == limit
+  }
+}
+
+test "the lowest limit in miles holds in km, where it's lower than can be entered" {
+  // 31 mph is 49.9 km/h.
+  tab = open_tab("/")
+  tab.click("miles")
+  enter(tab, "Speed limit", "31")
+  tab.click("km")
+  tab.reload()
+  expect tab.value("Speed limit") == "49" and tab.texts(css(".verdict h2")) == ["Cruise at 49 km/h"]
+}
 
 // The box takes these in either units.
 type Entry = Int where 50 <= it <= 124

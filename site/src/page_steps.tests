@@ -3,6 +3,8 @@ import test_tabs { BrowserTab, css, open_blank_tab, open_tab }
 import ./link
 import ./trip { Trip }
 
+pub const destination_box = "Charge at destination"
+
 pub fn enter(tab: BrowserTab, label: Str, text: Str) {
   tab.type(label, text)
   tab.press("enter")

@@ -1,6 +1,6 @@
 import ./settings { Setting }
 import ./sites { Site }
-import ./trip { Car, Charger, Point, Trip, example, in_km }
+import ./trip { Car, Charger, DestinationCharge, Point, Trip, example, in_km }
 
 // A km, in the mm that a route is measured in.
 pub const km = 1_000_000
@@ -61,6 +61,13 @@ pub const mill_trip = Trip {
 pub const shuffled_mill_trip = Trip {
   ..mill_trip,
   chargers: mill_trip.chargers[2..] + mill_trip.chargers[..2],
+}
+
+// The same car, with 150 km to go and an empty list.
+pub const no_chargers = Trip { ..mill_trip, distance: in_km(150), chargers: [] }
+
+pub fn asking(given: Trip, percent: DestinationCharge) -> Trip {
+  Trip { ..given, destination_charge: percent }
 }
 
 // Moves each number onto its box's scale, to make a trip that could have been entered.

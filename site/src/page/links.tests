@@ -1,8 +1,10 @@
 // Following a link, whole or damaged, and the browser's Back, Forward and Reload between links.
 import test_tabs { BrowserTab, css, open_tab }
 import ../link
-import ../page_steps { copy_link, enter, headline, link_to, open_one_stop_trip }
-import ../samples { example_of, mill_trip, shuffled_mill_trip }
+import ../page_steps {
+  copy_link, destination_box, enter, headline, link_to, open_on, open_one_stop_trip,
+}
+import ../samples { example_of, mill_trip, shuffled_mill_trip, simple_link }
 import ../trip { Trip }
 
 with test_tabs
@@ -37,6 +39,16 @@ test "a link opens its list, though only its fragment differs from the tab's add
   expect headline(tab).ends_with("arrive in 4 h 33 min.")
   tab.visit(link_to(Trip { ..shuffled_mill_trip, chargers: [] }))
   expect headline(tab) == "Cruise at 52 km/h. Don't stop to charge, and arrive in 7 h 42 min."
+}
+
+test "an older link has no charge at destination, though the remembered trip has one" {
+  tab = open_on(shuffled_mill_trip)
+  enter(tab, destination_box, "40")
+  tab.visit("/?{simple_link}")
+  for opened in [tab, open_tab("/?{simple_link}")] {
+    expect opened.value(destination_box) == ""
+      and headline(opened).ends_with("arrive in 5 h 12 min.")
+  }
 }
 
 const with_ford = link_to(mill_trip)

@@ -1,7 +1,10 @@
 // Each tab keeps its whole trip, and the last to be changed is remembered.
-import test_tabs { css, open_tab }
-import ../page_steps { enter, headline, length_in, link_to, listed, open_list, open_one_stop_trip }
-import ../samples { charger, example_of }
+import test_tabs { BrowserTab, css, open_tab }
+import ../page_steps {
+  copy_link, destination_box, enter, headline, length_in, link_to, listed, open_list, open_on,
+  open_one_stop_trip,
+}
+import ../samples { charger, example_of, shuffled_mill_trip }
 import ../trip { Trip, example }
 
 with test_tabs
@@ -38,6 +41,55 @@ test "a tab keeps its own trip through a reload, though another was changed sinc
   enter(second, "Reserve", "5")
   first.reload()
   expect first.value("Speed limit") == "90" and first.value("Reserve") == "10"
+}
+
+test "switching, reloading, Reset and Undo all keep the list" {
+  twelve = List.filled_by(12, i => charger("", 40 * (i + 1), 150))
+  tab = open_list(Trip { ..example, road: :listed, chargers: twelve })
+  (before, answer) = (listed(tab), headline(tab))
+  expect answer.starts_with("Cruise at 124 km/h.") and answer.ends_with("6 h 09 min.")
+  expect tab.count(css(".itinerary tbody tr")) == 5
+
+  tab.click("Evenly spaced")
+  expect headline(tab) == answer
+  tab.reload()
+  tab.click("Stops")
+  expect listed(tab).is_empty()
+  tab.click("Listed")
+  expect listed(tab) == before
+
+  tab.click("Reset")
+  expect tab.attribute("Evenly spaced", "aria-pressed") == "true" and tab.is_disabled("Reset")
+  tab.click("Undo")
+  expect listed(tab) == before and before.size == 12
+
+  later = open_tab("/")
+  later.click("Stops")
+  expect listed(later) == before
+}
+
+fn has_forty(tab: BrowserTab) -> Bool {
+  tab.value(destination_box) == "40" and headline(tab).ends_with("with 40%.")
+}
+
+test "the charge at destination is kept through miles, a reload, a link, and Reset and Undo" {
+  tab = open_on(shuffled_mill_trip)
+  enter(tab, destination_box, "40")
+  tab.click("miles")
+  expect has_forty(tab)
+  tab.reload()
+  expect has_forty(tab) and has_forty(open_tab("/"))
+
+  expect has_forty(open_tab(copy_link(tab), browser: "phone"))
+
+  tab.click("Reset")
+  expect tab.value(destination_box) == "" and headline(tab).ends_with("6 h 09 min.")
+  tab.click("Undo")
+  expect has_forty(tab)
+
+  enter(tab, destination_box, "")
+  tab.reload()
+  expect tab.value(destination_box) == "" and open_tab("/").value(destination_box) == ""
 }
 
 type Side = left | right
@@ -86,29 +138,4 @@ test "whatever two tabs do, each keeps its trip, and a change offers back any th
   }
 
   expect length_in(open_tab("/")) == remembered
-}
-
-test "switching, reloading, Reset and Undo all keep the list" {
-  twelve = List.filled_by(12, i => charger("", 40 * (i + 1), 150))
-  tab = open_list(Trip { ..example, road: :listed, chargers: twelve })
-  (before, answer) = (listed(tab), headline(tab))
-  expect answer.starts_with("Cruise at 124 km/h.") and answer.ends_with("6 h 09 min.")
-  expect tab.count(css(".itinerary tbody tr")) == 5
-
-  tab.click("Evenly spaced")
-  expect headline(tab) == answer
-  tab.reload()
-  tab.click("Stops")
-  expect listed(tab).is_empty()
-  tab.click("Listed")
-  expect listed(tab) == before
-
-  tab.click("Reset")
-  expect tab.attribute("Evenly spaced", "aria-pressed") == "true" and tab.is_disabled("Reset")
-  tab.click("Undo")
-  expect listed(tab) == before and before.size == 12
-
-  later = open_tab("/")
-  later.click("Stops")
-  expect listed(later) == before
 }

@@ -1,5 +1,6 @@
 import test_tabs { css }
-import ./page_steps { enter, open_short_trip, open_with_touch }
+import ./page_steps { enter, open_on, open_short_trip, open_with_touch }
+import ./samples { mill_trip }
 
 with test_tabs
 
@@ -37,6 +38,17 @@ test "a speed is picked with the slider, and forgotten when the trip changes" {
   expect tab.texts(css(".cursor text")) == ["150 km/h: impossible"]
   enter(tab, "Speed limit", "105")
   expect tab.count(css(".cursor")) == 0 and tab.value("Speed to look at") == "105"
+}
+
+test "a pick outlasts a press on what's chosen already, but not a change of road" {
+  (tab, title) = (open_on(mill_trip), css(".journey h2"))
+  tab.type("Speed to look at", "90")
+  expect tab.texts(title) == ["The journey at 90 km/h Arrives 19 min later"]
+  tab.click("km")
+  tab.click("Listed")
+  expect tab.texts(title) == ["The journey at 90 km/h Arrives 19 min later"]
+  tab.click("Evenly spaced")
+  expect tab.texts(title) == ["The journey at 100 km/h Best"]
 }
 
 test "a pick that the chart no longer shows is dropped" {

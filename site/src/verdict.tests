@@ -1,6 +1,6 @@
 import test_tabs { css }
 import ./page_steps { enter, headline, open_on, open_one_stop_trip, open_short_trip }
-import ./samples { mill_trip }
+import ./samples { asking, mill_trip }
 import ./trip { Car, Trip, in_km }
 
 with test_tabs
@@ -60,6 +60,25 @@ test "a trip that no speed can make says why" {
       + "to the end, and you start with 30% above your reserve."
   tab.resize(360, 740)
   expect tab.texts(css(".reminder")) == ["Impossible from 50 to 160 km/h"]
+}
+
+test "one speed can fall short at the destination, and a faster one at a gap" {
+  tab = open_on(
+    asking(Trip { ..mill_trip, road: :even, spacing: in_km(200), limit: in_km(120) }, 30)
+  )
+  expect headline(tab).starts_with("Cruise at 88 km/h.")
+  expect headline(tab).ends_with("arrive in 4 h 52 min with 30%.")
+  expect tab.texts(css(".verdict li"))[0]
+    == "At your limit of 120 km/h, the car can't bridge the 200 km to a charger and keep its reserve."
+
+  tab.type("Speed to look at", "105")
+  expect tab.texts(css(".shortfall"))
+    == ["At 105 km/h the car could arrive with 15% at most, where 30% was asked for."]
+  tab.type("Speed to look at", "120")
+  expect tab.texts(css(".shortfall")) == [
+    "At 120 km/h it takes 102% of the battery to bridge the 200 km to a charger, and you start with "
+      + "90% above your reserve.",
+  ]
 }
 
 test "the advice for an impossible trip has a fuller start just where that's what it lacks" {

@@ -2,7 +2,7 @@
 import test_tabs { BrowserTab, css, open_tab }
 import ../link
 import ../page_steps {
-  copy_link, destination_box, enter, headline, link_to, open_on, open_one_stop_trip,
+  copy_link, destination_box, enter, headline, length_in, link_to, open_on, open_one_stop_trip,
 }
 import ../samples { example_of, mill_trip, shuffled_mill_trip, simple_link }
 import ../trip { Trip }
@@ -28,6 +28,15 @@ test "a friend who follows the link sees the same trip, and keeps their changes 
 test "a damaged link is reported, but another site's parameter isn't" {
   expect open_tab("/?distance=450&spac").is_visible(warning)
   expect not open_tab("/?utm_source=chat").is_visible(warning)
+}
+
+test "a damaged link shows the tab's own trip, which a reload keeps" {
+  tab = open_tab("/")
+  enter(tab, "Trip length", "777")
+  tab.visit("/?distance=450&spac")
+  expect tab.is_visible(warning) and length_in(tab) == 777
+  tab.reload()
+  expect length_in(tab) == 777
 }
 
 test "a link opens its list, though only its fragment differs from the tab's address" {
@@ -71,6 +80,16 @@ test "Back shows a link's trip, and Forward the changed one, which a reload keep
   expect shows(tab, 300, 2)
   tab.reload()
   expect shows(tab, 300, 2)
+}
+
+test "going Back between links drops the pick, and neither remembers a trip nor offers one" {
+  tab = open_tab(with_ford)
+  tab.visit(without_ford)
+  tab.type("Speed to look at", "90")
+  expect tab.texts(css(".journey h2"))[0].starts_with("The journey at 90 km/h")
+  tab.back()
+  expect shows(tab, 400, 3) and tab.texts(css(".journey h2")) == ["The journey at 100 km/h Best"]
+  expect tab.count(css(".toast")) == 0 and tab.stored(:local, "trip") is none
 }
 
 test "a reload keeps the trip that shows on going Back from a link that was changed" {

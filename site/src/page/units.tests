@@ -1,6 +1,7 @@
 // Switching between km and miles changes nothing that was entered. The limit is in limit.tests.
 import test_tabs { BrowserTab, css, open_tab }
-import ../page_steps { enter, headline, open_short_trip, use_real_browser }
+import ../page_steps { enter, headline, listed, open_list, open_short_trip, use_real_browser }
+import ../samples { mill_trip }
 
 with test_tabs
 
@@ -61,6 +62,20 @@ test "a change that's made in miles is kept on switching back" {
   enter(tab, "Trip length", "100")
   tab.click("km")
   expect tab.value("Trip length") == "161"
+}
+
+test "a charger that's added in miles is in miles, and the others stay in km" {
+  tab = open_list(mill_trip)
+  tab.click("miles")
+  tab.click("Add a charger")
+  expect listed(tab)[3] == "|236|150|0"
+  expect tab.texts(css(".chargers .entered"))
+    == ["Rounded from 100 km", "Rounded from 200 km", "Rounded from 300 km"]
+
+  tab.click("km")
+  expect listed(tab)[3] == "|380|150|0"
+  expect tab.texts(css(".chargers .entered")) == ["Rounded from 236 mi"]
+  expect headline(tab).starts_with("Cruise at 100 km/h.") and headline(tab).ends_with("4 h 33 min.")
 }
 
 test "the sliders keep up when a change of units moves their ends" {

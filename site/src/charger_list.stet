@@ -1,6 +1,7 @@
 // The road's real chargers, which can be added, edited and removed.
 import icons { Icon }
 import ./chargers { distance_scale, extra_scale, power_scale }
+import ./edits
 import ./number_field { EntryBox, NumberField }
 import ./remove_button { RemoveButton }
 import ./state
@@ -16,7 +17,7 @@ pub view RoadChooser() {
         <button
           class="small"
           aria-pressed={road == state.trip.road}
-          on.click={state.set_road(road)}
+          on.click={edits.set_road(road)}
         >
           {road.label}
         </button>
@@ -27,7 +28,7 @@ pub view RoadChooser() {
 
 fn add_charger() {
   Window.focus("charger-{@listed.size}")
-  state.add_chargers([chargers.new_charger(state.trip)])
+  edits.add_chargers([chargers.new_charger(state.trip)])
 }
 
 pub view ChargerList() {
@@ -63,7 +64,7 @@ view Paste() {
       return
     }
 
-    if not added.is_empty() { state.add_chargers(added) }
+    if not added.is_empty() { edits.add_chargers(added) }
     (@pasted, @problem) = ("", none)
   }
 
@@ -88,7 +89,7 @@ view ChargerRow(index: Int, charger: Charger) {
   live units = state.trip.units
   live title = "Charger {index + 1}"
 
-  fn set(changed: Charger) { state.set_charger(index, changed) }
+  fn set(changed: Charger) { edits.set_charger(index, changed) }
 
   fn rename(text: Str) {
     match Name.of(text) {
@@ -152,7 +153,7 @@ view ChargerRow(index: Int, charger: Charger) {
         class="small"
         aria-label="Remove charger {index + 1}"
         rows={@listed.size}
-        on.remove={state.remove_charger(index)}
+        on.remove={edits.remove_charger(index)}
       />
     </div>
   </li>

@@ -4,6 +4,7 @@ import widgets/toasts
 import ./cars { Kind }
 import ./charger_list { ChargerList, RoadChooser }
 import ./curve_editor { CurveEditor }
+import ./edits
 import ./number_field { NumberField, OptionalNumberField }
 import ./settings { Setting, destination_scale }
 import ./slider { Slider }
@@ -87,9 +88,9 @@ action choose_car(kind: Kind) {
   overlap if running
 
   before = state.trip.car
-  state.set_car(kind.car())
+  edits.set_car(kind.car())
   if cars.matching(before) is not none { return }
-  if await toasts.show_with_button("Your own car was replaced.", "Undo") { state.set_car(before) }
+  if await toasts.show_with_button("Your own car was replaced.", "Undo") { edits.set_car(before) }
 }
 
 view Dials(settings: [Setting]) {
@@ -111,7 +112,7 @@ view Dial(setting: Setting) {
       label={setting.label}
       current={@current}
       scale={@scale}
-      on.change={state.set(setting, value)}
+      on.change={edits.set(setting, value)}
     />
     if @entered.units != state.trip.units and @entered.amount != 0 {
       <small class="entered">
@@ -125,7 +126,7 @@ view Dial(setting: Setting) {
       max={@scale.high}
       step={setting.step}
       current={@current}
-      on.slide={state.set(setting, value)}
+      on.slide={edits.set(setting, value)}
     />
   </div>
 }
@@ -149,7 +150,7 @@ view ChargeAtDestination() {
       label={label}
       current={asked}
       scale={destination_scale}
-      on.change={state.set_destination_charge(value)}
+      on.change={edits.set_destination_charge(value)}
     />
   </div>
 }

@@ -4,6 +4,7 @@ import ./axis
 import ./chart { Chart, Stretched }
 import ./charging { Timetable }
 import ./curve_plot { CurvePlot, percent_scale, power_scale }
+import ./edits
 import ./minutes
 import ./number_field { NumberField }
 import ./remove_button { RemoveButton }
@@ -36,7 +37,7 @@ pub view CurveEditor() {
     <button
       class="small"
       disabled={@curve.size == max_points}
-      on.click={state.add_point(curve_plot.new_point(@curve))}
+      on.click={edits.add_point(curve_plot.new_point(@curve))}
     >
       <Icon name={icons.plus}/>
       "Add a point"
@@ -62,7 +63,7 @@ view Drawing() {
       if @drag is some(drag) {
         across = (event.client_x - drag.grabbed.0) / event.width
         down = (event.client_y - drag.grabbed.1) / event.height
-        state.set_point(drag.index, drag.plot.moved(drag.start, across, down))
+        edits.set_point(drag.index, drag.plot.moved(drag.start, across, down))
       }
     }
     on.pointerup={@drag = none}
@@ -98,20 +99,20 @@ view PointRow(index: Int, point: Point) {
       label="Point {index + 1}'s charge"
       current={point.percent}
       scale={percent_scale}
-      on.change={state.set_point(index, Point { ..point, percent: value })}
+      on.change={edits.set_point(index, Point { ..point, percent: value })}
     />
     <NumberField
       label="Point {index + 1}'s power"
       current={point.power}
       scale={power_scale}
-      on.change={state.set_point(index, Point { ..point, power: value })}
+      on.change={edits.set_point(index, Point { ..point, power: value })}
     />
     <RemoveButton
       id="remove-point-{index}"
       aria-label="Remove point {index + 1}"
       disabled={@curve.size == 1}
       rows={@curve.size}
-      on.remove={state.remove_point(index)}
+      on.remove={edits.remove_point(index)}
     />
   </li>
 }

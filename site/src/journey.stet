@@ -2,29 +2,30 @@
 import ./battery_chart { BatteryChart }
 import ./itinerary { Itinerary }
 import ./minutes { Minutes }
+import ./results
 import ./state
 import ./wording
 
 pub view Journey() {
-  (trip, speed) = (state.trip, state.shown.speed)
+  (trip, speed) = (state.trip, results.shown.speed)
 
   <section class="journey">
     <header>
       <h2>
         "The journey at {speed} {trip.units.speed} "
-        if state.shown.plan is none {
+        if results.shown.plan is none {
           <span class="badge danger">"Impossible"</span>
-        } else if not state.is_exploring {
+        } else if not results.is_exploring {
           <span class="badge success">"Best"</span>
-        } else if state.shown.plan is some(plan) and state.best is some(best) {
+        } else if results.shown.plan is some(plan) and results.best is some(best) {
           <span class="badge warning">"Arrives {wording.delay(plan, best)}"</span>
         }
       </h2>
-      if state.is_exploring and state.best is not none {
-        <button class="small" on.click={state.show_best()}>"Back to the best"</button>
+      if results.is_exploring and results.best is not none {
+        <button class="small" on.click={results.show_best()}>"Back to the best"</button>
       }
     </header>
-    match state.shown.plan {
+    match results.shown.plan {
       some(plan) => {
         <Sum minutes={plan.minutes}/>
         <BatteryChart plan={plan} trip={trip}/>

@@ -3,6 +3,7 @@ import ./axis
 import ./chart { Chart, Stretched }
 import ./gesture { Gesture }
 import ./plan { Plan }
+import ./results
 import ./slider { Slider }
 import ./speed_plot { Band, Span, SpeedPlot }
 import ./state
@@ -10,11 +11,11 @@ import ./sweep { Trial }
 import ./wording
 
 var span = Span.near_best
-live plot = SpeedPlot(state.sweep, @span)
+live plot = SpeedPlot(results.sweep, @span)
 
 fn show_span(chosen: Span) {
   @span = chosen
-  if state.shown.speed < @plot.slowest { state.show_best() }
+  if results.shown.speed < @plot.slowest { results.show_best() }
 }
 
 pub view SpeedChart() {
@@ -32,11 +33,11 @@ pub view SpeedChart() {
     <Drawing/>
     <Slider
       aria-label="Speed to look at"
-      aria-valuetext={wording.outcome(state.shown, state.trip)}
+      aria-valuetext={wording.outcome(results.shown, state.trip)}
       min={@plot.slowest}
       max={state.trip.top_speed()}
-      current={state.shown.speed}
-      on.slide={state.pick(value)}
+      current={results.shown.speed}
+      on.slide={results.pick(value)}
     />
     <p>"Slide, or click the chart, to see the journey at another speed."</p>
   </section>
@@ -52,7 +53,7 @@ view Drawing() {
   fn follow(pointer: PointerEvent) {
     fraction = pointer.x / max(pointer.width, 1.0)
     @pointer_at = fraction
-    if @drag is some(:direct) { state.pick(@plot.speeds.value_at(fraction)) }
+    if @drag is some(:direct) { results.pick(@plot.speeds.value_at(fraction)) }
   }
 
   <Chart
@@ -86,11 +87,11 @@ view Drawing() {
     <Stretched>
       for i, line in @plot.lines key i { <polyline class="time" points={axis.points_text(line)}/> }
     </Stretched>
-    if state.best is some(best) { <BestMarker best={best}/> }
-    if @hovered is some(speed) and state.sweep.at(speed) is some(trial) {
+    if results.best is some(best) { <BestMarker best={best}/> }
+    if @hovered is some(speed) and results.sweep.at(speed) is some(trial) {
       <Cursor trial={trial}/>
-    } else if state.is_exploring {
-      <Cursor trial={state.shown}/>
+    } else if results.is_exploring {
+      <Cursor trial={results.shown}/>
     }
   </Chart>
 }

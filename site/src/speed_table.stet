@@ -2,6 +2,7 @@
 import fields
 import extra/data_table
 import ./energy
+import ./results
 import ./state
 import ./sweep { Trial }
 
@@ -55,7 +56,7 @@ view Rows() {
     ("stops", "Stops"),
     ("kwh", "kWh used"),
   ].map(((field, label)) => data_table.column(field, label, width: 116, numeric: true))
-  live rows = state.sweep.trials.map(row_of)
+  live rows = results.sweep.trials.map(row_of)
   live table =
     data_table.table(@rows, row => "{row.speed}", @columns, default_sort: "-speed", is_paged: false)
 
@@ -63,7 +64,7 @@ view Rows() {
     view cell(row, field) {
       if field == "total" and row.total is none {
         <span class="danger">"Impossible"</span>
-      } else if field == "speed" and row.speed == state.best?.speed {
+      } else if field == "speed" and row.speed == results.best?.speed {
         <span class="badge success">"Best"</span>
         " {row.speed}"
       } else {

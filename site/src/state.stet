@@ -1,13 +1,11 @@
-// What the page knows: the trip as it's been entered, and what follows from it.
+// The trip that's showing, and the rules that keep a trip from being lost.
 import page
 import router
 import widgets/toasts
 import ./link
+import ./results
 import ./settings { Setting }
-import ./sweep { Sweep, Trial }
-import ./trip {
-  Car, Charger, Chargers, Curve, DestinationCharge, Point, Road, Trip, Units, example,
-}
+import ./trip { Trip, example }
 
 const storage_key = "trip"
 
@@ -15,6 +13,12 @@ const storage_key = "trip"
 // remembered, which is the last to be changed.
 pub var trip =
   link.read(address_query()) else saved_trip(:session) else saved_trip(:local) else example
+
+// A pick belongs to the trip that it was made for, and may be over the next one's limit.
+fn show(next: Trip) {
+  results.show_best()
+  @trip = next
+}
 
 // This includes any fragment, where a link has its chargers.
 fn address_query() -> Text { router.url.cut('?').1 else "" }
@@ -33,7 +37,7 @@ task follow_address {
   linked = link.read(query)
   if router.arrival == :back_forward {
     found = linked else saved_trip(:session) else @trip
-    if found != @trip { (@trip, @picked) = (found, none) }
+    if found != @trip { show(found) }
   }
 
   if linked is not none { return }
@@ -54,29 +58,11 @@ task follow_address {
   }
 }
 
-pub live sweep = Sweep(@trip)
-pub live best = @sweep.best()
-
-// The speed that's been picked for a closer look. Until there is one, the page follows the best.
-var picked: Int? = none
-
-pub live shown: Trial =
-  @sweep.at(@picked else @best?.speed else @trip.top_speed()) else panic("not tried")
-
-pub live is_exploring = @picked is not none and @picked != @best?.speed
-
-pub fn pick(speed: Int) { @picked = speed }
-
-pub fn show_best() { @picked = none }
-
-fn change_to(changed: Trip) {
+pub fn change_to(changed: Trip) {
   displaced = saved_trip(:local) else example
   is_lost = displaced != @trip and displaced != changed and displaced != example
 
-  // A pick belongs to the trip that it was made for, and may be over the next one's limit.
-  @picked = none
-  @trip = changed
-
+  show(changed)
   _ = save_trip(:session)
   if save_trip(:local) and is_lost { offer_back(displaced) }
 
@@ -114,58 +100,4 @@ pub action replace_trip(other: Trip, notice: Text) {
   before = @trip
   change_to(other)
   if await toasts.show_with_button(notice, "Undo") { change_to(before) }
-}
-
-pub fn set(setting: Setting, value: Int) {
-  var changed = copy @trip
-  setting.set(edit changed, value)
-  change_to(changed)
-}
-
-pub fn set_destination_charge(destination_charge: DestinationCharge?) {
-  change_to(Trip { ..@trip, destination_charge })
-}
-
-pub fn set_units(units: Units) {
-  if units != @trip.units { change_to(Trip { ..@trip, units }) }
-}
-
-pub fn set_car(car: Car) { change_to(Trip { ..@trip, car }) }
-
-fn set_curve(curve: Curve) { set_car(Car { ..@trip.car, curve }) }
-
-// A drag can outlast its point, if the curve is replaced while the point is held.
-pub fn set_point(index: Int, point: Point) {
-  var points: List<Point> = copy @trip.car.curve
-  if index >= points.size { return }
-  points[index] = point
-  set_curve(points)
-}
-
-pub fn add_point(point: Point) { set_curve(@trip.car.curve + [point]) }
-
-pub fn remove_point(index: Int) {
-  var points: List<Point> = copy @trip.car.curve
-  _ = points.remove(index)
-  set_curve(points)
-}
-
-pub fn set_road(road: Road) {
-  if road != @trip.road { change_to(Trip { ..@trip, road }) }
-}
-
-fn set_chargers(chargers: Chargers) { change_to(Trip { ..@trip, chargers }) }
-
-pub fn set_charger(index: Int, charger: Charger) {
-  var chargers: List<Charger> = copy @trip.chargers
-  chargers[index] = charger
-  set_chargers(chargers)
-}
-
-pub fn add_chargers(take added: List<Charger>) { set_chargers(@trip.chargers + added) }
-
-pub fn remove_charger(index: Int) {
-  var chargers: List<Charger> = copy @trip.chargers
-  _ = chargers.remove(index)
-  set_chargers(chargers)
 }

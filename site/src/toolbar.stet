@@ -3,6 +3,7 @@ import browser
 import icons { Icon }
 import router
 import widgets/toasts
+import ./edits
 import ./link
 import ./state
 import ./trip { Units, example }
@@ -23,7 +24,7 @@ pub view Toolbar() {
   <div class="row">
     <div class="segmented" role="group" aria-label="Units">
       for units in Units.all {
-        <button aria-pressed={units == state.trip.units} on.click={state.set_units(units)}>
+        <button aria-pressed={units == state.trip.units} on.click={edits.set_units(units)}>
           {units.name}
         </button>
       }

@@ -1,12 +1,13 @@
 // The answer: how fast to go, how full to charge, and how long it all takes.
 import icons { Icon }
 import ./plan { Plan }
+import ./results
 import ./state
 import ./wording
 
 pub view Verdict() {
   <section class="verdict dark" aria-label="The answer" aria-live="polite">
-    match state.best {
+    match results.best {
       some(best) => <Recommendation best={best}/>
       none => <NoWay/>
     }
@@ -27,8 +28,8 @@ view Recommendation(best: Plan) {
       "."
     </p>
     <ul>
-      <li><Icon name={icons.gauge}/>{wording.why_not_faster(state.sweep, best)}</li>
-      if wording.easier_pace(state.sweep, best) is some(words) {
+      <li><Icon name={icons.gauge}/>{wording.why_not_faster(results.sweep, best)}</li>
+      if wording.easier_pace(results.sweep, best) is some(words) {
         <li><Icon name={icons.leaf}/>{words}</li>
       }
     </ul>
@@ -39,15 +40,15 @@ view NoWay() {
   <div class="sign no-entry" aria-hidden="true"></div>
   <div class="words">
     <h2>{wording.no_way(state.trip)}</h2>
-    <p class="advice">{wording.why_impossible(state.sweep)}</p>
-    <p class="muted">{wording.remedies(state.sweep)}</p>
+    <p class="advice">{wording.why_impossible(results.sweep)}</p>
+    <p class="muted">{wording.remedies(results.sweep)}</p>
   </div>
 }
 
 // On a phone the answer scrolls away while the settings are being changed, so this stays in sight.
 pub view Reminder() {
   <p class="reminder" aria-hidden="true">
-    match state.best {
+    match results.best {
       some(best) => {
         <b>"{best.speed} {state.trip.units.speed}"</b>
         " · {wording.stops(best.stops())} · {wording.duration(best.minutes.total())}"

@@ -1,4 +1,9 @@
-// The trip that's showing, and the rules that keep a trip from being lost.
+// The trip that's showing, and the rules that keep a trip from being lost:
+//
+// - What's showing is what a reload would find: the address's link, or else the tab's own trip.
+// - A change becomes the tab's own trip, and the one that's remembered for a new tab.
+// - If that saves over a trip that wasn't showing, the page offers to bring that one back.
+// - Replacing the whole trip can be undone.
 import page
 import router
 import widgets/toasts
@@ -9,10 +14,23 @@ import ./trip { Trip, example }
 
 const storage_key = "trip"
 
-// Each tab has a trip of its own, so two can be compared. A new tab starts with the one that's
-// remembered, which is the last to be changed.
-pub var trip =
-  link.read(address_query()) else saved_trip(:session) else saved_trip(:local) else example
+// Each tab has a trip of its own, so two can be compared. They all share the remembered one.
+const own: page.StorageArea = :session
+const remembered: page.StorageArea = :local
+
+fn saved_trip(area: page.StorageArea) -> Trip? { link.read(try Storage.get(area, storage_key)) }
+
+// If the browser won't save it, the page still works, and only forgets the trip when it's left.
+fn save_trip(area: page.StorageArea) -> Bool { Storage.set(area, storage_key, link.write(@trip)) }
+
+// This includes any fragment, where a link has its chargers.
+live address_query: Text = router.url.cut('?').1 else ""
+live linked_trip = link.read(@address_query)
+
+// Which trip to show, on loading and after Back or Forward. A new tab with no link has none yet.
+fn trip_for_address() -> Trip? { @linked_trip else saved_trip(own) }
+
+pub var trip = trip_for_address() else saved_trip(remembered) else example
 
 // A pick belongs to the trip that it was made for, and may be over the next one's limit.
 fn show(next: Trip) {
@@ -20,65 +38,66 @@ fn show(next: Trip) {
   @trip = next
 }
 
-// This includes any fragment, where a link has its chargers.
-fn address_query() -> Text { router.url.cut('?').1 else "" }
-
-fn saved_trip(area: page.StorageArea) -> Trip? { link.read(try Storage.get(area, storage_key)) }
-
-// If the browser won't save it, the page still works, and only forgets the trip when it's left.
-fn save_trip(area: page.StorageArea) -> Bool { Storage.set(area, storage_key, link.write(@trip)) }
-
 // The page isn't loaded again for a link that differs only in its fragment, or for Back and Forward
-// between such addresses. What it shows still has to be what a reload would find.
+// between such addresses.
 task follow_address {
   restart on router.url
 
-  query = address_query()
-  linked = link.read(query)
-  if router.arrival == :back_forward {
-    found = linked else saved_trip(:session) else @trip
-    if found != @trip { show(found) }
+  if router.arrival == :back_forward and trip_for_address() is some(found) and found != @trip {
+    show(found)
   }
 
-  if linked is not none { return }
-  if link.mentions_trip(query) {
+  save_unless_linked()
+}
+
+// Back can restore this page as it was left, after a later one has saved over the tab's own trip.
+task save_on_return {
+  loop {
+    await Window.wait_for(["pageshow", "visibilitychange"])
+    if Window.is_visible() { save_unless_linked() }
+  }
+}
+
+// With no trip in the address, the one that's showing is the tab's own.
+fn save_unless_linked() {
+  if @linked_trip is none { _ = save_trip(own) }
+}
+
+task report_damaged_link {
+  restart on router.url
+
+  if @linked_trip is none and link.mentions_trip(@address_query) {
     toasts.show(
       "That link is incomplete or damaged, so this isn't its trip.",
       kind: :error,
       duration: 0s,
     )
   }
-
-  // With no trip in the address, the one that's showing is the tab's own. Back can also restore
-  // this page as it was left, after a later one has saved over that.
-  _ = save_trip(:session)
-  loop {
-    await Window.wait_for(["pageshow", "visibilitychange"])
-    if Window.is_visible() { _ = save_trip(:session) }
-  }
 }
 
 pub fn change_to(changed: Trip) {
-  displaced = saved_trip(:local) else example
+  displaced = saved_trip(remembered) else example
   is_lost = displaced != @trip and displaced != changed and displaced != example
 
   show(changed)
-  _ = save_trip(:session)
-  if save_trip(:local) and is_lost { offer_back(displaced) }
+  _ = save_trip(own)
+  if save_trip(remembered) and is_lost { offer_back(displaced) }
 
   // A link that was followed no longer describes the trip, and would undo this change on a reload.
-  if not address_query().is_empty() { router.replace("/") }
+  if not @address_query.is_empty() { router.replace("/") }
 }
+
+const max_offers = 2
 
 // The trips that are on offer, oldest first.
 var offered: List<Trip> = []
 
 // The first change to a link's trip, or to one in an older tab, saves over a trip that isn't on the
 // screen. Nobody asked for that, so the offer stays until it's answered. But two tabs that are used
-// in turn would pile them up, so the second gives way to the next.
+// in turn would pile them up, so the oldest stays, and the newest gives way to the next.
 fn offer_back(displaced: Trip) {
   if @offered.has(displaced) { return }
-  if @offered.size == 2 { show_offer.stop_for(@offered.remove(1)) }
+  if @offered.size == max_offers and @offered.pop() is some(newest) { show_offer.stop_for(newest) }
   @offered.push(displaced)
   show_offer(displaced)
 }

@@ -1,7 +1,7 @@
 // The sentences and figures that explain a result.
 import ./energy
+import ./obstacle { Arrival, Gap, Landmark, Obstacle }
 import ./plan { Plan }
-import ./route { Leg, Route }
 import ./sweep { Sweep, Trial, slowest_tried }
 import ./trip { Speed, Trip, Units }
 
@@ -76,16 +76,12 @@ pub fn why_not_faster(sweep: Sweep, best: Plan) -> Text {
   }
 
   flat_out = sweep.at(sweep.trip.top_speed())?.plan else {
-    if short_on_arrival(Route(sweep.trip, sweep.trip.top_speed())) is some(words) {
-      return "At your limit of {limit}, {words}."
+    reason = match Obstacle(sweep.trip, sweep.trip.top_speed()) {
+      :gap(gap) => "the car can't {crossing(gap, sweep.trip)} and keep its reserve"
+      :arrival(arrival) => short_on_arrival(arrival)
     }
 
-    task = match sweep.trip.road {
-      :even => first_task(sweep.trip)
-      :listed => "bridge {failing_gap(sweep.trip, sweep.trip.top_speed()).1}"
-    }
-
-    return "At your limit of {limit}, the car can't {task} and keep its reserve."
+    return "At your limit of {limit}, {reason}."
   }
 
   gained = best.minutes.driving - flat_out.minutes.driving
@@ -103,50 +99,49 @@ pub fn easier_pace(sweep: Sweep, best: Plan) -> Text? {
     + "{kwh_saved} kWh."
 }
 
-fn first_task(trip: Trip) -> Text {
-  (distance, spacing) = (trip.distance.mm(), trip.spacing.mm())
-  length = "{trip.units.nearest(min(distance, spacing))} {trip.units.distance}"
-  if distance <= spacing {
-    "cover the {length} to the end"
-  } else {
-    "bridge the {length} to a charger"
+// A charger needn't have a name, or one of its own, so its place is given too.
+fn landmark_name(landmark: Landmark, units: Units) -> Text {
+  match landmark {
+    :start => "the start"
+    :destination => "the destination"
+    :charger(site) => {
+      milestone = "{units.nearest(site.place)} {units.distance}"
+      if site.name.is_blank() { "the charger at {milestone}" } else { "{site.name} ({milestone})" }
+    }
   }
 }
 
-// A charger needn't have a name, or one of its own, so its place is given too.
-fn place_name(road: Route, place: Int, units: Units) -> Text {
-  if place == 0 { return "the start" }
-  site = road.sites.first_where(site => site.place == place) else return "the destination"
-  milestone = "{units.nearest(place)} {units.distance}"
-  if site.name.is_blank() { "the charger at {milestone}" } else { "{site.name} ({milestone})" }
+fn gap_name(gap: Gap, units: Units) -> Text {
+  "the gap from {landmark_name(gap.from, units)} to {landmark_name(gap.to, units)}"
 }
 
-// The first gap that an impossible speed can't bridge, and what to call it.
-fn failing_gap(trip: Trip, speed: Speed) -> (Leg, Text) {
-  road = Route(trip, speed)
-  gap = road.failing_gap() else panic("no gap fails")
-  (from, to) = (place_name(road, gap.from, trip.units), place_name(road, gap.to, trip.units))
-  (gap, "the gap from {from} to {to}")
+// What the car has to do to get across a gap.
+fn crossing(gap: Gap, trip: Trip) -> Text {
+  length = "{trip.units.nearest(gap.length)} {trip.units.distance}"
+  match trip.road {
+    :listed => "bridge {gap_name(gap, trip.units)}"
+    :even if gap.to is :destination => "cover the {length} to the end"
+    :even => "bridge the {length} to a charger"
+  }
 }
 
-// How near an impossible speed comes to the charge at destination, or none if a gap fails anyway.
-fn short_on_arrival(road: Route) -> Text? {
-  if road.failing_gap() is not none { return none }
-  "the car could arrive with {road.most_on_arrival()}% at most, where {road.destination_charge}% "
-    + "was asked for"
+fn short_on_arrival(arrival: Arrival) -> Text {
+  "the car could arrive with {arrival.most}% at most, where {arrival.asked}% was asked for"
 }
 
-// Says what an impossible speed lacks. What's needed is rounded up, so it never looks like enough.
+// Says what an impossible speed lacks.
 pub fn shortfall(trip: Trip, speed: Speed) -> Text {
-  road = Route(trip, speed)
   pace = "At {speed} {trip.units.speed}"
-  if short_on_arrival(road) is some(words) { return "{pace} {words}." }
+  match Obstacle(trip, speed) {
+    :gap(gap) => short_in_gap(gap, trip, pace)
+    :arrival(arrival) => "{pace} {short_on_arrival(arrival)}."
+  }
+}
 
-  (gap, gap_name) = failing_gap(trip, speed)
-  needed = ((gap.to - gap.from) * road.drain).ceil_div(road.one_percent)
+fn short_in_gap(gap: Gap, trip: Trip, pace: Str) -> Text {
   spare = gap.percent - trip.reserve
   nothing_spare = "at {gap.percent}%, which leaves nothing above your {trip.reserve}% reserve"
-  in_hand = if gap.from > 0 {
+  in_hand = if gap.from is not :start {
     "a full one has {spare}% above your reserve"
   } else if spare > 0 {
     "you start with {spare}% above your reserve"
@@ -154,10 +149,11 @@ pub fn shortfall(trip: Trip, speed: Speed) -> Text {
     "you start {nothing_spare}"
   }
 
+  takes = "takes {gap.needed}% of the battery"
   match trip.road {
-    :listed => "{pace} {gap_name} takes {needed}% of the battery, and {in_hand}."
+    :listed => "{pace} {gap_name(gap, trip.units)} {takes}, and {in_hand}."
     :even if spare <= 0 => "The battery starts {nothing_spare}."
-    :even => "{pace} it takes {needed}% of the battery to {first_task(trip)}, and {in_hand}."
+    :even => "{pace} it {takes} to {crossing(gap, trip)}, and {in_hand}."
   }
 }
 
@@ -174,17 +170,16 @@ pub fn remedies(sweep: Sweep) -> Text {
   trip = sweep.trip
   if trip.start_charge <= trip.reserve { return "Try a fuller start or a smaller reserve." }
 
-  road = Route(trip, thriftiest(sweep))
-  gap = road.failing_gap()
-  others = match trip.road {
-    _ if gap is none => "a smaller charge at destination, less heating or a charger nearer the end"
-    :even => "a smaller reserve, less heating or closer chargers"
-    :listed => "a charger in that gap, a smaller reserve or less heating"
+  obstacle = Obstacle(trip, thriftiest(sweep))
+  others = match obstacle {
+    :arrival(_) => "a smaller charge at destination, less heating or a charger nearer the end"
+    :gap(_) => match trip.road {
+      :even => "a smaller reserve, less heating or closer chargers"
+      :listed => "a charger in that gap, a smaller reserve or less heating"
+    }
   }
 
-  // Once the car has reached a charger, it can fill up, whatever it started with.
-  fails_before_charging = gap.map(it => it.from == 0) else road.sites.is_empty()
-  if fails_before_charging and trip.start_charge < 100 {
+  if obstacle.comes_before_charging() and trip.start_charge < 100 {
     "Try a fuller start, {others}."
   } else {
     "Try {others}."

@@ -1,3 +1,4 @@
+import ./route { Route }
 import ./samples { charger, on_scales, shuffled_mill_trip, simple_trip }
 import ./trip { in_km }
 

@@ -4,6 +4,7 @@ import ./chargers { distance_scale, extra_scale, power_scale }
 import ./edits
 import ./number_field { EntryBox, NumberField }
 import ./remove_button { RemoveButton }
+import ./rounded_from { RoundedFrom }
 import ./state
 import ./trip { Charger, Figure, Name, Road, max_chargers }
 
@@ -143,11 +144,11 @@ view ChargerRow(index: Int, charger: Charger) {
         />
         "Out of service"
       </label>
-      if charger.distance.units != @units {
-        <small class="entered">
-          "Rounded from {charger.distance.amount} {charger.distance.units.distance}"
-        </small>
-      }
+      <RoundedFrom
+        entered={charger.distance}
+        unit={charger.distance.units.distance}
+        shown_in={@units}
+      />
       <RemoveButton
         id="remove-charger-{index}"
         class="small"

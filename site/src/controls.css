@@ -5,4 +5,4 @@
 .dial > :global(input) { grid-column: 1 / -1; width: 100%; margin: 0; }
 
 /* It takes no room, since it goes when an entry ends, and that may be in the middle of a click. */
-.entered { position: absolute; right: 0; bottom: 100%; color: var(--muted-foreground); font-size: 0.7rem; line-height: 1.2; }
+.dial > :global(.entered) { position: absolute; right: 0; bottom: 100%; line-height: 1.2; }

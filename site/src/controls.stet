@@ -5,7 +5,8 @@ import ./cars { Kind }
 import ./charger_list { ChargerList, RoadChooser }
 import ./curve_editor { CurveEditor }
 import ./edits
-import ./number_field { NumberField, OptionalNumberField }
+import ./number_field { NumberField }
+import ./rounded_from { RoundedFrom }
 import ./settings { Setting, destination_scale }
 import ./slider { Slider }
 import ./state
@@ -103,22 +104,18 @@ view Dial(setting: Setting) {
   live current = setting.of(state.trip)
   live entered = setting.entered(state.trip)
 
-  <div class="dial">
-    <div class="name">
-      {setting.label}
-      if hint(setting, state.trip) is some(words) { <small>{words}</small> }
-    </div>
+  <DialFrame label={setting.label} hint={hint(setting, state.trip)}>
     <NumberField
       label={setting.label}
       current={@current}
       scale={@scale}
       on.change={edits.set(setting, value)}
     />
-    if @entered.units != state.trip.units and @entered.amount != 0 {
-      <small class="entered">
-        "Rounded from {@entered.amount} {setting.scale(@entered.units).unit}"
-      </small>
-    }
+    <RoundedFrom
+      entered={@entered}
+      unit={setting.scale(@entered.units).unit}
+      shown_in={state.trip.units}
+    />
     <Slider
       aria-label="{setting.label} slider"
       aria-valuetext="{@scale.write(@current)} {@scale.unit}"
@@ -128,30 +125,33 @@ view Dial(setting: Setting) {
       current={@current}
       on.slide={edits.set(setting, value)}
     />
-  </div>
+  </DialFrame>
 }
 
 // It has no slider, since no place on one would mean "unset".
 view ChargeAtDestination() {
-  (label, asked) = ("Charge at destination", state.trip.destination_charge)
+  label = "Charge at destination"
 
+  <DialFrame label={label} hint={destination_hint(state.trip)}>
+    <NumberField
+      label={label}
+      current={state.trip.destination_charge}
+      scale={destination_scale}
+      is_optional
+      on.change={edits.set_destination_charge(value)}
+      on.unset={edits.set_destination_charge(none)}
+    />
+  </DialFrame>
+}
+
+// A setting's name and hint, and then its controls.
+view DialFrame(label: Str, hint: Text?, children: view()) {
   <div class="dial">
     <div class="name">
       {label}
-      <small>
-        match asked {
-          none => "The least to arrive with"
-          some(percent) if percent < state.trip.reserve => "Your reserve still holds"
-          else => "Empty the box to unset"
-        }
-      </small>
+      if hint is some(words) { <small>{words}</small> }
     </div>
-    <OptionalNumberField
-      label={label}
-      current={asked}
-      scale={destination_scale}
-      on.change={edits.set_destination_charge(value)}
-    />
+    children()
   </div>
 }
 
@@ -163,5 +163,13 @@ fn hint(setting: Setting, trip: Trip) -> Text? {
     :consumption => "At {trip.units.rated_speed} {trip.units.speed}, heating off"
     :stop_minutes => "To pull off, plug in and pay"
     else => none
+  }
+}
+
+fn destination_hint(trip: Trip) -> Text {
+  match trip.destination_charge {
+    none => "The least to arrive with"
+    some(percent) if percent < trip.reserve => "Your reserve still holds"
+    else => "Empty the box to unset"
   }
 }

@@ -1,32 +1,24 @@
 import widgets/toasts
 import ./settings { Scale }
 
-// A box for one number. One that's off the scale is turned down.
-pub view NumberField(label: Str, current: Int, scale: Scale, on.change: Int) {
+// A box for one number. One that's off the scale is turned down, and so is an empty box, unless the
+// number `is_optional`.
+pub view NumberField(
+  label: Str,
+  current: Int?,
+  scale: Scale,
+  is_optional: Bool = false,
+  on.change: Int,
+  on.unset,
+) {
   fn enter(text: Str) {
     match scale.read(text) {
       some(number) => on.change(number)
+      none if is_optional and text.is_blank() => on.unset()
       none => turn_down(label, scale.describe())
     }
   }
 
-  <NumberBox label={label} current={current} scale={scale} on.finish={enter(value)}/>
-}
-
-// The same for a number that needn't be given. Emptying the box unsets it.
-pub view OptionalNumberField(label: Str, current: Int?, scale: Scale, on.change: Int?) {
-  fn enter(text: Str) {
-    match scale.read(text) {
-      some(number) => on.change(number)
-      none if text.is_blank() => on.change(none)
-      none => turn_down(label, scale.describe())
-    }
-  }
-
-  <NumberBox label={label} current={current} scale={scale} on.finish={enter(value)}/>
-}
-
-view NumberBox(label: Str, current: Int?, scale: Scale, on.finish: Text) {
   // A phone's number pad has no minus sign.
   keyboard = if scale.low < 0 { "text" } else { "decimal" }
 
@@ -36,7 +28,7 @@ view NumberBox(label: Str, current: Int?, scale: Scale, on.finish: Text) {
       inputmode={keyboard}
       placeholder={if current is none { "Unset" } else { none }}
       current={current.map(number => scale.write(number)) else ""}
-      on.finish={on.finish(value)}
+      on.finish={enter(value)}
     />
     <span class="unit">{scale.unit}</span>
   </span>

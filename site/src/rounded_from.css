@@ -1,0 +1,1 @@
+.entered { color: var(--muted-foreground); font-size: 0.7rem; }

@@ -1,6 +1,7 @@
 // The road's real chargers, which can be added, edited and removed.
 import icons { Icon }
 import ./chargers { distance_scale, extra_scale, power_scale }
+import ./choices { Choices }
 import ./edits
 import ./number_field { EntryBox, NumberField }
 import ./remove_button { RemoveButton }
@@ -13,17 +14,15 @@ live listed = state.trip.chargers
 pub view RoadChooser() {
   <div class="road">
     <div class="name">"Chargers"</div>
-    <div class="segmented" role="group" aria-label="Chargers">
-      for road in Road.all {
-        <button
-          class="small"
-          aria-pressed={road == state.trip.road}
-          on.click={edits.set_road(road)}
-        >
-          {road.label}
-        </button>
-      }
-    </div>
+    <Choices
+      aria-label="Chargers"
+      items={Road.all}
+      chosen={state.trip.road}
+      is_small
+      on.choose={edits.set_road(value)}
+    >
+      view label(road) { {road.label} }
+    </Choices>
   </div>
 }
 

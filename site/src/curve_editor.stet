@@ -87,6 +87,8 @@ view Drawing() {
           grabbed = (event.client_x, event.client_y)
           if event.button == 0 { @drag = Drag { index, plot: @plot, start: point, grabbed } }
         }
+        // With both handlers, a handle holds on to the pointer, so a drag can leave the chart. The
+        // moves bubble up to the chart's own handler.
         on.pointermove={}
       />
     }

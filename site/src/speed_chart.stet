@@ -1,6 +1,7 @@
 // The jagged line of journey time against speed, where any speed can be picked for a closer look.
 import ./axis
 import ./chart { Chart, Stretched }
+import ./choices { Choices }
 import ./gesture { Gesture }
 import ./plan { Plan }
 import ./results
@@ -22,13 +23,15 @@ pub view SpeedChart() {
   <section class="speed-chart">
     <header>
       <h2>"Journey time at each speed " <small>"in {state.trip.units.speed}"</small></h2>
-      <div class="segmented" role="group" aria-label="Speeds in the chart">
-        for choice in Span.all {
-          <button class="small" aria-pressed={choice == @span} on.click={show_span(choice)}>
-            {choice.label}
-          </button>
-        }
-      </div>
+      <Choices
+        aria-label="Speeds in the chart"
+        items={Span.all}
+        chosen={@span}
+        is_small
+        on.choose={show_span(value)}
+      >
+        view label(choice) { {choice.label} }
+      </Choices>
     </header>
     <Drawing/>
     <Slider

@@ -3,6 +3,7 @@ import browser
 import icons { Icon }
 import router
 import widgets/toasts
+import ./choices { Choices }
 import ./edits
 import ./link
 import ./state
@@ -22,13 +23,9 @@ action copy_link() {
 
 pub view Toolbar() {
   <div class="row">
-    <div class="segmented" role="group" aria-label="Units">
-      for units in Units.all {
-        <button aria-pressed={units == state.trip.units} on.click={edits.set_units(units)}>
-          {units.name}
-        </button>
-      }
-    </div>
+    <Choices aria-label="Units" items={Units.all} chosen={state.trip.units} on.choose={edits.set_units(value)}>
+      view label(units) { {units.name} }
+    </Choices>
     <button
       disabled={state.trip == example}
       on.click={state.replace_trip(example, "Back to the example trip.")}

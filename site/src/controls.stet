@@ -14,13 +14,13 @@ import ./trip { Trip }
 import ./verdict { Reminder }
 
 table Section | label: Str {
-  road        | "Trip"
+  trip        | "Trip"
   car         | "Car and curve"
   stops       | "Stops"
 }
 
 pub view Controls() {
-  var section = Section.road
+  var section = Section.trip
 
   <aside class="controls" aria-label="Your trip">
     <Reminder/>
@@ -36,7 +36,7 @@ pub view Controls() {
     <tabs.Panel id="settings">
       <div class="dials">
         match @section {
-          :road => {
+          :trip => {
             <Dial setting={:distance}/>
             <RoadChooser/>
             match state.trip.road {

@@ -3,11 +3,12 @@ import icons { Icon }
 import ./axis
 import ./chart { Chart, Stretched }
 import ./charging { Timetable }
-import ./curve_plot { CurvePlot, percent_scale, power_scale }
+import ./curve_plot { CurvePlot }
 import ./edits
 import ./minutes
 import ./number_field { NumberField }
 import ./remove_button { RemoveButton }
+import ./settings { point_percent_scale, point_power_scale }
 import ./state
 import ./trip { Point, max_points }
 import ./wording
@@ -19,7 +20,7 @@ live cap = if state.trip.road == :even { some(state.trip.charger_power) } else {
 
 pub view CurveEditor() {
   // This is the figure in a car's brochure, so it's a check on the points.
-  live timetable = Timetable(state.trip.car, @cap else power_scale.high)
+  live timetable = Timetable(state.trip.car, @cap else point_power_scale.high)
   live usual_charge = minutes.nearest_minute(@timetable.to_percent(80) - @timetable.to_percent(10))
 
   <div class="curve">
@@ -100,13 +101,13 @@ view PointRow(index: Int, point: Point) {
     <NumberField
       label="Point {index + 1}'s charge"
       current={point.percent}
-      scale={percent_scale}
+      scale={point_percent_scale}
       on.change={edits.set_point(index, Point { ..point, percent: value })}
     />
     <NumberField
       label="Point {index + 1}'s power"
       current={point.power}
-      scale={power_scale}
+      scale={point_power_scale}
       on.change={edits.set_point(index, Point { ..point, power: value })}
     />
     <RemoveButton

@@ -1,11 +1,8 @@
 // Lays out the charging curve, and turns gestures on it into points.
 import ./axis { Axis, Tick }
 import ./charging
-import ./settings { Scale }
+import ./settings { point_power_scale }
 import ./trip { Curve, Point }
-
-pub const percent_scale = Scale { low: 0, high: 100, unit: "%" }
-pub const power_scale = Scale { low: 5, high: 500, unit: "kW" }
 
 pub data CurvePlot {
   percents: Axis,
@@ -36,7 +33,7 @@ pub fn CurvePlot.line(self, curve: Curve) -> List<(F64, F64)> {
 fn CurvePlot.point_at(self, across: F64, down: F64) -> Point {
   Point {
     percent: @percents.value_at(across),
-    power: @powers.value_at(1.0 - down).clamp(power_scale.low, power_scale.high),
+    power: @powers.value_at(1.0 - down).clamp(point_power_scale.low, point_power_scale.high),
   }
 }
 
@@ -55,6 +52,6 @@ pub fn new_point(curve: Curve) -> Point {
   (left, right) = sides.max_by(side => side.1.percent - side.0.percent) else panic("no sides")
   Point {
     percent: (left.percent + right.percent) / 2,
-    power: max((left.watts + right.watts + 1000) / 2000, power_scale.low),
+    power: max((left.watts + right.watts + 1000) / 2000, point_power_scale.low),
   }
 }

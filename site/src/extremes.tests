@@ -1,8 +1,7 @@
 // Panics aren't proved absent, and a route's sums are largest where its figures are at their ends.
 import ./battery_plot { BatteryPlot }
 import ./chargers
-import ./curve_plot { power_scale }
-import ./settings { Setting, destination_scale }
+import ./settings { Setting, destination_scale, point_power_scale }
 import ./speed_plot { Span, SpeedPlot }
 import ./sweep { Sweep }
 import ./trip { Charger, Figure, Point, Road, Trip, Units, example }
@@ -43,7 +42,7 @@ test "a trip with its figures at the ends of their scales is planned, drawn and 
     given.destination_charge = if is_high { destination_scale.high } else { destination_scale.low }
   }
 
-  power = if is_curve_high { power_scale.high } else { power_scale.low }
+  power = if is_curve_high { point_power_scale.high } else { point_power_scale.low }
   given.car.curve = [Point { percent: 0, power }]
   if is_mixed {
     given.units = if units == :km { :miles } else { :km }

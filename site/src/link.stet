@@ -3,8 +3,7 @@
 import crc
 import url
 import ./chargers
-import ./curve_plot { percent_scale, power_scale }
-import ./settings { Setting, destination_scale }
+import ./settings { Setting, destination_scale, point_percent_scale, point_power_scale }
 import ./trip { Charger, Chargers, Curve, Figure, Name, Point, Road, Trip, Units, example }
 
 // The units come last, or else the list's checksum, so that a link that's been cut short anywhere
@@ -112,8 +111,8 @@ fn read_curve(text: Str) -> Curve? {
   for pair in text.split('_') {
     (percent, power) = pair.cut('-')
     points.push(Point {
-      percent: try percent_scale.read(percent),
-      power: try power_scale.read(try power),
+      percent: try point_percent_scale.read(percent),
+      power: try point_power_scale.read(try power),
     })
   }
 

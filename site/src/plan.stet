@@ -1,7 +1,7 @@
 // The quickest way to make the trip at one cruising speed.
 import ./charging { Timetable, fit, ms_between, ms_lost }
 import ./minutes { Minutes, ms_per_minute }
-import ./route { Leg, Route }
+import ./route { Leg, Route, is_safe }
 import ./search
 import ./sites { Site }
 import ./trip { Percent, Speed, Trip, Units, exact_mm }
@@ -16,20 +16,20 @@ pub type Plan {
   // The time spent charging at the end of each leg, which is 0 for the last.
   pub readonly charging_ms: List<Size>,
   // The minutes that each of those stops costs apart from charging.
-  pub readonly stop_minutes: List<Size>,
+  pub readonly stopping_minutes: List<Size>,
   // Plans are compared by this, since several speeds may round to the same minute.
   pub readonly total_ms: Size,
   pub readonly minutes: Minutes,
 }
-  claim route.is_safe(@route, @legs)
+  claim is_safe(@route, @legs)
   claim @charging_ms.size == @legs.size and @charging_ms[@legs.size - 1] == 0
-  claim @stop_minutes.size == @legs.size and @stop_minutes[@legs.size - 1] == 0
+  claim @stopping_minutes.size == @legs.size and @stopping_minutes[@legs.size - 1] == 0
   // The three kinds of minutes add up to the journey's true length, to the nearest minute.
   claim -30_000 < @minutes.total() * 60_000 - @total_ms <= 30_000
   // Each of them is its own true length, but for rounding.
   claim (@minutes.driving * 60_000 - @route.distance * 3_600_000 / @mm_an_hour()).abs() <= 30_000
   claim (@minutes.charging * 60_000 - @charging_ms.sum()).abs() < 60_000
-  claim @minutes.stopping == @stop_minutes.sum()
+  claim @minutes.stopping == @stopping_minutes.sum()
 
 spec fn Plan.mm_an_hour(self) -> Int { exact_mm(@speed, @units) }
 
@@ -45,7 +45,7 @@ pub spec fn Plan.is_timed_by(self, trip: Trip, timetables: [Timetable]) -> Bool 
     and @units == trip.units
     and (every i in 1..@legs.size {
       @charging_ms[i - 1] == ms_between(@route, timetables, @legs[i - 1], @legs[i])
-        and @stop_minutes[i - 1] == trip.stop_minutes + @route.extra_minutes(@legs[i])
+        and @stopping_minutes[i - 1] == trip.stop_minutes + @route.extra_minutes(@legs[i])
     })
 }
 
@@ -67,61 +67,69 @@ pub fn plan_at(trip: Trip, speed: Speed, timetables: [Timetable]) -> Plan? {
       ).abs() <= 30_000
   }
 
-  road = Route(trip, speed)
-  if not road.is_possible() { return none }
+  route = Route(trip, speed)
+  if not route.is_possible() { return none }
 
-  legs = road.drive(search.advise(road, timetables, trip.stop_minutes * ms_per_minute))
-  driving_ms = road.distance * ms_per_hour / (speed * trip.units.in_mm)
-  charging_ms = List.filled_by(legs.size, i => charging_after(road, legs, i, timetables))
-  stop_minutes = List.filled_by(legs.size, i => stopping_after(road, legs, i, trip.stop_minutes))
-  stopping = stop_minutes.sum()
-  proof stops_add_up(timetables, road, legs, trip.stop_minutes, charging_ms, stop_minutes)
+  legs = route.drive(search.advise(route, timetables, trip.stop_minutes * ms_per_minute))
+  driving_ms = route.distance * ms_per_hour / (speed * trip.units.in_mm)
+  charging_ms = List.filled_by(legs.size, i => charging_after(route, legs, i, timetables))
+  stopping_minutes =
+    List.filled_by(legs.size, i => stopping_after(route, legs, i, trip.stop_minutes))
+  stopping = stopping_minutes.sum()
+  proof stops_add_up(timetables, route, legs, trip.stop_minutes, charging_ms, stopping_minutes)
   Plan {
     speed,
     units: trip.units,
-    route: road,
+    route,
     legs,
     total_ms: driving_ms + charging_ms.sum() + stopping * ms_per_minute,
     minutes: minutes.rounded(driving_ms, charging_ms.sum(), stopping),
     charging_ms,
-    stop_minutes,
+    stopping_minutes,
   }
 }
 
 proof fn stops_add_up(
   timetables: [Timetable],
-  road: Route,
+  route: Route,
   legs: [Leg],
   usual_minutes: Int,
   charging_ms: [Size],
-  stop_minutes: [Size],
+  stopping_minutes: [Size],
 ) {
-  require charging_ms.size == legs.size > 0 and stop_minutes.size == legs.size
-  require charging_ms[legs.size - 1] == 0 and stop_minutes[legs.size - 1] == 0
+  require charging_ms.size == legs.size > 0 and stopping_minutes.size == legs.size
+  require charging_ms[legs.size - 1] == 0 and stopping_minutes[legs.size - 1] == 0
   require every i in 1..legs.size {
-    charging_ms[i - 1] == ms_between(road, timetables, legs[i - 1], legs[i])
-      and stop_minutes[i - 1] == usual_minutes + road.extra_minutes(legs[i])
+    charging_ms[i - 1] == ms_between(route, timetables, legs[i - 1], legs[i])
+      and stopping_minutes[i - 1] == usual_minutes + route.extra_minutes(legs[i])
   }
 
-  claim ms_lost(road, timetables, legs, usual_minutes * 60_000)
-    == charging_ms.sum() + stop_minutes.sum() * 60_000
-  claim stop_minutes.sum() + road.extra_minutes(legs[0])
-    == (legs.size - 1) * usual_minutes + legs.sum(leg => road.extra_minutes(leg))
+  claim ms_lost(route, timetables, legs, usual_minutes * 60_000)
+    == charging_ms.sum() + stopping_minutes.sum() * 60_000
+  claim stopping_minutes.sum() + route.extra_minutes(legs[0])
+    == (legs.size - 1) * usual_minutes + legs.sum(leg => route.extra_minutes(leg))
 
   if legs.size > 1 {
-    stops_add_up(timetables, road, legs[1..], usual_minutes, charging_ms[1..], stop_minutes[1..])
+    stops_add_up(
+      timetables,
+      route,
+      legs[1..],
+      usual_minutes,
+      charging_ms[1..],
+      stopping_minutes[1..],
+    )
   }
 }
 
-fn charging_after(road: Route, legs: [Leg], index: Int, timetables: [Timetable]) -> Size {
+fn charging_after(route: Route, legs: [Leg], index: Int, timetables: [Timetable]) -> Size {
   next = legs.get(index + 1) else return 0
   timetable = timetables[next.charger]
-  timetable.to_percent(next.percent) - timetable.to_charge(road.charge_at_end(legs[index]))
+  timetable.to_percent(next.percent) - timetable.to_charge(route.charge_at_end(legs[index]))
 }
 
-fn stopping_after(road: Route, legs: [Leg], index: Int, usual_minutes: Size) -> Size {
+fn stopping_after(route: Route, legs: [Leg], index: Int, usual_minutes: Size) -> Size {
   next = legs.get(index + 1) else return 0
-  usual_minutes + road.sites[next.charger].extra_minutes
+  usual_minutes + route.sites[next.charger].extra_minutes
 }
 
 pub fn Plan.stops(self) -> Int { @legs.size - 1 }
@@ -218,12 +226,17 @@ fn Plan.minutes_by_leg(self) -> List<Minutes> {
     invariant spent.size == i
     invariant spent.sum(it => it.driving) == driving[..i].sum()
     invariant spent.sum(it => it.charging) == charging[..i].sum()
-    invariant spent.sum(it => it.stopping) == @stop_minutes[..i].sum()
+    invariant spent.sum(it => it.stopping) == @stopping_minutes[..i].sum()
     invariant spent.sum(it => it.total())
-      == driving[..i].sum() + charging[..i].sum() + @stop_minutes[..i].sum()
+      == driving[..i].sum() + charging[..i].sum() + @stopping_minutes[..i].sum()
     invariant every j in 0..i { @has_true_minutes(j, spent[j]) }
 
-    spent.push(Minutes { driving: driving[i], charging: charging[i], stopping: @stop_minutes[i] })
+    spent.push(Minutes {
+      driving: driving[i],
+      charging: charging[i],
+      stopping: @stopping_minutes[i],
+    })
+
     proof minutes.share_is_close(
       driving[i],
       @minutes.driving,
@@ -277,7 +290,7 @@ spec fn Plan.has_true_minutes(self, index: Int, spent: Minutes) -> Bool {
       < 90_001 * @mm_an_hour()
     and (spent.charging * 60_000 - @charging_ms[index]).abs() < 120_000
     and if index < @legs.size - 1 {
-      spent.stopping == @stop_minutes[index]
+      spent.stopping == @stopping_minutes[index]
     } else {
       spent.charging == 0 and spent.stopping == 0
     }

@@ -21,21 +21,22 @@ pub fn sample_route(
 }
 
 // A gap takes 40%.
-const road = sample_route(300 * km, sites_every(80, 300))
+const usual_route = sample_route(300 * km, sites_every(80, 300))
 
 fn driven(advice: [(Int, Percent)]) -> List<(Int, Int, Int)> {
-  road.drive(Map.of(advice, it => (it.0 * km, TopUp { charger: it.0 / 80 - 1, percent: it.1 })))
-    .map(leg => (leg.from / km, leg.to / km, leg.percent))
+  usual_route.drive(
+    Map.of(advice, it => (it.0 * km, TopUp { charger: it.0 / 80 - 1, percent: it.1 }))
+  ).map(leg => (leg.from / km, leg.to / km, leg.percent))
 }
 
 test "arriving with exactly the reserve is possible, and with any less isn't" {
-  expect Route { ..road, start_charge: 50 }.is_possible()
-  expect not Route { ..road, start_charge: 50, drain: 250_001 }.is_possible()
+  expect Route { ..usual_route, start_charge: 50 }.is_possible()
+  expect not Route { ..usual_route, start_charge: 50, drain: 250_001 }.is_possible()
 }
 
 test "a trip that ends before the first charger only has to cover its own length" {
-  expect Route { ..road, distance: 20 * km, sites: [], start_charge: 20 }.is_possible()
-  expect not Route { ..road, distance: 21 * km, sites: [], start_charge: 20 }.is_possible()
+  expect Route { ..usual_route, distance: 20 * km, sites: [], start_charge: 20 }.is_possible()
+  expect not Route { ..usual_route, distance: 21 * km, sites: [], start_charge: 20 }.is_possible()
 }
 
 test "good advice is followed" {
@@ -54,7 +55,7 @@ test "advice that would arrive with less than was asked for isn't followed" {
   // The last 60 km take 30%.
   for (advised, charged) in [(79, 100), (80, 80)] {
     advice = Map.of([240 * km], place => (place, TopUp { charger: 2, percent: advised }))
-    legs = Route { ..road, destination_charge: 50 }.drive(advice)
+    legs = Route { ..usual_route, destination_charge: 50 }.drive(advice)
     expect legs.map(leg => (leg.from / km, Int(leg.percent)))
       == [(0, 90), (160, 100), (240, charged)]
   }
@@ -62,14 +63,14 @@ test "advice that would arrive with less than was asked for isn't followed" {
 
 test "advice to use a charger that's somewhere else isn't followed" {
   for charger in [-1, 0, 2, 3] {
-    legs = road.drive(Map.of([160 * km], place => (place, TopUp { charger, percent: 90 })))
+    legs = usual_route.drive(Map.of([160 * km], place => (place, TopUp { charger, percent: 90 })))
     expect legs.map(leg => (leg.charger, Int(leg.percent))) == [(start, 90), (1, 100)]
   }
 }
 
 fn failing(places: [Int]) -> (Int, Int, Int)? {
   sites = places.map(place => Site { place: place * km, power: 50 })
-  gap = try Route { ..road, distance: 600 * km, sites }.failing_gap()
+  gap = try Route { ..usual_route, distance: 600 * km, sites }.failing_gap()
   (gap.from / km, gap.to / km, gap.percent)
 }
 

@@ -18,11 +18,11 @@ fn advised(route: Route, car: Car, stop_time: Int) -> List<(Int, Int)> {
 }
 
 // Each km takes half a percent, so a gap takes 20%.
-const road = sample_route(360 * km, sites_every(40, 360))
+const usual_route = sample_route(360 * km, sites_every(40, 360))
 
 fn stops(curve: [(Int, Int)], stop_minutes: Int) -> List<(Int, Int)> {
   car = car_with(curve.map(((percent, power)) => Point { percent, power }))
-  advised(road, car, stop_minutes * minute)
+  advised(usual_route, car, stop_minutes * minute)
 }
 
 test "quick stops favor the bottom of the battery, and slow ones favor filling up" {
@@ -173,7 +173,7 @@ test "the car passes any number of chargers, if it's quickest to charge when emp
       sites_every(20, (gaps + 1) * 20),
       start_charge: 100,
       reserve: 0,
-      drain: 100 * road.one_percent / (gaps * 20 * km),
+      drain: 100 * usual_route.one_percent / (gaps * 20 * km),
     )
 
     expect advised(route, car, minute) == [(gaps * 20, 100.ceil_div(gaps))]

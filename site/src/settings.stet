@@ -97,6 +97,10 @@ pub fn Setting.scale(self, units: Units) -> Scale {
 // The charge at destination isn't a Setting, since those always have a value.
 pub const destination_scale = Scale { low: 0, high: 90, unit: "%" }
 
+// Nor are a curve's points, since their number varies.
+pub const point_percent_scale = Scale { low: 0, high: 100, unit: "%" }
+pub const point_power_scale = Scale { low: 5, high: 500, unit: "kW" }
+
 fn Measure.unit(self, units: Units) -> Text {
   match self {
     :length => units.distance

@@ -30,14 +30,14 @@ pub type Sweep {
 // A speed is impossible just when it can't bridge some gap or arrive with what was asked for, and
 // otherwise its plan is for this trip.
 spec fn is_fair(trip: Trip, timetables: [Timetable], trial: Trial) -> Bool {
-  road = Route(trip, trial.speed)
+  route = Route(trip, trial.speed)
   match trial.plan {
-    some(plan) => road.is_possible()
+    some(plan) => route.is_possible()
       and plan.speed == trial.speed
-      and plan.route == road
+      and plan.route == route
       and plan.is_timed_by(trip, timetables)
-      and search.is_quickest(road, timetables, trip.stop_minutes * 60_000, plan.legs)
-    none => not road.is_possible()
+      and search.is_quickest(route, timetables, trip.stop_minutes * 60_000, plan.legs)
+    none => not route.is_possible()
   }
 }
 

@@ -23,7 +23,12 @@ action copy_link() {
 
 pub view Toolbar() {
   <div class="row">
-    <Choices aria-label="Units" items={Units.all} chosen={state.trip.units} on.choose={edits.set_units(value)}>
+    <Choices
+      aria-label="Units"
+      items={Units.all}
+      chosen={state.trip.units}
+      on.choose={edits.set_units(value)}
+    >
       view label(units) { {units.name} }
     </Choices>
     <button

@@ -4,7 +4,7 @@
 // the recommendation.
 import ./charging { Timetable, ms_lost, ms_of_stop, timetables_of }
 import ./plan { journey_ms }
-import ./route { Leg, Route, is_safe }
+import ./route { Leg, Route, is_safe, start }
 import ./sites { Site, sites_of }
 import ./sweep { Sweep }
 import ./trip { Speed, Trip }
@@ -63,80 +63,80 @@ spec fn is_as_good(now: Site, was: Site) -> Bool {
 
 // The index in `after` of a charger that's as good as this one in `before`.
 spec fn counterpart(before: Route, after: Route, charger: Int) -> Int {
-  was = before.sites.get(charger) else return route.start
-  after.sites.find_where(now => is_as_good(now, was)) else route.start
+  was = before.sites.get(charger) else return start
+  after.sites.find_where(now => is_as_good(now, was)) else start
 }
 
 spec fn with_chargers_of(before: Route, after: Route, legs: [Leg]) -> [Leg] {
   legs.map(leg => Leg { ..leg, charger: counterpart(before, after, leg.charger) })
 }
 
-spec fn has_counterparts(road: Route, better: Route) -> Bool {
-  every i, was in road.sites {
-    better.sites.get(counterpart(road, better, i)) is some(now) and is_as_good(now, was)
+spec fn has_counterparts(route: Route, better: Route) -> Bool {
+  every i, was in route.sites {
+    better.sites.get(counterpart(route, better, i)) is some(now) and is_as_good(now, was)
   }
 }
 
 proof fn can_be_repeated(before: Trip, after: Trip, speed: Speed, legs: List<Leg>) {
-  spec (road, better) = (Route(before, speed), Route(after, speed))
+  spec (route, better) = (Route(before, speed), Route(after, speed))
 
-  require is_upgrade(before, after) and is_safe(road, legs)
+  require is_upgrade(before, after) and is_safe(route, legs)
 
-  spec again = with_chargers_of(road, better, legs)
+  spec again = with_chargers_of(route, better, legs)
   claim is_safe(better, again)
   claim journey_ms(after, speed, timetables_of(after), again)
     <= journey_ms(before, speed, timetables_of(before), legs)
 
-  prove better.drain == road.drain
-  prove every i, was in road.sites {
-    better.sites.get(counterpart(road, better, i)) is some(now) and is_as_good(now, was)
+  prove better.drain == route.drain
+  prove every i, was in route.sites {
+    better.sites.get(counterpart(route, better, i)) is some(now) and is_as_good(now, was)
   } by {
     prove sites.was_entered(before, was)
     prove any now in better.sites { is_as_good(now, was) }
   }
 
-  stays_safe(road, better, legs, again)
+  stays_safe(route, better, legs, again)
 
   spec (slow, fast) = (timetables_of(before), timetables_of(after))
   spec stop_time = before.stop_minutes * 60_000
   prove every i in 1..legs.size {
     ms_of_stop(better, fast, again[i - 1], again[i], stop_time)
-      <= ms_of_stop(road, slow, legs[i - 1], legs[i], stop_time)
+      <= ms_of_stop(route, slow, legs[i - 1], legs[i], stop_time)
   } by {
     spec (was, now) = (legs[i].charger, again[i].charger)
-    spec charge = road.charge_at_end(legs[i - 1])
-    prove road.is_at(was, legs[i].from) and better.is_at(now, legs[i].from)
-    prove is_as_good(better.sites[now], road.sites[was])
-    prove 0 <= charge < legs[i].percent * road.one_percent
+    spec charge = route.charge_at_end(legs[i - 1])
+    prove route.is_at(was, legs[i].from) and better.is_at(now, legs[i].from)
+    prove is_as_good(better.sites[now], route.sites[was])
+    prove 0 <= charge < legs[i].percent * route.one_percent
     charging.more_power_is_no_slower(
       before.car,
-      road.sites[was].power,
+      route.sites[was].power,
       better.sites[now].power,
       charge,
       legs[i].percent,
     )
   }
 
-  quicker_stops_lose_less(road, slow, legs, better, fast, again, stop_time)
+  quicker_stops_lose_less(route, slow, legs, better, fast, again, stop_time)
 }
 
-proof fn stays_safe(road: Route, better: Route, legs: [Leg], again: [Leg]) {
-  require is_safe(road, legs) and has_counterparts(road, better)
-  require again == with_chargers_of(road, better, legs)
+proof fn stays_safe(route: Route, better: Route, legs: [Leg], again: [Leg]) {
+  require is_safe(route, legs) and has_counterparts(route, better)
+  require again == with_chargers_of(route, better, legs)
   require (better.distance, better.start_charge, better.reserve, better.one_percent, better.drain)
-    == (road.distance, road.start_charge, road.reserve, road.one_percent, road.drain)
-  require better.destination_charge == road.destination_charge
+    == (route.distance, route.start_charge, route.reserve, route.one_percent, route.drain)
+  require better.destination_charge == route.destination_charge
   claim is_safe(better, again)
 
   prove every i, leg in legs {
-    again[i] == Leg { ..leg, charger: counterpart(road, better, leg.charger) }
+    again[i] == Leg { ..leg, charger: counterpart(route, better, leg.charger) }
   }
 
   prove every i in 1..legs.size { better.is_at(again[i].charger, again[i].from) }
 }
 
 proof fn quicker_stops_lose_less(
-  road: Route,
+  route: Route,
   timetables: [Timetable],
   legs: [Leg],
   better: Route,
@@ -147,12 +147,12 @@ proof fn quicker_stops_lose_less(
   require again.size == legs.size
   require every i in 1..legs.size {
     ms_of_stop(better, quicker, again[i - 1], again[i], stop_time)
-      <= ms_of_stop(road, timetables, legs[i - 1], legs[i], stop_time)
+      <= ms_of_stop(route, timetables, legs[i - 1], legs[i], stop_time)
   }
 
-  claim ms_lost(better, quicker, again, stop_time) <= ms_lost(road, timetables, legs, stop_time)
+  claim ms_lost(better, quicker, again, stop_time) <= ms_lost(route, timetables, legs, stop_time)
 
   if legs.size > 1 {
-    quicker_stops_lose_less(road, timetables, legs[1..], better, quicker, again[1..], stop_time)
+    quicker_stops_lose_less(route, timetables, legs[1..], better, quicker, again[1..], stop_time)
   }
 }

@@ -1,8 +1,26 @@
 import test_tabs { css, open_tab }
-import ./page_steps { open_list, open_one_stop_trip }
+import ./page_steps { enter, open_list, open_one_stop_trip, sum }
 import ./samples { shuffled_mill_trip }
 
 with test_tabs
+
+test "README.md's example gives the answer that's printed there" {
+  tab = open_tab("/")
+  enter(tab, "Trip length", "600")
+  enter(tab, "Charger spacing", "100")
+  enter(tab, "Speed limit", "150")
+  tab.click("Car and curve")
+  tab.type("Start from a typical car", "Family crossover")
+  expect tab.texts(css(".verdict h2, .verdict .advice, .verdict li")) == [
+    "Cruise at 132 km/h",
+    "Charge to 55% at each of 4 stops, and arrive in 6 h 22 min.",
+    "At your limit of 150 km/h, you'd gain 33 min on the road and lose 38 min at chargers.",
+    "In no hurry? At 124 km/h you'd arrive 9 min later and save 15 kWh.",
+  ]
+  expect sum(tab) == "273 min | 69 min | 40 min | 382 min 6 h 22 min"
+  expect tab.texts(css(".itinerary td:nth-child(2)"))
+    == ["200 km", "300 km", "400 km", "500 km", "600 km"]
+}
 
 test "the page fits a phone, and keeps the answer beside the settings" {
   tab = open_one_stop_trip()
